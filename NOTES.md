@@ -1,0 +1,16 @@
+# Notes
+
+## Open questions about the spec
+SPEC.md is a short brief, so these were decided here.
+- **Where does a pack go?** The catcher has got what it wanted, so the pack carries on with the habit of the runner that was caught, its *guide*. If that habit is about one of its own members, the pack rests.
+- **How fast is a pack?** As fast as its slowest member, since nobody may exceed their speed.
+- **Who is caught when a pack is caught?** Those of its members that hadn't been caught yet. That may be nobody.
+- **Is bumping into someone a catch?** No. A runner only catches its own target, and never does if it flees or keeps a distance.
+
+## Rules that must always hold
+1. Nobody is caught twice.
+2. Catches in the same instant are settled together, and the order of the lines in a scene changes nothing.
+3. Anyone chasing a caught runner switches to its pack, and a pack never splits.
+4. Nobody runs faster than their stated speed, alone or in a pack, and nobody jumps at a catch.
+5. Catches happen when and where the mathematics says, and no chaser steps through its target.
+6. The picture shows the chase that was worked out, with every catch in its table.
