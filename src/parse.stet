@@ -1,0 +1,155 @@
+// Reads a scene, which has a runner or a setting on each line. README.md describes the lines.
+import ./plane { Point, point }
+import ./scene { Habit, Id, Runner, Scene, largest, smallest }
+
+// line_number is none if the fault is in the scene as a whole.
+pub data Mistake { line_number: Int?, message: Text }
+
+// The words of one line, and how many of them have been read.
+type Line { number: Int, words: List<Text>, at: Size = 0 }
+
+pub fn scene(text: Str) -> Scene {
+  lines = split_lines(text)
+  ids = assign_ids(lines)
+  var scene = Scene { title: none, runners: [], reach: none, until: none }
+  for unread in take lines {
+    var line = unread
+    if line.runner_name() is some(name) {
+      scene.runners.push(line.runner(name, ids))
+    } else {
+      line.setting(edit scene)
+    }
+
+    if line.at < line.words.size { fail line.expected("the end of the line") }
+  }
+
+  if scene.runners.is_empty() {
+    fail Mistake { line_number: none, message: "there are no runners" }
+  }
+
+  scene.runners.sort_by(runner => runner.name[..])
+  scene
+}
+
+// Leaves out blank lines and comments. A comment begins at a word that starts with #.
+fn split_lines(text: Str) -> List<Line> {
+  var lines = List<Line>()
+  for index, line in text.trim_prefix("\u{feff}").lines() {
+    var words = List<Text>()
+    for word in line.words() {
+      if word.starts_with("#") { break }
+      words.push(word)
+    }
+
+    if not words.is_empty() { lines.push(Line { number: index + 1, words }) }
+  }
+
+  lines
+}
+
+// Numbers the runners in order of their names, before any line that mentions one is read.
+fn assign_ids(lines: [Line]) -> Map<Text, Id> {
+  var names = Set<Text>()
+  for line in lines {
+    name = line.runner_name() else continue
+    if name.is_empty() { fail line.mistake("a name has to come before the colon") }
+    if names.has(name) { fail line.mistake("there's already a runner named {name}") }
+    names.add(name)
+  }
+
+  var ids = Map<Text, Id>()
+  for id, name in names.keys().sorted() { ids[name] = id }
+  ids
+}
+
+fn Line.runner_name(self) -> Text? { try @words[0].strip_suffix(":") }
+
+fn Line.setting(edit self, edit scene: Scene) {
+  if @accept("title") {
+    if scene.title is not none { fail @mistake("title is given twice") }
+    if @at == @words.size { fail @expected("a title") }
+    scene.title = @words[@at..].join(" ")
+    @at = @words.size
+  } else if @accept("reach") {
+    if scene.reach is not none { fail @mistake("reach is given twice") }
+    scene.reach = @positive("a distance")
+  } else if @accept("until") {
+    if scene.until is not none { fail @mistake("until is given twice") }
+    scene.until = @positive("a time")
+  } else {
+    fail @expected("a runner's name with a colon after it, or title, reach or until")
+  }
+}
+
+fn Line.runner(edit self, name: Str, ids: Map<Text, Id>) -> Runner {
+  @at += 1
+  @keyword("at")
+  start = @place()
+  if @accept("waits") { return Runner { name, start, speed: 0.0, habit: :wait } }
+
+  if not @accept("speed") { fail @expected("'speed' or 'waits'") }
+  speed = @positive("a speed")
+  Runner { name, start, speed, habit: @habit(ids) }
+}
+
+fn Line.habit(edit self, ids: Map<Text, Id>) -> Habit {
+  if @accept("chases") { return :watch(@target(ids), :chase) }
+  if @accept("heads") { return :head(@value("an angle in degrees", number)) }
+  if @accept("waits") { return :wait }
+  fail @expected("chases, heads or waits")
+}
+
+fn Line.target(edit self, ids: Map<Text, Id>) -> Id {
+  name = @words.get(@at) else fail @expected("a runner's name")
+  id = ids.get(name) else fail @mistake("there's no runner named {name}")
+  if @runner_name() == name { fail @mistake("{name} can't be its own target") }
+  @at += 1
+  id
+}
+
+fn Line.place(edit self) -> Point { @value("a place such as 3,4 or 5@90", place) }
+
+fn Line.positive(edit self, what: Str) -> F64 {
+  @value("{what} from 1e-9 to 1e9", word => {
+    amount = try number(word)
+    if amount >= smallest { amount } else { none }
+  })
+}
+
+// Reads the next word with `convert`, which returns none if the word isn't what's wanted.
+fn Line.value<T: Plain>(edit self, what: Str, convert: fn(Str) -> T?) -> T {
+  word = @words.get(@at) else fail @expected(what)
+  value = convert(word) else fail @expected(what)
+  @at += 1
+  value
+}
+
+// Reads the next word if it's this one.
+fn Line.accept(edit self, word: Str) -> Bool {
+  is_next = @words.get(@at) == word
+  if is_next { @at += 1 }
+  is_next
+}
+
+fn Line.keyword(edit self, word: Str) {
+  if not @accept(word) { fail @expected("'{word}'") }
+}
+
+fn Line.expected(self, what: Str) -> Mistake {
+  found = if @words.get(@at) is some(word) { "found '{word}'" } else { "the line ends" }
+  @mistake("expected {what}, but {found}")
+}
+
+fn Line.mistake(self, message: Str) -> Mistake { Mistake { line_number: @number, message } }
+
+// Reads X,Y or RADIUS@DEGREES.
+fn place(word: Str) -> Point? {
+  if word.cut(',') is (x, some(y)) { return point(try number(x), try number(y)) }
+  (radius, degrees) = word.cut('@')
+  plane.direction(try number(try degrees)) * try number(radius)
+}
+
+fn number(word: Str) -> F64? {
+  value = try word.to_float()
+  if value.abs() <= largest { value } else { none }
+}

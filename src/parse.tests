@@ -1,0 +1,75 @@
+import tasks
+
+const sample = """
+  # A comment, and then a blank line.
+
+  title The  hare's last run  # not part of the title
+  Hare: at 0,0 speed 1 heads 90
+  Fox: at -3.5,2 speed 2 chases Hare
+  Oak: at 2@0 waits
+  reach 0.5
+  until 20
+  """
+
+// Returns the mistake in a scene, as its line number and message.
+fn mistake_in(text: Str) -> Text {
+  _ = scene(text) catch e { return "{e.line_number else 0}: {e.message}" }
+  "no mistake"
+}
+
+test "reads settings, and runners in order of their names" {
+  expect scene(sample) == Scene {
+    title: "The hare's last run",
+    runners: [
+      Runner { name: "Fox", start: point(-3.5, 2.0), speed: 2.0, habit: :watch(1, :chase) },
+      Runner { name: "Hare", start: point(0.0, 0.0), speed: 1.0, habit: :head(90.0) },
+      Runner { name: "Oak", start: point(2.0, 0.0), speed: 0.0, habit: :wait },
+    ],
+    reach: 0.5,
+    until: 20.0,
+  }
+}
+
+test "reads a file from Windows" {
+  expect scene("\u{feff}{sample.replace("\n", "\r\n")}") == scene(sample)
+}
+
+test "a place can be a radius and an angle" {
+  expect plane.distance(scene("A: at 2@30 waits").runners[0].start, point(3.0.sqrt(), 1.0)) < 1e-15
+}
+
+test "says what's wrong with the names" {
+  expect mistake_in("# nothing") == "0: there are no runners"
+  expect mistake_in(": at 0,0 waits") == "1: a name has to come before the colon"
+  expect mistake_in("A: at 0,0 waits\n\nA: at 1,0 waits") == "3: there's already a runner named A"
+  expect mistake_in("A: at 0,0 speed 1 chases B") == "1: there's no runner named B"
+  expect mistake_in("A: at 0,0 speed 1 chases A") == "1: A can't be its own target"
+}
+
+test "says what's wrong with the words" {
+  expect mistake_in("A: 0,0") == "1: expected 'at', but found '0,0'"
+  expect mistake_in("A: at 0,0") == "1: expected 'speed' or 'waits', but the line ends"
+  expect mistake_in("A: at 0,0 waits here") == "1: expected the end of the line, but found 'here'"
+  expect mistake_in("A at 0,0 waits").starts_with("1: expected a runner's name with a colon")
+  setting = each("title", "reach", "until")
+  expect mistake_in("{setting} 1\n{setting} 2") == "2: {setting} is given twice"
+}
+
+test "refuses a speed that's out of range" {
+  speed = each("0", "-1", "1e-10", "2e9", "1e999", "nan", "inf", "fast")
+  expect mistake_in("A: at 0,0 speed {speed} heads 0")
+    == "1: expected a speed from 1e-9 to 1e9, but found '{speed}'"
+}
+
+test "refuses a malformed place" {
+  word = each("3", "3,", ",4", "3,4,5", "3@", "2e9,0", "nan,0")
+  expect mistake_in("A: at {word} waits")
+    == "1: expected a place such as 3,4 or 5@90, but found '{word}'"
+}
+
+test "damaged input is read or refused, and never crashes" (position: u16, new_byte: u8?) {
+  var input = copy sample.bytes
+  index = Int(position) % input.size
+  if new_byte is some(byte) { input[index] = byte } else { input.truncate(index) }
+  _ = tasks.isolated(limits: tasks.Limits { cpu: :total(1s) }, () => mistake_in(input.utf8_lossy()))
+}

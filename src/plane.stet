@@ -1,0 +1,36 @@
+// Points in the plane. x runs east and y runs north, as on graph paper.
+import vectors
+
+pub type Point = vectors.Vec2<F64>
+
+pub fn point(x: F64, y: F64) -> Point { vectors.vec2(x, y) }
+
+pub fn distance(from: Point, to: Point) -> F64 { (to - from).length() }
+
+// Returns the unit vector at this angle, counterclockwise from east.
+pub fn direction(degrees: F64) -> Point {
+  radians = degrees.floor_mod(360.0).to_radians()
+  point(radians.cos(), radians.sin())
+}
+
+// A rectangle whose sides are parallel to the axes.
+pub data Bounds { low: Point, high: Point }
+
+// Returns the smallest rectangle that holds all the points.
+pub fn Bounds.around(points: [Point]) -> Bounds {
+  require not points.is_empty()
+
+  var low = points[0], high = points[0]
+  for each_point in points {
+    low = low.min(each_point)
+    high = high.max(each_point)
+  }
+
+  Bounds { low, high }
+}
+
+pub fn Bounds.diagonal(self) -> F64 { distance(@low, @high) }
+
+expect distance(point(1.0, 1.0), point(4.0, 5.0)) == 5.0
+expect distance(direction(-270.0), point(0.0, 1.0)) < 1e-15
+expect Bounds.around([point(3.0, -1.0), point(0.0, 3.0), point(1.0, 1.0)]).diagonal() == 5.0

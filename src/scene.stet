@@ -1,0 +1,32 @@
+// What the teacher asks for: who starts where, how fast they are, and what they try to do.
+import ./plane { Bounds, Point }
+
+// A scene's numbers stay within these, so that their squares and quotients fit in a float.
+pub const smallest = 1e-9
+pub const largest = 1e9
+
+// A runner's position in its scene's list.
+pub type Id = Size
+
+pub type Habit = wait | head(degrees: F64) | watch(target: Id, tactic: Tactic)
+
+// What a runner does about the one that it watches.
+pub type Tactic = | chase
+
+pub data Runner { name: Text, start: Point, speed: F64, habit: Habit }
+
+pub data Scene {
+  title: Text?,
+  runners: List<Runner>,  // in order of their names, so that the order of the lines can't matter
+  reach: F64?,
+  until: F64?,
+}
+
+// Whether a runner with this tactic catches its target on reaching it.
+pub table Tactic.catches(self) -> Bool { :chase => true }
+
+// Returns the distance across the starting places, which sets the scale of every default.
+pub fn Scene.span(self) -> F64 {
+  span = Bounds.around(@runners.map(runner => runner.start)).diagonal()
+  if span < smallest { 1.0 } else { span }  // A single spot has no scale of its own.
+}
