@@ -7,6 +7,14 @@ pub fn point(x: F64, y: F64) -> Point { vectors.vec2(x, y) }
 
 pub fn distance(from: Point, to: Point) -> F64 { (to - from).length() }
 
+// Returns the unit vector from one point to another, or zero if they're the same point.
+pub fn toward(from: Point, to: Point) -> Point {
+  length = distance(from, to)
+
+  // Far below this, the squares in a length underflow, and the result wouldn't be a unit vector.
+  if length < 1e-100 { Point.zero() } else { (to - from) / length }
+}
+
 // Returns the unit vector at this angle, counterclockwise from east.
 pub fn direction(degrees: F64) -> Point {
   radians = degrees.floor_mod(360.0).to_radians()
@@ -32,5 +40,7 @@ pub fn Bounds.around(points: [Point]) -> Bounds {
 pub fn Bounds.diagonal(self) -> F64 { distance(@low, @high) }
 
 expect distance(point(1.0, 1.0), point(4.0, 5.0)) == 5.0
+expect toward(point(1.0, 1.0), point(1.0, -4.0)) == point(0.0, -1.0)
+expect toward(point(0.0, 0.0), point(1e-161, 0.0)) == point(0.0, 0.0)
 expect distance(direction(-270.0), point(0.0, 1.0)) < 1e-15
 expect Bounds.around([point(3.0, -1.0), point(0.0, 3.0), point(1.0, 1.0)]).diagonal() == 5.0

@@ -1,0 +1,41 @@
+import ./parse
+import ./plane { point }
+
+const file = """
+  A: at 0,0 speed 2 chases B
+  B: at 3,4 speed 5 chases C
+  C: at 3,9 speed 1 heads 0
+  D: at 3,0 speed 3 chases A
+  """
+
+// Returns everyone's velocity at their starting place, after the catches in `reached`.
+fn velocities_after(text: Str, reached: [Id?]) -> List<Point> {
+  runners = parse.scene(text).runners
+  var packs = Packs.new(runners.size)
+  _ = packs.settle(reached)
+  Lineup.new(runners, packs).velocities(runners.map(runner => runner.start))
+}
+
+test "a chaser runs straight at its target" {
+  expect velocities_after(file, [none; 4])
+    == [point(1.2, 1.6), point(0.0, 5.0), point(1.0, 0.0), point(-3.0, 0.0)]
+}
+
+test "a pack follows its guide's habit at its slowest speed, and a pursuer switches to it" {
+  expect velocities_after(file, [1, none, none, none])
+    == [point(0.0, 2.0), point(0.0, 2.0), point(1.0, 0.0), point(0.0, 3.0)]
+}
+
+test "a pack that holds its own target rests" {
+  pair = "A: at 0,0 speed 1 chases B\nB: at 1,0 speed 1 chases A"
+  expect velocities_after(pair, [1, none]) == [Point.zero(), Point.zero()]
+}
+
+test "steps shrink with the gap" {
+  runners = parse.scene(file).runners
+  lineup = Lineup.new(runners, Packs.new(4))
+  far = runners.map(runner => runner.start)
+  near = far.map(place => place / 1024.0)
+  expect lineup.longest_step(0, near, lineup.velocities(near), 1e-9)
+    == lineup.longest_step(0, far, lineup.velocities(far), 1e-9) / 1024.0
+}
