@@ -14,3 +14,8 @@ SPEC.md is a short brief, so these were decided here.
 4. Nobody runs faster than their stated speed, alone or in a pack, and nobody jumps at a catch.
 5. Catches happen when and where the mathematics says, and no chaser steps through its target.
 6. The picture shows the chase that was worked out, with every catch in its table.
+
+## Other rules
+- A pack is where its guide is, and the other members keep the offsets that they had when they joined. This only shows with a large `reach`.
+- When packs catch each other in a ring, the new guide is the last of their guides by name.
+- If switching puts a pursuer within reach of its new pack, it catches that pack at the same time, just after the catch that made it switch.

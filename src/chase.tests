@@ -1,0 +1,102 @@
+import math { pi }
+import ./parse
+import ./plane { point }
+
+fn outcome_of(text: Str) -> Outcome { run(parse.scene(text), 1_000_000) }
+
+// Returns the time of a scene's only catch.
+fn catch_time(text: Str) -> F64 {
+  catches = outcome_of(text).catches
+  expect catches.size == 1
+  catches[0].time
+}
+
+test "dogs on a regular polygon all meet in the middle, in one instant" {
+  count = each(2..13)
+  var text = ""
+  for dog in 0..count {
+    text.add("d{dog}: at 10@{360.0 * F64(dog) / F64(count)} speed 2 chases d{(dog + 1) % count}\n")
+  }
+
+  outcome = outcome_of(text)
+  expect outcome.ending == :all_resting
+  expect outcome.phases.size == 2
+  expect outcome.catches.size == count
+  for dog, one in outcome.catches { expect one.caught == [dog] }
+  expect outcome.end_time.is_near(5.0 / (pi / F64(count)).sin(), 1e-3)
+  expect outcome.catches.all(one => one.place.length() < 1e-4)
+}
+
+test "a pirate catches a merchant when Bouguer says" {
+  speed = each(1.1, 1.5, 2.0, 10.0, 1000.0)
+  time =
+    catch_time("Pirate: at 0,0 speed {speed} chases Ship\nShip: at 3,0 speed 1 heads 90\nuntil 99")
+  expect time.is_near(3.0 * speed / (speed * speed - 1.0), 1e-4)
+}
+
+test "at equal speeds the pirate's gap only halves" {
+  ships = "Pirate: at 0,0 speed 1 chases Ship\nShip: at 2,0 speed 1 heads 90\nuntil 1000"
+  expect outcome_of("{ships}\nreach 0.999").catches.is_empty()
+  expect outcome_of("{ships}\nreach 1.001").catches.size == 1
+}
+
+test "a fast target that only grazes the reach is caught, and one just outside it isn't" {
+  post = "Snail: at 0,0 speed 1e-9 chases Dart\nreach 1\nuntil 1"
+  expect outcome_of("{post}\nDart: at -500,0.9999 speed 1000 heads 0").catches.size == 1
+  expect outcome_of("{post}\nDart: at -500,1.0001 speed 1000 heads 0").catches.is_empty()
+}
+
+test "a catch comes at the reach, and not a step later" {
+  expect catch_time("A: at 0,0 speed 1 chases B\nB: at 10,0 speed 2 heads 180\nreach 4")
+    .is_near(2.0, 1e-6)
+}
+
+test "runners who start together are caught at once" {
+  expect catch_time("A: at 1,1 speed 1 chases B\nB: at 1,1 speed 9 heads 0") == 0.0
+}
+
+test "a pursuer switches to the pack, which has slowed to its slowest member" {
+  // B catches C at time 1, at 3,0. Their pack goes on at speed 1, and A is then 20 behind it.
+  outcome = outcome_of("""
+    A: at -20,0 speed 3 chases C
+    B: at 0,0 speed 3 chases C
+    C: at 2,0 speed 1 heads 0
+    """)
+  [first, second] = outcome.catches else panic("there should be two catches")
+  expect (first.catchers, first.caught) == ([1], [2])
+  expect (second.catchers, second.caught) == ([0], [1])
+  expect second.time.is_near(11.0, 1e-4) and distance(second.place, point(13.0, 0.0)) < 1e-4
+  expect outcome.ending == :last_catch
+}
+
+test "two who arrive together share the catch, though their speeds differ" {
+  outcome = outcome_of("""
+    A: at 0.3@17 speed 0.1 chases Post
+    B: at 2.1@200 speed 0.7 chases Post
+    Post: at 0,0 waits
+    """)
+  expect outcome.catches.map(one => (one.catchers, one.caught)) == [([0, 1], [2])]
+}
+
+test "one who arrives a ten-thousandth later catches the pack instead" {
+  outcome = outcome_of("""
+    A: at 1,0 speed 1 chases Post
+    B: at -1.0001,0 speed 1 chases Post
+    Post: at 0,0 waits
+    """)
+  expect outcome.catches.map(one => (one.catchers, one.caught)) == [([0], [2]), ([1], [0])]
+}
+
+test "a chase ends at its time limit, which by default is ten crossings" {
+  slower = "A: at 0,0 speed 2 chases B\nB: at 3,0 speed 5 heads 0"
+  expect (outcome_of(slower).ending, outcome_of(slower).end_time) == (:time_up, 15.0)
+  expect outcome_of("{slower}\nuntil 7").end_time == 7.0
+  expect outcome_of("A: at 0,0 speed 2 chases B\nB: at 1,0 speed 1 heads 0\nuntil 7").end_time
+    == 7.0
+  expect outcome_of("A: at 0,0 waits").ending == :all_resting
+}
+
+test "a chase that can't be followed says so" {
+  expect run(parse.scene("A: at 0,0 speed 1 chases B\nB: at 1,0 waits"), 5).ending == :out_of_steps
+  expect outcome_of("A: at 1e9,0 speed 1 chases B\nB: at 1e9,1 waits").ending == :too_fine
+}
