@@ -32,6 +32,8 @@ pub type Ending = all_resting | last_catch | time_up | out_of_steps | too_fine
 
 pub data Outcome { phases: List<Phase>, catches: List<Catch>, ending: Ending, end_time: F64 }
 
+pub fn Outcome.last_phase(self) -> read Phase { @phases[@phases.size - 1] }
+
 type Chase {
   runners: List<Runner>,
   reach: F64,
@@ -79,11 +81,8 @@ fn Chase.proceed(edit self, max_steps: Int) -> Ending? {
     return none
   }
 
-  courses = @phase.lineup.courses
-  if courses.all(course => course.habit is :wait) { return :all_resting }
-  if @ends_at_last_catch
-      and not @catches.is_empty()
-      and courses.all(course => course.prey() is none) {
+  if @phase.lineup.courses.all(course => course.habit is :wait) { return :all_resting }
+  if @ends_at_last_catch and not @catches.is_empty() and not @phase.lineup.has_hunter() {
     return :last_catch
   }
 

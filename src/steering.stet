@@ -53,6 +53,9 @@ pub fn Course.prey(self) -> Id? {
   if @habit is :watch(target, tactic) and tactic.catches() { target } else { none }
 }
 
+// Whether any pack is still trying to catch another.
+pub fn Lineup.has_hunter(self) -> Bool { @courses.any(course => course.prey() is not none) }
+
 // Returns each runner's velocity, if they stood at these places.
 pub fn Lineup.velocities(self, places: [Point]) -> List<Point> {
   var velocities = List.filled(places.size, Point.zero())

@@ -1,0 +1,111 @@
+// Puts a chase into words.
+import unicode
+import ./chase { Catch, Outcome }
+import ./numbers { short }
+import ./plane { Point }
+import ./scene { Id, Scene }
+import ./steering { Lineup }
+
+// A row of the table of catches. `then` says who follows whom afterward. If several catches in one
+// instant make one pack, only the last of them has it.
+pub data Row { time: Text, place: Text, caught: Text, catchers: Text, then: Text }
+
+pub fn rows(scene: Scene, outcome: Outcome) -> List<Row> {
+  var rows = List<Row>()
+  for index, this_catch in outcome.catches {
+    before = outcome.phases[this_catch.phase].lineup
+    after = outcome.phases[this_catch.phase + 1].lineup
+    guide = after.packs.guides[this_catch.prey]
+    is_last_for_pack = not outcome.catches[index + 1..].any(later => {
+      later.phase == this_catch.phase and after.packs.guides[later.prey] == guide
+    })
+
+    rows.push(Row {
+      time: short(this_catch.time),
+      place: place_text(scene, this_catch.place),
+      caught: caught_text(scene, before, this_catch),
+      catchers: this_catch.catchers.map(catcher => pack_name(scene, before, catcher)).join(", "),
+      then: if is_last_for_pack { aftermath(scene, after, guide) } else { "" },
+    })
+  }
+
+  rows
+}
+
+// Returns the table of catches as plain text, and how the chase ended.
+pub fn text(scene: Scene, outcome: Outcome) -> Text {
+  var cells: List<List<Text>> = [["#", "Time", "Place", "Caught", "By", "Then"]]
+  for index, row in rows(scene, outcome) {
+    cells.push(["{index + 1}", row.time, row.place, row.caught, row.catchers, row.then])
+  }
+
+  catches = if outcome.catches.is_empty() {
+    "Nobody is caught.\n"
+  } else {
+    unicode.format_table(cells, [:right])
+  }
+
+  "{catches}{ending(outcome)}\n"
+}
+
+pub fn ending(outcome: Outcome) -> Text {
+  time = short(outcome.end_time)
+  hunt_goes_on = outcome.last_phase().lineup.has_hunter()
+  match outcome.ending {
+    :all_resting => "Everyone is at rest at time {time}."
+    :last_catch => "Nobody is left to catch at time {time}."
+    :time_up if hunt_goes_on =>
+      "The chase is still on at time {time}. Set a later 'until' to see more."
+    :time_up => "Time is up at {time}."
+    :out_of_steps =>
+      "Unfinished: the steps ran out at time {time}. Raise --max-steps, or set a larger 'reach'."
+    :too_fine =>
+      "Unfinished: at time {time}, a gap is too small for the arithmetic. Set a larger 'reach'."
+  }
+}
+
+// Says what a runner's pack is doing, as in "chases Bo at speed 2".
+pub fn activity(scene: Scene, lineup: Lineup, id: Id) -> Text {
+  course = lineup.courses[id]
+  at_speed = "at speed {short(course.speed)}"
+  match course.habit {
+    :wait => "rests"
+    :head(degrees) => "heads {short(degrees)}° {at_speed}"
+    :watch(target, tactic) => {
+      name = pack_name(scene, lineup, target)
+      match tactic {
+        :chase => "chases {name} {at_speed}"
+      }
+    }
+  }
+}
+
+// Says what a new pack does, and who is now watching it.
+fn aftermath(scene: Scene, lineup: Lineup, guide: Id) -> Text {
+  size = lineup.packs.members(guide).size
+  var text = "{pack_name(scene, lineup, guide)} of {size} {activity(scene, lineup, guide)}"
+  for other in lineup.guides {
+    if lineup.courses[other].habit is :watch(target, _) and target == guide {
+      text.add("; {pack_name(scene, lineup, other)} now {activity(scene, lineup, other)}")
+    }
+  }
+
+  text
+}
+
+fn caught_text(scene: Scene, before: Lineup, this_catch: Catch) -> Text {
+  names = this_catch.caught.map(id => scene.runners[id].name).join(", ")
+  if before.packs.members(this_catch.prey).size == 1 { return names }
+  pack = pack_name(scene, before, this_catch.prey)
+  if names.is_empty() { "nobody new in {pack}" } else { "{names} in {pack}" }
+}
+
+fn pack_name(scene: Scene, lineup: Lineup, guide: Id) -> Text {
+  name = scene.runners[guide].name
+  if lineup.packs.members(guide).size == 1 { name } else { "{name}'s pack" }
+}
+
+fn place_text(scene: Scene, place: Point) -> Text {
+  places = numbers.places_for(scene.span(), 4)
+  "({numbers.rounded(place.x, places)}, {numbers.rounded(place.y, places)})"
+}
