@@ -100,3 +100,37 @@ test "a chase that can't be followed says so" {
   expect run(parse.scene("A: at 0,0 speed 1 chases B\nB: at 1,0 waits"), 5).ending == :out_of_steps
   expect outcome_of("A: at 1e9,0 speed 1 chases B\nB: at 1e9,1 waits").ending == :too_fine
 }
+
+// Returns where everyone is when the chase ends.
+fn final_places(text: Str) -> List<Point> {
+  var chase = Chase.new(parse.scene(text))
+  while chase.proceed(1_000_000) is none {}
+  chase.field.places
+}
+
+test "a faster fox runs down a fleeing hare, and they rest" {
+  outcome = outcome_of("Fox: at 0,0 speed 3 chases Hare\nHare: at 3,4 speed 2 flees Fox")
+  expect outcome.ending == :all_resting and outcome.end_time.is_near(5.0, 1e-5)
+  expect distance(outcome.catches[0].place, point(9.0, 12.0)) < 1e-5
+}
+
+test "one who flees catches nobody, even if it's run over" {
+  outcome = outcome_of("Bus: at 0,0 speed 3 heads 0\nHare: at 1,0 speed 1 flees Bus")
+  expect outcome.catches.is_empty() and outcome.ending == :time_up
+}
+
+test "a circler goes either way round, and stays on its circle for many laps" {
+  (word, y) = each(("", 3.0), ("clockwise", -1.0))
+  places = final_places("Duck: at 3,1 speed 2 circles 1,1 {word}\nuntil {100.25 * 2.0 * pi}")
+  expect distance(places[0], point(1.0, y)) < 1e-3
+}
+
+test "a slower dog settles onto a smaller circle than the duck's" {
+  places = final_places("""
+    Dog: at 0,0 speed 0.6 chases Duck
+    Duck: at 5,0 speed 1 circles 0,0
+    until 500
+    """)
+  expect places[0].length().is_near(3.0, 1e-4)
+  expect distance(places[0], places[1]).is_near(4.0, 1e-4)
+}

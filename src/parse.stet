@@ -28,7 +28,22 @@ pub fn scene(text: Str) -> Scene {
   }
 
   scene.runners.sort_by(runner => runner.name[..])
+  for runner in scene.runners { check_start(runner, scene.runners) }
   scene
+}
+
+// Refuses a start from which a habit gives no direction to run in.
+fn check_start(runner: Runner, runners: [Runner]) {
+  (spot, what) = match runner.habit {
+    :circle(center, _) => (center, "the center of its circle")
+    :watch(target, tactic) if not tactic.catches() => (runners[target].start, "its target")
+    else => return
+  }
+
+  if plane.distance(runner.start, spot) < smallest {
+    message = "{runner.name} starts right on {what}, and can't tell which way to run"
+    fail Mistake { line_number: none, message }
+  }
 }
 
 // Leaves out blank lines and comments. A comment begins at a word that starts with #.
@@ -94,9 +109,11 @@ fn Line.runner(edit self, name: Str, ids: Map<Text, Id>) -> Runner {
 
 fn Line.habit(edit self, ids: Map<Text, Id>) -> Habit {
   if @accept("chases") { return :watch(@target(ids), :chase) }
+  if @accept("flees") { return :watch(@target(ids), :flee) }
+  if @accept("circles") { return :circle(@place(), @accept("clockwise")) }
   if @accept("heads") { return :head(@value("an angle in degrees", number)) }
   if @accept("waits") { return :wait }
-  fail @expected("chases, heads or waits")
+  fail @expected("chases, flees, circles, heads or waits")
 }
 
 fn Line.target(edit self, ids: Map<Text, Id>) -> Id {

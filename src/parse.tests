@@ -73,3 +73,10 @@ test "damaged input is read or refused, and never crashes" (position: u16, new_b
   if new_byte is some(byte) { input[index] = byte } else { input.truncate(index) }
   _ = tasks.isolated(limits: tasks.Limits { cpu: :total(1s) }, () => mistake_in(input.utf8_lossy()))
 }
+
+test "refuses a start that leaves no direction to run in" {
+  expect mistake_in("A: at 1,2 speed 1 circles 1,2")
+    == "0: A starts right on the center of its circle, and can't tell which way to run"
+  expect mistake_in("A: at 1,2 speed 1 flees B\nB: at 1,2 waits")
+    == "0: A starts right on its target, and can't tell which way to run"
+}

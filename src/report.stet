@@ -71,10 +71,13 @@ pub fn activity(scene: Scene, lineup: Lineup, id: Id) -> Text {
   match course.habit {
     :wait => "rests"
     :head(degrees) => "heads {short(degrees)}° {at_speed}"
+    :circle(center, is_clockwise) =>
+      "circles {place_text(scene, center)} {if is_clockwise { "clockwise " } else { "" }}{at_speed}"
     :watch(target, tactic) => {
       name = pack_name(scene, lineup, target)
       match tactic {
         :chase => "chases {name} {at_speed}"
+        :flee => "flees {name} {at_speed}"
       }
     }
   }

@@ -8,10 +8,14 @@ pub const largest = 1e9
 // A runner's position in its scene's list.
 pub type Id = Size
 
-pub type Habit = wait | head(degrees: F64) | watch(target: Id, tactic: Tactic)
+pub type Habit =
+  | wait
+  | head(degrees: F64)
+  | circle(center: Point, is_clockwise: Bool)
+  | watch(target: Id, tactic: Tactic)
 
 // What a runner does about the one that it watches.
-pub type Tactic = | chase
+pub type Tactic = chase | flee
 
 pub data Runner { name: Text, start: Point, speed: F64, habit: Habit }
 
@@ -23,10 +27,24 @@ pub data Scene {
 }
 
 // Whether a runner with this tactic catches its target on reaching it.
-pub table Tactic.catches(self) -> Bool { :chase => true }
+pub table Tactic.catches(self) -> Bool {
+  :chase => true
+  :flee  => false
+}
 
-// Returns the distance across the starting places, which sets the scale of every default.
+// Returns the distance across the starting places and any circles, which sets the scale of every
+// default.
 pub fn Scene.span(self) -> F64 {
-  span = Bounds.around(@runners.map(runner => runner.start)).diagonal()
+  var points = List<Point>()
+  for runner in @runners {
+    points.push(runner.start)
+    if runner.habit is :circle(center, _) {
+      radius = plane.distance(runner.start, center)
+      corner = plane.point(radius, radius)
+      points.extend([center - corner, center + corner])
+    }
+  }
+
+  span = Bounds.around(points).diagonal()
   if span < smallest { 1.0 } else { span }  // A single spot has no scale of its own.
 }

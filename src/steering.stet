@@ -71,7 +71,10 @@ fn Course.velocity(self, place: Point, places: [Point]) -> Point {
   match @habit {
     :wait => Point.zero()
     :head(degrees) => plane.direction(degrees) * @speed
+    :circle(center, is_clockwise) => plane.toward(center, place).perpendicular()
+      * if is_clockwise { -@speed } else { @speed }
     :watch(target, :chase) => plane.toward(place, places[target]) * @speed
+    :watch(target, :flee) => plane.toward(places[target], place) * @speed
   }
 }
 
@@ -87,6 +90,7 @@ pub fn Lineup.longest_step(
   course = @courses[guide]
   match course.habit {
     :wait | :head(_) => F64.infinity()
+    :circle(center, _) => step_fraction * distance(center, places[guide]) / course.speed
     :watch(target, _) => {
       gap = max(distance(places[guide], places[target]), least_gap)
 
