@@ -19,3 +19,5 @@ SPEC.md is a short brief, so these were decided here.
 - A pack is where its guide is, and the other members keep the offsets that they had when they joined. This only shows with a large `reach`.
 - When packs catch each other in a ring, the new guide is the last of their guides by name.
 - If switching puts a pursuer within reach of its new pack, it catches that pack at the same time, just after the catch that made it switch.
+- A runner that's too slow to cut off its target still keeps the line of sight as steady as it can, and so may run sideways.
+- When runners in a ring all steer by each other's motion, each supposes that its target runs straight at its own prey, or stands still if it has none.

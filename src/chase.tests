@@ -134,3 +134,26 @@ test "a slower dog settles onto a smaller circle than the duck's" {
   expect places[0].length().is_near(3.0, 1e-4)
   expect distance(places[0], places[1]).is_near(4.0, 1e-4)
 }
+
+test "cutting off is quickest, and aiming ahead falls between that and a plain chase" {
+  ship = "Ship: at 4,0 speed 3 heads 90\nPirate: at 0,0 speed 5"
+  expect catch_time("{ship} cuts off Ship").is_near(1.0, 1e-6)
+  expect catch_time("{ship} chases Ship aiming 100 ahead").is_near(1.0, 1e-6)
+  expect 1.01 < catch_time("{ship} chases Ship aiming 0.3 ahead") < 1.24
+  expect catch_time("{ship} chases Ship").is_near(1.25, 1e-5)
+}
+
+test "a slower runner can cut off one that's coming past" {
+  time = catch_time("Guard: at 0,3 speed 3 cuts off Cart\nCart: at -5,3 speed 5 heads -30")
+  expect time.is_near((25.0 * 3.0.sqrt() / 2.0 - 5.0 * 2.75.sqrt()) / 16.0, 1e-5)
+}
+
+test "four dogs who all aim ahead still meet in one instant" {
+  outcome = outcome_of("""
+    A: at 5@0 speed 1 chases B aiming 1 ahead
+    B: at 5@90 speed 1 chases C aiming 1 ahead
+    C: at 5@180 speed 1 chases D aiming 1 ahead
+    D: at 5@270 speed 1 chases A aiming 1 ahead
+    """)
+  expect outcome.phases.size == 2 and outcome.catches.size == 4
+}

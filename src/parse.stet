@@ -1,6 +1,6 @@
 // Reads a scene, which has a runner or a setting on each line. README.md describes the lines.
 import ./plane { Point, point }
-import ./scene { Habit, Id, Runner, Scene, largest, smallest }
+import ./scene { Habit, Id, Runner, Scene, Tactic, largest, smallest }
 
 // line_number is none if the fault is in the scene as a whole.
 pub data Mistake { line_number: Int?, message: Text }
@@ -108,12 +108,24 @@ fn Line.runner(edit self, name: Str, ids: Map<Text, Id>) -> Runner {
 }
 
 fn Line.habit(edit self, ids: Map<Text, Id>) -> Habit {
-  if @accept("chases") { return :watch(@target(ids), :chase) }
+  if @accept("chases") { return :watch(@target(ids), @chasing_tactic()) }
+  if @accept("cuts") {
+    @keyword("off")
+    return :watch(@target(ids), :cut_off)
+  }
+
   if @accept("flees") { return :watch(@target(ids), :flee) }
   if @accept("circles") { return :circle(@place(), @accept("clockwise")) }
   if @accept("heads") { return :head(@value("an angle in degrees", number)) }
   if @accept("waits") { return :wait }
-  fail @expected("chases, flees, circles, heads or waits")
+  fail @expected("chases, cuts off, flees, circles, heads or waits")
+}
+
+fn Line.chasing_tactic(edit self) -> Tactic {
+  if not @accept("aiming") { return :chase }
+  lead = @positive("a time")
+  @keyword("ahead")
+  :aim_ahead(lead)
 }
 
 fn Line.target(edit self, ids: Map<Text, Id>) -> Id {

@@ -77,6 +77,8 @@ pub fn activity(scene: Scene, lineup: Lineup, id: Id) -> Text {
       name = pack_name(scene, lineup, target)
       match tactic {
         :chase => "chases {name} {at_speed}"
+        :aim_ahead(lead) => "chases {name} {at_speed}, aiming {short(lead)} ahead"
+        :cut_off => "cuts off {name} {at_speed}"
         :flee => "flees {name} {at_speed}"
       }
     }

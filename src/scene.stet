@@ -15,7 +15,11 @@ pub type Habit =
   | watch(target: Id, tactic: Tactic)
 
 // What a runner does about the one that it watches.
-pub type Tactic = chase | flee
+pub type Tactic =
+  | chase                 // Run straight at it.
+  | aim_ahead(lead: F64)  // Run at where it will be after this much time.
+  | cut_off               // Run to meet it.
+  | flee                  // Run straight away from it.
 
 pub data Runner { name: Text, start: Point, speed: F64, habit: Habit }
 
@@ -28,8 +32,14 @@ pub data Scene {
 
 // Whether a runner with this tactic catches its target on reaching it.
 pub table Tactic.catches(self) -> Bool {
-  :chase => true
-  :flee  => false
+  :chase or :aim_ahead(_) or :cut_off => true
+  :flee                               => false
+}
+
+// Whether this tactic takes account of how the target is moving, and not just where it is.
+pub table Tactic.anticipates(self) -> Bool {
+  :aim_ahead(_) or :cut_off => true
+  :chase or :flee           => false
 }
 
 // Returns the distance across the starting places and any circles, which sets the scale of every

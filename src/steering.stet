@@ -2,6 +2,7 @@
 import ./packs { Packs }
 import ./plane { Point, distance }
 import ./scene { Habit, Id, Runner }
+import ./tactics
 
 // A step changes a gap or a heading by at most about this fraction, so steps shrink with the gaps.
 const step_fraction = 0.04
@@ -14,6 +15,11 @@ pub type Lineup {
   pub readonly packs: Packs,
   pub readonly courses: List<Course>,  // for each runner, the course of its pack
   pub readonly guides: List<Id>,       // one for each pack
+
+  // The guides again, in the order that they're steered. The first are in rings where each
+  // anticipates the next. Each of the others comes after the one that it anticipates.
+  ring_guides: List<Id>,
+  other_guides: List<Id>,
 }
 
 pub fn Lineup.new(runners: [Runner], packs: Packs) -> Lineup {
@@ -27,7 +33,26 @@ pub fn Lineup.new(runners: [Runner], packs: Packs) -> Lineup {
     Course { speed: speeds[packs.guides[id]], habit: pack_habit(runners, packs, id) }
   })
 
-  Lineup { packs, courses, guides }
+  (ring_guides, other_guides) = steering_order(guides, courses)
+  Lineup { packs, courses, guides, ring_guides, other_guides }
+}
+
+// Peels off the packs that nobody anticipates, until only rings are left.
+fn steering_order(guides: [Id], courses: [Course]) -> (List<Id>, List<Id>) {
+  var dependents = List.filled(courses.size, 0)
+  for guide in guides {
+    if courses[guide].anticipated() is some(target) { dependents[target] += 1 }
+  }
+
+  var ready = guides.filter(guide => dependents[guide] == 0), peeled = List<Id>()
+  while ready.pop() is some(guide) {
+    peeled.push(guide)
+    target = courses[guide].anticipated() else continue
+    dependents[target] -= 1
+    if dependents[target] == 0 { ready.push(target) }
+  }
+
+  (guides.filter(guide => dependents[guide] > 0), peeled.reversed())
 }
 
 // Returns the habit that this runner's pack follows.
@@ -53,29 +78,47 @@ pub fn Course.prey(self) -> Id? {
   if @habit is :watch(target, tactic) and tactic.catches() { target } else { none }
 }
 
+// Returns the guide of the pack whose velocity this one steers by.
+fn Course.anticipated(self) -> Id? {
+  if @habit is :watch(target, tactic) and tactic.anticipates() { target } else { none }
+}
+
 // Whether any pack is still trying to catch another.
 pub fn Lineup.has_hunter(self) -> Bool { @courses.any(course => course.prey() is not none) }
 
 // Returns each runner's velocity, if they stood at these places.
 pub fn Lineup.velocities(self, places: [Point]) -> List<Point> {
   var velocities = List.filled(places.size, Point.zero())
-  for guide in @guides {
-    velocities[guide] = @courses[guide].velocity(places[guide], places)
+  for guide in @ring_guides {
+    velocities[guide] = @velocity(guide, places, target => @guess(target, places))
+  }
+
+  for guide in @other_guides {
+    velocity = @velocity(guide, places, target => velocities[target])
+    velocities[guide] = velocity
   }
 
   for id, guide in @packs.guides { velocities[id] = velocities[guide] }
   velocities
 }
 
-fn Course.velocity(self, place: Point, places: [Point]) -> Point {
-  match @habit {
+fn Lineup.velocity(self, guide: Id, places: [Point], velocity_of: fn(Id) -> Point) -> Point {
+  Course { speed, habit } = @courses[guide]
+  match habit {
     :wait => Point.zero()
-    :head(degrees) => plane.direction(degrees) * @speed
-    :circle(center, is_clockwise) => plane.toward(center, place).perpendicular()
-      * if is_clockwise { -@speed } else { @speed }
-    :watch(target, :chase) => plane.toward(place, places[target]) * @speed
-    :watch(target, :flee) => plane.toward(places[target], place) * @speed
+    :head(degrees) => plane.direction(degrees) * speed
+    :circle(center, is_clockwise) => plane.toward(center, places[guide]).perpendicular()
+      * if is_clockwise { -speed } else { speed }
+    :watch(target, tactic) =>
+      tactics.velocity(tactic, speed, places[target] - places[guide], velocity_of(target))
   }
+}
+
+// In a ring, nobody can wait to see what its target does. So each supposes that a target that's out
+// to catch someone runs straight at them, and that any other stands still.
+fn Lineup.guess(self, guide: Id, places: [Point]) -> Point {
+  prey = @courses[guide].prey() else return Point.zero()
+  plane.toward(places[guide], places[prey]) * @courses[guide].speed
 }
 
 // Returns the longest step over which this pack's velocity changes only a little. Gaps count as at

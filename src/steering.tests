@@ -39,3 +39,22 @@ test "steps shrink with the gap" {
   expect lineup.longest_step(0, near, lineup.velocities(near), 1e-9)
     == lineup.longest_step(0, far, lineup.velocities(far), 1e-9) / 1024.0
 }
+
+test "those who cut off a cutter see its true course, whatever their names" {
+  (first, last) = each(("A", "C"), ("C", "A"))
+  velocities = velocities_after(
+    """
+      {first}: at 0,0 speed 5 cuts off B
+      B: at 0,9 speed 5 cuts off {last}
+      {last}: at 0,20 speed 3 heads 0
+      """,
+    [none; 3],
+  )
+  expect velocities[1] == point(3.0, 4.0)
+  expect velocities[if first == "A" { 0 } else { 2 }] == point(3.0, 4.0)
+}
+
+test "two who cut each other off run head on" {
+  pair = "A: at 0,0 speed 1 cuts off B\nB: at 4,0 speed 2 cuts off A"
+  expect velocities_after(pair, [none; 2]) == [point(1.0, 0.0), point(-2.0, 0.0)]
+}

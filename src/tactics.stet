@@ -1,0 +1,29 @@
+// How one runner steers by another.
+import ./plane { Point }
+import ./scene { Tactic }
+
+// Returns the velocity of a runner whose target is at `offset` from it, and moving at `motion`.
+pub fn velocity(tactic: Tactic, speed: F64, offset: Point, motion: Point) -> Point {
+  sight = heading(offset)
+  match tactic {
+    :chase => sight * speed
+    :flee => sight * -speed
+    :cut_off => cutting_off(speed, sight, motion)
+    :aim_ahead(lead) => {
+      // Aiming beyond the point where they could meet would leave the runner in front of its
+      // target for ever.
+      cut = cutting_off(speed, sight, motion)
+      can_meet_in_time = (cut - motion).dot(sight) * lead >= offset.length()
+      if can_meet_in_time { cut } else { heading(offset + motion * lead) * speed }
+    }
+  }
+}
+
+fn heading(offset: Point) -> Point { plane.toward(Point.zero(), offset) }
+
+// Matches the target's speed across the line of sight, as nearly as it can, and closes in with the
+// speed that's left. That's the quickest way to meet a target that keeps its course.
+fn cutting_off(speed: F64, sight: Point, motion: Point) -> Point {
+  across = sight.cross(motion).clamp(-speed, speed)
+  sight.perpendicular() * across + sight * (speed * speed - across * across).sqrt()
+}

@@ -1,0 +1,20 @@
+import ./plane { point }
+
+const east = point(10.0, 0.0)
+
+test "a cutter keeps the line of sight from turning, as far as its speed allows" {
+  expect velocity(:cut_off, 5.0, east, point(1.0, -3.0)) == point(4.0, -3.0)
+  expect velocity(:cut_off, 5.0, east, point(1.0, 8.0)) == point(0.0, 5.0)
+}
+
+test "aiming ahead runs at where the target will be, but not beyond where they'd meet" {
+  expect velocity(:aim_ahead(1.0), 5.0, east, point(-2.0, 6.0)) == point(4.0, 3.0)
+  expect velocity(:aim_ahead(9.0), 5.0, east, point(0.0, 3.0)) == point(4.0, 3.0)
+}
+
+test "no tactic asks for more than the runner's speed" (x: i8, y: i8, u: i8, v: i8) {
+  tactic: Tactic = each(:chase, :flee, :cut_off, :aim_ahead(0.5))
+  speed = each(1e-9, 3.0, 1e9)
+  result = velocity(tactic, speed, point(F64(x), F64(y)), point(F64(u), F64(v)))
+  expect result.length() <= speed * (1.0 + 8.0 * F64.epsilon())
+}
