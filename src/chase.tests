@@ -157,3 +157,33 @@ test "four dogs who all aim ahead still meet in one instant" {
     """)
   expect outcome.phases.size == 2 and outcome.catches.size == 4
 }
+
+test "a follower who keeps its distance draws a tractrix" {
+  places = final_places("""
+    Dog: at 0,2 speed 5 chases Owner keeping 2
+    Owner: at 0,0 speed 1 heads 0
+    until 3
+    """)
+  expect distance(places[0], point(3.0 - 2.0 * 1.5.tanh(), 2.0 / 1.5.cosh())) < 1e-5
+}
+
+test "a follower closes in or backs off, and one who flees only backs off" {
+  (verb, start, end) =
+    each(("chases", 9, 3.0), ("chases", 1, 3.0), ("flees", 9, 9.0), ("flees", 1, 3.0))
+  text = "A: at {start},0 speed 1 {verb} Post keeping 3\nPost: at 0,0 waits\nuntil 50"
+  expect final_places(text)[0].x.is_near(end, 1e-5)
+}
+
+test "two who keep their distance from each other settle at it" {
+  places = final_places("""
+    A: at 0,0 speed 1 chases B keeping 2
+    B: at 10,0 speed 1 chases A keeping 2
+    until 50
+    """)
+  expect places[0].x.is_near(4.0, 1e-5) and places[1].x.is_near(6.0, 1e-5)
+}
+
+test "a follower that's too near to outrun its target still never catches it" {
+  text = "A: at 0,0 speed 1 chases Bus keeping 1\nBus: at 5,0 speed 9 heads 180\nreach 2"
+  expect outcome_of(text).catches.is_empty()
+}

@@ -114,7 +114,7 @@ fn Line.habit(edit self, ids: Map<Text, Id>) -> Habit {
     return :watch(@target(ids), :cut_off)
   }
 
-  if @accept("flees") { return :watch(@target(ids), :flee) }
+  if @accept("flees") { return :watch(@target(ids), @fleeing_tactic()) }
   if @accept("circles") { return :circle(@place(), @accept("clockwise")) }
   if @accept("heads") { return :head(@value("an angle in degrees", number)) }
   if @accept("waits") { return :wait }
@@ -122,10 +122,15 @@ fn Line.habit(edit self, ids: Map<Text, Id>) -> Habit {
 }
 
 fn Line.chasing_tactic(edit self) -> Tactic {
+  if @accept("keeping") { return :follow(@positive("a distance")) }
   if not @accept("aiming") { return :chase }
   lead = @positive("a time")
   @keyword("ahead")
   :aim_ahead(lead)
+}
+
+fn Line.fleeing_tactic(edit self) -> Tactic {
+  if @accept("keeping") { :avoid(@positive("a distance")) } else { :flee }
 }
 
 fn Line.target(edit self, ids: Map<Text, Id>) -> Id {

@@ -80,6 +80,8 @@ pub fn activity(scene: Scene, lineup: Lineup, id: Id) -> Text {
         :aim_ahead(lead) => "chases {name} {at_speed}, aiming {short(lead)} ahead"
         :cut_off => "cuts off {name} {at_speed}"
         :flee => "flees {name} {at_speed}"
+        :follow(gap) => "chases {name} {at_speed}, keeping {short(gap)} away"
+        :avoid(gap) => "flees {name} {at_speed}, keeping {short(gap)} away"
       }
     }
   }

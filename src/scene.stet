@@ -20,6 +20,8 @@ pub type Tactic =
   | aim_ahead(lead: F64)  // Run at where it will be after this much time.
   | cut_off               // Run to meet it.
   | flee                  // Run straight away from it.
+  | follow(gap: F64)      // Close in or back off, to stay this far from it.
+  | avoid(gap: F64)       // Back off to stay this far from it, but never close in.
 
 pub data Runner { name: Text, start: Point, speed: F64, habit: Habit }
 
@@ -33,13 +35,13 @@ pub data Scene {
 // Whether a runner with this tactic catches its target on reaching it.
 pub table Tactic.catches(self) -> Bool {
   :chase or :aim_ahead(_) or :cut_off => true
-  :flee                               => false
+  :flee or :follow(_) or :avoid(_)    => false
 }
 
 // Whether this tactic takes account of how the target is moving, and not just where it is.
 pub table Tactic.anticipates(self) -> Bool {
-  :aim_ahead(_) or :cut_off => true
-  :chase or :flee           => false
+  :aim_ahead(_) or :cut_off or :follow(_) or :avoid(_) => true
+  :chase or :flee                                      => false
 }
 
 // Returns the distance across the starting places and any circles, which sets the scale of every

@@ -134,12 +134,13 @@ pub fn Lineup.longest_step(
   match course.habit {
     :wait | :head(_) => F64.infinity()
     :circle(center, _) => step_fraction * distance(center, places[guide]) / course.speed
-    :watch(target, _) => {
+    :watch(target, tactic) => {
       gap = max(distance(places[guide], places[target]), least_gap)
 
       // Two who run in file hardly move relative to each other, but a step as long as their gap
-      // would make the one behind weave.
-      least_rate = 0.2 * (course.speed + @courses[target].speed)
+      // would make the one behind weave. Easing to a kept distance needs shorter steps still.
+      share = if tactic is :follow(_) | :avoid(_) { 1.0 } else { 0.2 }
+      least_rate = share * (course.speed + @courses[target].speed)
       step_fraction * gap / max((velocities[target] - velocities[guide]).length(), least_rate)
     }
   }

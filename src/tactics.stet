@@ -2,6 +2,10 @@
 import ./plane { Point }
 import ./scene { Tactic }
 
+// One who keeps a distance eases off within this fraction of it. A sudden stop would make it
+// jitter.
+const easing = 0.1
+
 // Returns the velocity of a runner whose target is at `offset` from it, and moving at `motion`.
 pub fn velocity(tactic: Tactic, speed: F64, offset: Point, motion: Point) -> Point {
   sight = heading(offset)
@@ -9,6 +13,8 @@ pub fn velocity(tactic: Tactic, speed: F64, offset: Point, motion: Point) -> Poi
     :chase => sight * speed
     :flee => sight * -speed
     :cut_off => cutting_off(speed, sight, motion)
+    :follow(gap) => sight * approach(gap, speed, offset, motion).clamp(-speed, speed)
+    :avoid(gap) => sight * approach(gap, speed, offset, motion).clamp(-speed, 0.0)
     :aim_ahead(lead) => {
       // Aiming beyond the point where they could meet would leave the runner in front of its
       // target for ever.
@@ -26,4 +32,11 @@ fn heading(offset: Point) -> Point { plane.toward(Point.zero(), offset) }
 fn cutting_off(speed: F64, sight: Point, motion: Point) -> Point {
   across = sight.cross(motion).clamp(-speed, speed)
   sight.perpendicular() * across + sight * (speed * speed - across * across).sqrt()
+}
+
+// Returns the speed toward the target that holds the gap steady, plus a correction if the gap isn't
+// the one that's wanted. Outside the easing, the correction always outweighs the rest.
+fn approach(wanted_gap: F64, speed: F64, offset: Point, motion: Point) -> F64 {
+  error = (offset.length() - wanted_gap) / (easing * wanted_gap)
+  motion.dot(heading(offset)) + error * (speed + motion.length())
 }

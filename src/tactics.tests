@@ -13,7 +13,7 @@ test "aiming ahead runs at where the target will be, but not beyond where they'd
 }
 
 test "no tactic asks for more than the runner's speed" (x: i8, y: i8, u: i8, v: i8) {
-  tactic: Tactic = each(:chase, :flee, :cut_off, :aim_ahead(0.5))
+  tactic: Tactic = each(:chase, :flee, :cut_off, :aim_ahead(0.5), :follow(2.0), :avoid(2.0))
   speed = each(1e-9, 3.0, 1e9)
   result = velocity(tactic, speed, point(F64(x), F64(y)), point(F64(u), F64(v)))
   expect result.length() <= speed * (1.0 + 8.0 * F64.epsilon())
