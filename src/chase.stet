@@ -4,6 +4,7 @@ import ./packs { Packs }
 import ./plane { Point, distance }
 import ./scene { Id, Runner, Scene }
 import ./steering { Lineup }
+import ./trail { Trail, Waypoint }
 
 // The default reach, as a fraction of the scene's span.
 const fine_fraction = 1e-7
@@ -11,6 +12,9 @@ const fine_fraction = 1e-7
 // Catches are in the same instant if they're apart by less than this fraction of the time so far.
 // Otherwise rounding, or the reach, would put in order catches that are really a tie.
 const instant_fraction = 1e-5
+
+// How far a trail may stray from the steps, as a fraction of the span. It's well under a pixel.
+const trail_fraction = 1e-4
 
 // The default time limit is long enough for the slowest runner to cross the span this many times.
 const default_crossings = 10.0
@@ -30,7 +34,13 @@ pub data Phase { start: F64, lineup: Lineup }
 
 pub type Ending = all_resting | last_catch | time_up | out_of_steps | too_fine
 
-pub data Outcome { phases: List<Phase>, catches: List<Catch>, ending: Ending, end_time: F64 }
+pub data Outcome {
+  phases: List<Phase>,
+  catches: List<Catch>,
+  trails: List<Trail>,
+  ending: Ending,
+  end_time: F64,
+}
 
 pub fn Outcome.last_phase(self) -> read Phase { @phases[@phases.size - 1] }
 
@@ -41,6 +51,7 @@ type Chase {
   time_limit: F64,
   ends_at_last_catch: Bool,
   field: Field,
+  trails: List<Trail>,
   phase: Phase,
   past_phases: List<Phase> = [],
   catches: List<Catch> = [],
@@ -57,6 +68,7 @@ pub fn run(scene: Scene, max_steps: Int) -> Outcome {
 fn Chase.new(scene: Scene) -> Chase {
   fine = fine_fraction * scene.span()
   reach = scene.reach else fine
+  tolerance = trail_fraction * scene.span()
   Chase {
     runners: scene.runners,
     reach,
@@ -64,6 +76,9 @@ fn Chase.new(scene: Scene) -> Chase {
     time_limit: scene.until else default_time_limit(scene),
     ends_at_last_catch: scene.until is none,
     field: Field.new(scene.runners),
+    trails: scene.runners.map(
+      runner => Trail.new(Waypoint { time: 0.0, place: runner.start }, tolerance)
+    ),
     phase: Phase { start: 0.0, lineup: Lineup.new(scene.runners, Packs.new(scene.runners.size)) },
   }
 }
@@ -94,6 +109,7 @@ fn Chase.proceed(edit self, max_steps: Int) -> Ending? {
   if until <= @field.time or @has_unresolvable_gap() { return :too_fine }
 
   @field.advance(@runners, @mean_velocities(velocities, until - @field.time), until)
+  for id, place in @field.places { @trails[id].add(Waypoint { time: until, place }) }
   @step_count += 1
   none
 }
@@ -188,5 +204,11 @@ fn Chase.velocities_after(self, velocities: [Point], duration: F64) -> List<Poin
 }
 
 fn Chase.outcome(self, ending: Ending) -> Outcome {
-  Outcome { phases: @past_phases + [@phase], catches: @catches, ending, end_time: @field.time }
+  Outcome {
+    phases: @past_phases + [@phase],
+    catches: @catches,
+    trails: @trails,
+    ending,
+    end_time: @field.time,
+  }
 }

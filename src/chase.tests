@@ -103,9 +103,7 @@ test "a chase that can't be followed says so" {
 
 // Returns where everyone is when the chase ends.
 fn final_places(text: Str) -> List<Point> {
-  var chase = Chase.new(parse.scene(text))
-  while chase.proceed(1_000_000) is none {}
-  chase.field.places
+  outcome_of(text).trails.map(trail => trail.latest().place)
 }
 
 test "a faster fox runs down a fleeing hare, and they rest" {
@@ -186,4 +184,17 @@ test "two who keep their distance from each other settle at it" {
 test "a follower that's too near to outrun its target still never catches it" {
   text = "A: at 0,0 speed 1 chases Bus keeping 1\nBus: at 5,0 speed 9 heads 180\nreach 2"
   expect outcome_of(text).catches.is_empty()
+}
+
+test "each of four dogs leaves a logarithmic spiral" {
+  outcome = outcome_of("""
+    A: at 1@0 speed 1 chases B
+    B: at 1@90 speed 1 chases C
+    C: at 1@180 speed 1 chases D
+    D: at 1@270 speed 1 chases A
+    """)
+  time = F64(each(0..15)) / 10.0
+  radius = 1.0 - time / 2.0.sqrt()
+  on_spiral = plane.direction(-radius.ln().to_degrees()) * radius
+  expect distance(outcome.trails[0].place_at(time), on_spiral) < 1e-3
 }

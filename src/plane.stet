@@ -39,6 +39,14 @@ pub fn Bounds.around(points: [Point]) -> Bounds {
 
 pub fn Bounds.diagonal(self) -> F64 { distance(@low, @high) }
 
+pub fn Bounds.has(self, place: Point) -> Bool {
+  @low.x <= place.x <= @high.x and @low.y <= place.y <= @high.y
+}
+
+pub fn Bounds.overlap(self, other: Bounds) -> Bounds {
+  Bounds { low: @low.max(other.low), high: @high.min(other.high) }
+}
+
 expect distance(point(1.0, 1.0), point(4.0, 5.0)) == 5.0
 expect toward(point(1.0, 1.0), point(1.0, -4.0)) == point(0.0, -1.0)
 expect toward(point(0.0, 0.0), point(1e-161, 0.0)) == point(0.0, 0.0)
