@@ -6,8 +6,16 @@ import ./scene { Id, Runner, Scene }
 import ./steering { Lineup }
 import ./trail { Trail, Waypoint }
 
-// The default reach, as a fraction of the scene's span.
+// The default reach, as a fraction of the scene's span. It's small enough that times come out as
+// they would for points.
 const fine_fraction = 1e-7
+
+// The default reach for a chaser that has all but stopped gaining. At equal speeds, one can stay
+// just behind its target for ever, in steps no longer than the gap.
+const heel_fraction = 1e-4
+
+// A chaser has stalled if it's gaining at less than this fraction of the two runners' speeds.
+const stall_fraction = 1e-3
 
 // Catches are in the same instant if they're apart by less than this fraction of the time so far.
 // Otherwise rounding, or the reach, would put in order catches that are really a tie.
@@ -44,9 +52,12 @@ pub data Outcome {
 
 pub fn Outcome.last_phase(self) -> read Phase { @phases[@phases.size - 1] }
 
+type Pursuit { hunter: Id, prey: Id, gap: F64, closing_speed: F64, reach: F64 }
+
 type Chase {
   runners: List<Runner>,
   reach: F64,
+  stalled_reach: F64,
   slack: F64,  // a distance that's too small to matter
   time_limit: F64,
   ends_at_last_catch: Bool,
@@ -72,6 +83,7 @@ fn Chase.new(scene: Scene) -> Chase {
   Chase {
     runners: scene.runners,
     reach,
+    stalled_reach: scene.reach else (heel_fraction * scene.span()),
     slack: min(reach, fine),
     time_limit: scene.until else default_time_limit(scene),
     ends_at_last_catch: scene.until is none,
@@ -91,22 +103,21 @@ fn default_time_limit(scene: Scene) -> F64 {
 
 // Settles one instant's catches, or else takes one step. Returns the ending if there's no going on.
 fn Chase.proceed(edit self, max_steps: Int) -> Ending? {
-  if @phase.lineup.guides.any(guide => @prey_within(guide, @reach) is not none) {
-    @settle()
+  velocities = @phase.lineup.velocities(@field.places)
+  pursuits = @pursuits(velocities)
+  if pursuits.any(pursuit => pursuit.gap <= pursuit.reach) {
+    @settle(@reached_this_instant(pursuits))
     return none
   }
 
   if @phase.lineup.courses.all(course => course.habit is :wait) { return :all_resting }
-  if @ends_at_last_catch and not @catches.is_empty() and not @phase.lineup.has_hunter() {
-    return :last_catch
-  }
+  if @ends_at_last_catch and not @catches.is_empty() and pursuits.is_empty() { return :last_catch }
 
   if @field.time >= @time_limit { return :time_up }
   if @step_count >= max_steps { return :out_of_steps }
 
-  velocities = @phase.lineup.velocities(@field.places)
-  until = min(@field.time + @step_length(velocities), @time_limit)
-  if until <= @field.time or @has_unresolvable_gap() { return :too_fine }
+  until = min(@field.time + @step_length(velocities, pursuits), @time_limit)
+  if until <= @field.time or pursuits.any(pursuit => @is_unresolvable(pursuit)) { return :too_fine }
 
   @field.advance(@runners, @mean_velocities(velocities, until - @field.time), until)
   for id, place in @field.places { @trails[id].add(Waypoint { time: until, place }) }
@@ -114,43 +125,39 @@ fn Chase.proceed(edit self, max_steps: Int) -> Ending? {
   none
 }
 
-// Returns the pack that this guide's pack is trying to catch, if it's no further off than `range`.
-fn Chase.prey_within(self, guide: Id, range: F64) -> Id? {
-  prey = try @phase.lineup.courses[guide].prey()
-  if distance(@field.places[guide], @field.places[prey]) <= range { prey } else { none }
-}
-
-// Whether a chaser's next steps would be lost in the rounding of its coordinates.
-fn Chase.has_unresolvable_gap(self) -> Bool {
-  @phase.lineup.guides.any(guide => {
-    @prey_within(guide, 1000.0 * F64.epsilon() * @field.places[guide].max_abs_component())
-      is not none
+// Returns how each pack that's out to catch another is getting on.
+fn Chase.pursuits(self, velocities: [Point]) -> List<Pursuit> {
+  courses = @phase.lineup.courses
+  @phase.lineup.guides.filter_map(hunter => {
+    prey = try courses[hunter].prey()
+    (from, to) = (@field.places[hunter], @field.places[prey])
+    closing_speed = (velocities[hunter] - velocities[prey]).dot(plane.toward(from, to))
+    is_stalled = closing_speed < stall_fraction * (courses[hunter].speed + courses[prey].speed)
+    reach = if is_stalled { @stalled_reach } else { @reach }
+    Pursuit { hunter, prey, gap: distance(from, to), closing_speed, reach }
   })
 }
 
+// Whether a chaser's next steps would be lost in the rounding of its coordinates.
+fn Chase.is_unresolvable(self, pursuit: Pursuit) -> Bool {
+  pursuit.gap < 1000.0 * F64.epsilon() * @field.places[pursuit.hunter].max_abs_component()
+}
+
 // Returns, for each guide, the pack that it has reached or will within this instant.
-fn Chase.reached_this_instant(self) -> List<Id?> {
-  velocities = @phase.lineup.velocities(@field.places)
+fn Chase.reached_this_instant(self, pursuits: [Pursuit]) -> List<Id?> {
   instant = instant_fraction * @field.time
   var reached: List<Id?> = List.filled(@runners.size, none)
-  for guide in @phase.lineup.guides {
-    prey = @phase.lineup.courses[guide].prey() else continue
-    about_to_close = max(@closing_speed(guide, prey, velocities), 0.0) * instant
-    reached[guide] = @prey_within(guide, @reach + @slack + about_to_close)
+  for pursuit in pursuits {
+    if pursuit.gap <= pursuit.reach + @slack + max(pursuit.closing_speed, 0.0) * instant {
+      reached[pursuit.hunter] = pursuit.prey
+    }
   }
 
   reached
 }
 
-fn Chase.closing_speed(self, guide: Id, prey: Id, velocities: [Point]) -> F64 {
-  (velocities[guide] - velocities[prey]).dot(
-    plane.toward(@field.places[guide], @field.places[prey])
-  )
-}
-
-fn Chase.settle(edit self) {
+fn Chase.settle(edit self, reached: [Id?]) {
   lineup = @phase.lineup
-  reached = @reached_this_instant()
   var packs = copy lineup.packs
   caught = packs.settle(reached)
   for prey in lineup.guides {
@@ -169,24 +176,21 @@ fn Chase.settle(edit self) {
   @past_phases.push(replace(edit @phase, next))
 }
 
-fn Chase.step_length(self, velocities: [Point]) -> F64 {
+fn Chase.step_length(self, velocities: [Point], pursuits: [Pursuit]) -> F64 {
   var length = F64.infinity()
   for guide in @phase.lineup.guides {
     length = min(length, @phase.lineup.longest_step(guide, @field.places, velocities, @slack))
-    length = min(length, @time_to_near_prey(guide, velocities))
+  }
+
+  // A chaser only goes most of the way to its reach. A few such steps end just inside the reach,
+  // and none can pass through it.
+  for pursuit in pursuits {
+    if pursuit.closing_speed <= 0.0 { continue }
+    length =
+      min(length, (0.75 * (pursuit.gap - pursuit.reach) + @slack / 8.0) / pursuit.closing_speed)
   }
 
   length
-}
-
-// Returns how long this pack takes to get most of the way to its reach. A few such steps end just
-// inside the reach, and none can pass through it.
-fn Chase.time_to_near_prey(self, guide: Id, velocities: [Point]) -> F64 {
-  prey = @phase.lineup.courses[guide].prey() else return F64.infinity()
-  closing_speed = @closing_speed(guide, prey, velocities)
-  if closing_speed <= 0.0 { return F64.infinity() }
-  gap = distance(@field.places[guide], @field.places[prey])
-  (0.75 * (gap - @reach) + @slack / 8.0) / closing_speed
 }
 
 // The classical Runge-Kutta method. Its result is a weighted mean of velocities that each keep to

@@ -40,6 +40,13 @@ test "at equal speeds the pirate's gap only halves" {
   expect outcome_of("{ships}\nreach 1.001").catches.size == 1
 }
 
+test "a dog that's stuck at its target's heels has caught it, unless the scene sets a reach" {
+  // The gap shrinks to 1e-5, and stays there.
+  dogs = "A: at 0,0.02 speed 1 chases B\nB: at 10,0 speed 1 heads 180"
+  expect catch_time(dogs).is_near(5.0, 1e-3)
+  expect outcome_of("{dogs}\nreach 1e-6\nuntil 5.1").catches.is_empty()
+}
+
 test "a fast target that only grazes the reach is caught, and one just outside it isn't" {
   post = "Snail: at 0,0 speed 1e-9 chases Dart\nreach 1\nuntil 1"
   expect outcome_of("{post}\nDart: at -500,0.9999 speed 1000 heads 0").catches.size == 1

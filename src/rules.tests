@@ -158,3 +158,13 @@ test "catch times agree with a slow model" {
     if found is some(one) and expected is some(time) { expect one.time.is_near(time, 0.01) }
   }
 }
+
+test "an untidy ring of equal dogs always ends as one pack" {
+  set_time_limit(120s)
+  var rng = random.new(each(0..40)), text = "until 1000\n"
+  for id in 0..5 {
+    text.add("r{id}: at {10.0 * rng.float()},{10.0 * rng.float()} speed 1 chases r{(id + 1) % 5}\n")
+  }
+
+  expect chase.run(parse.scene(text), 1_000_000).ending == :all_resting
+}
