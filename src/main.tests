@@ -9,7 +9,7 @@ const relay = """
 
 const relay_table = """
   #  Time  Place    Caught         By  Then
-  1  1     (3, 0)   C              B   C's pack of 2 heads 0° at speed 1; A now chases C's pack at speed 3
+  1  1     (3, 0)   C              B   C's pack of 2 heads 0° at speed 1; A switches to it
   2  11    (13, 0)  B in C's pack  A   C's pack of 3 heads 0° at speed 1
   Nobody is left to catch at time 11.
 
@@ -37,8 +37,16 @@ test "a ring's pack is described once, and a latecomer catches nobody new" with 
   with_tool(() => {
     lines = run_command("", input: ring).stdout.lines().map(line => line.words().list().join(" "))
     expect lines[1] == "1 1 (0, 0) A B"
-    expect lines[2] == "2 1 (0, 0) B A B's pack of 2 rests; C now chases B's pack at speed 1"
+    expect lines[2] == "2 1 (0, 0) B A B's pack of 2 rests; C switches to it"
     expect lines[3].ends_with("(0, 0) nobody new in B's pack C B's pack of 3 rests")
+  })
+}
+
+test "a pursuer only switches to a pack once" with scenarios {
+  with_tool(() => {
+    lines = run_command("", input: "{relay}\nD: at -50,0 speed 3 chases B").stdout.lines()
+    expect lines[1].ends_with("C's pack of 2 heads 0° at speed 1; A, D switch to it")
+    expect lines[2].ends_with("C's pack of 3 heads 0° at speed 1")
   })
 }
 

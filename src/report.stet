@@ -25,7 +25,7 @@ pub fn rows(scene: Scene, outcome: Outcome) -> List<Row> {
       place: place_text(scene, this_catch.place),
       caught: caught_text(scene, before, this_catch),
       catchers: this_catch.catchers.map(catcher => pack_name(scene, before, catcher)).join(", "),
-      then: if is_last_for_pack { aftermath(scene, after, guide) } else { "" },
+      then: if is_last_for_pack { aftermath(scene, before, after, guide) } else { "" },
     })
   }
 
@@ -87,14 +87,22 @@ pub fn activity(scene: Scene, lineup: Lineup, id: Id) -> Text {
   }
 }
 
-// Says what a new pack does, and who is now watching it.
-fn aftermath(scene: Scene, lineup: Lineup, guide: Id) -> Text {
-  size = lineup.packs.members(guide).size
-  var text = "{pack_name(scene, lineup, guide)} of {size} {activity(scene, lineup, guide)}"
-  for other in lineup.guides {
-    if lineup.courses[other].habit is :watch(target, _) and target == guide {
-      text.add("; {pack_name(scene, lineup, other)} now {activity(scene, lineup, other)}")
-    }
+// Says what a new pack does, and who has switched to it.
+fn aftermath(scene: Scene, before: Lineup, after: Lineup, guide: Id) -> Text {
+  size = after.packs.members(guide).size
+  var text = "{pack_name(scene, after, guide)} of {size} {activity(scene, after, guide)}"
+  var switchers = List<Text>()
+  for other in after.guides {
+    if after.courses[other].target() != guide { continue }
+    was_after_this_pack =
+      before.courses[other].target() == guide and before.packs.members(guide).size > 1
+    if not was_after_this_pack { switchers.push(pack_name(scene, after, other)) }
+  }
+
+  if not switchers.is_empty() {
+    text.add(
+      "; {switchers.join(", ")} {if switchers.size == 1 { "switches" } else { "switch" }} to it"
+    )
   }
 
   text

@@ -73,6 +73,11 @@ fn pack_habit(runners: [Runner], packs: Packs, id: Id) -> Habit {
   if packs.quarry(id, target) is some(quarry) { :watch(quarry, tactic) } else { :wait }
 }
 
+// Returns the guide of the pack that this one watches.
+pub fn Course.target(self) -> Id? {
+  if @habit is :watch(target, _) { target } else { none }
+}
+
 // Returns the guide of the pack that this one is trying to catch.
 pub fn Course.prey(self) -> Id? {
   if @habit is :watch(target, tactic) and tactic.catches() { target } else { none }
