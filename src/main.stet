@@ -1,4 +1,4 @@
-// chase [SCENE] [-o FILE]
+// chase [SCENE] [-o FILE] [--table]
 //
 // Only this module reads or writes anything.
 import cli
@@ -6,13 +6,15 @@ import io
 import system
 import ./chase
 import ./parse
+import ./picture
 import ./report
 import ./scene { Scene }
 
-// Works out a chase, and lists its catches. With no SCENE, it reads standard input.
+// Works out a chase, and draws it as an SVG. With no SCENE, it reads standard input.
 data Options {
   scene: cli.File?,
   out: cli.File?,                     // save to this file, and don't print
+  table: Bool,                        // write the table of catches as text, in place of the picture
   max_steps: StepCount = 10_000_000,  // give up on the chase after this many steps
 }
 
@@ -54,9 +56,8 @@ fn save(options: Options, output: Str) {
 fn run(options: Options) {
   scene = read_scene(options.scene)
   outcome = chase.run(scene, options.max_steps)
-  save(options, report.text(scene, outcome)) catch io.Error(e) {
-    fail Failure { code: bad_file, message: "{e}" }
-  }
+  output = if options.table { report.text(scene, outcome) } else { picture.draw(scene, outcome) }
+  save(options, output) catch io.Error(e) { fail Failure { code: bad_file, message: "{e}" } }
 
   if outcome.ending is :out_of_steps | :too_fine {
     fail Failure { code: unfinished, message: report.ending(outcome) }

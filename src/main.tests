@@ -25,17 +25,27 @@ fn refusal(exit_code: u8, message: Str) -> CommandResult {
 
 test "lists the catches of a scene from a file or standard input" with scenarios {
   with_tool(() => {
-    expect run_command("relay") == CommandResult { stdout: relay_table }
-    expect run_command("", input: relay) == CommandResult { stdout: relay_table }
-    expect run_command("relay -o out") == CommandResult {}
+    expect run_command("relay --table") == CommandResult { stdout: relay_table }
+    expect run_command("--table", input: relay) == CommandResult { stdout: relay_table }
+    expect run_command("relay --table -o out") == CommandResult {}
     expect read_file("out") == relay_table
+  })
+}
+
+test "draws a picture, in which a title is only text" with scenarios {
+  with_tool(() => {
+    drawing = run_command("", input: "title <b> & co\n{relay}")
+    expect drawing.exit_code == 0 and drawing.stdout.starts_with("<svg ")
+    expect drawing.stdout.contains("<title>&lt;b&gt; &amp; co</title>")
+    expect drawing.stdout.count("<polyline") == 3
   })
 }
 
 test "a ring's pack is described once, and a latecomer catches nobody new" with scenarios {
   ring = "A: at -1,0 speed 1 chases B\nB: at 1,0 speed 1 chases A\nC: at 0,5 speed 1 chases A"
   with_tool(() => {
-    lines = run_command("", input: ring).stdout.lines().map(line => line.words().list().join(" "))
+    lines =
+      run_command("--table", input: ring).stdout.lines().map(line => line.words().list().join(" "))
     expect lines[1] == "1 1 (0, 0) A B"
     expect lines[2] == "2 1 (0, 0) B A B's pack of 2 rests; C switches to it"
     expect lines[3].ends_with("(0, 0) nobody new in B's pack C B's pack of 3 rests")
@@ -44,7 +54,7 @@ test "a ring's pack is described once, and a latecomer catches nobody new" with 
 
 test "a pursuer only switches to a pack once" with scenarios {
   with_tool(() => {
-    lines = run_command("", input: "{relay}\nD: at -50,0 speed 3 chases B").stdout.lines()
+    lines = run_command("--table", input: "{relay}\nD: at -50,0 speed 3 chases B").stdout.lines()
     expect lines[1].ends_with("C's pack of 2 heads 0° at speed 1; A, D switch to it")
     expect lines[2].ends_with("C's pack of 3 heads 0° at speed 1")
   })
@@ -52,7 +62,7 @@ test "a pursuer only switches to a pack once" with scenarios {
 
 test "says when a chase was cut short by the clock" with scenarios {
   with_tool(() => {
-    expect run_command("", input: "{relay}\nuntil 0.5").stdout
+    expect run_command("--table", input: "{relay}\nuntil 0.5").stdout
       == "Nobody is caught.\nThe chase is still on at time 0.5. Set a later 'until' to see more.\n"
   })
 }
@@ -72,7 +82,7 @@ test "each failure has its message and exit code" with scenarios {
 
 test "an unfinished chase is written as far as it got, and fails" with scenarios {
   with_tool(() => {
-    unfinished_run = run_command("relay --max-steps 3")
+    unfinished_run = run_command("relay --table --max-steps 3")
     expect unfinished_run.exit_code == 3
     expect unfinished_run.stdout.contains("Unfinished: the steps ran out")
     expect unfinished_run.stderr.starts_with("chase: Unfinished: the steps ran out")

@@ -39,6 +39,8 @@ pub fn Bounds.around(points: [Point]) -> Bounds {
 
 pub fn Bounds.diagonal(self) -> F64 { distance(@low, @high) }
 
+pub fn Bounds.center(self) -> Point { (@low + @high) / 2.0 }
+
 pub fn Bounds.has(self, place: Point) -> Bool {
   @low.x <= place.x <= @high.x and @low.y <= place.y <= @high.y
 }
