@@ -1,4 +1,4 @@
-// chase [SCENE] [-o FILE] [--table]
+// chase [SCENE] [-o FILE] [--seconds N] [--still] [--table]
 //
 // Only this module reads or writes anything.
 import cli
@@ -10,18 +10,21 @@ import ./picture
 import ./report
 import ./scene { Scene }
 
-// Works out a chase, and draws it as an SVG. With no SCENE, it reads standard input.
+// Works out a chase, and draws it as an animated SVG. With no SCENE, it reads standard input.
 data Options {
   scene: cli.File?,
   out: cli.File?,                     // save to this file, and don't print
+  seconds: Seconds = 12.0,            // how long the chase takes to play
+  still: Bool,                        // draw only the finished chase, for printing
   table: Bool,                        // write the table of catches as text, in place of the picture
   max_steps: StepCount = 10_000_000,  // give up on the chase after this many steps
 }
 
 Options is cli.Cli {
-  scene as "SCENE", out as "-o --out FILE", max_steps as "--max-steps N"
+  scene as "SCENE", out as "-o --out FILE", seconds as "--seconds N", max_steps as "--max-steps N"
 }
 
+type Seconds = F64 where 1e-3 <= it <= 1e9, "has to be from 0.001 to 1e9"
 type StepCount = Int where it >= 1
 
 // Why the command ends with an exit code other than 0.
@@ -56,7 +59,13 @@ fn save(options: Options, output: Str) {
 fn run(options: Options) {
   scene = read_scene(options.scene)
   outcome = chase.run(scene, options.max_steps)
-  output = if options.table { report.text(scene, outcome) } else { picture.draw(scene, outcome) }
+  seconds: F64? = if options.still { none } else { options.seconds }
+  output = if options.table {
+    report.text(scene, outcome)
+  } else {
+    picture.draw(scene, outcome, seconds)
+  }
+
   save(options, output) catch io.Error(e) { fail Failure { code: bad_file, message: "{e}" } }
 
   if outcome.ending is :out_of_steps | :too_fine {

@@ -41,6 +41,15 @@ test "draws a picture, in which a title is only text" with scenarios {
   })
 }
 
+test "plays for as long as it's told to, or not at all" with scenarios {
+  with_tool(() => {
+    expect run_command("relay").stdout.contains("dur=\"15s\"")
+    expect run_command("relay --seconds 2.5").stdout.contains("dur=\"5.5s\"")
+    expect not run_command("relay --still").stdout.contains("<animate")
+    expect run_command("relay --seconds 0").exit_code == 2
+  })
+}
+
 test "a ring's pack is described once, and a latecomer catches nobody new" with scenarios {
   ring = "A: at -1,0 speed 1 chases B\nB: at 1,0 speed 1 chases A\nC: at 0,5 speed 1 chases A"
   with_tool(() => {

@@ -2,6 +2,7 @@
 import markup
 import unicode/wrapping
 import ./chase { Outcome }
+import ./film { Film }
 import ./plane { Point, point }
 import ./report
 import ./scene { Scene }
@@ -22,7 +23,7 @@ pub type Panel {
   pub readonly parts: List<Html> = [],
 }
 
-pub fn draw(scene: Scene, outcome: Outcome, corner: Point) -> Panel {
+pub fn draw(scene: Scene, outcome: Outcome, corner: Point, film: Film) -> Panel {
   rows = report.rows(scene, outcome)
   var table: List<List<Text>> = [["#", "Time", "Place", "Caught", "By"]]
   for index, row in rows {
@@ -42,7 +43,11 @@ pub fn draw(scene: Scene, outcome: Outcome, corner: Point) -> Panel {
   } else {
     header = panel.cells(table[0], widths)
     panel.parts.push("<g font-weight=\"bold\">{header}</g>\n")
-    for index, row in rows { panel.catch_row(table[index + 1], widths, row.then) }
+    for index, row in rows {
+      lighting = film.appear(outcome.catches[index].time, opacity_before: 0.25)
+      panel.catch_row(table[index + 1], widths, row.then, lighting)
+    }
+
     panel.rule()
   }
 
@@ -80,13 +85,13 @@ fn Panel.runners(edit self, scene: Scene, outcome: Outcome, name_width: F64) {
   }
 }
 
-fn Panel.catch_row(edit self, cells: [Text], widths: [F64], then: Str) {
+fn Panel.catch_row(edit self, cells: [Text], widths: [F64], then: Str, animation: Html) {
   @rule()
   first_line = @cells(cells, widths)
   indent = widths[0] + column_gap
   aftermath = @paragraph(then, indent, @width - indent)
   @parts.push("""
-    <g class="catch">{first_line}<g fill="{svg.faint_ink}">{aftermath}</g></g>
+    <g class="catch">{animation}{first_line}<g fill="{svg.faint_ink}">{aftermath}</g></g>
 
     """)
 }

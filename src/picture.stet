@@ -1,6 +1,7 @@
 // Lays out the whole picture, as an SVG file.
 import markup
 import ./chase { Outcome }
+import ./film { Film }
 import ./panel
 import ./plane { point }
 import ./plot
@@ -10,10 +11,12 @@ import ./view { frame }
 
 const margin = 36.0
 
-pub fn draw(scene: Scene, outcome: Outcome) -> Text {
+// The chase plays for `seconds`. If that's none, the picture just shows how it ended.
+pub fn draw(scene: Scene, outcome: Outcome, seconds: F64?) -> Text {
+  film = Film.new(outcome.end_time, seconds)
   title = scene.title else "Curves of the chase"
   panel_left = frame.high.x + margin
-  words = panel.draw(scene, outcome, point(panel_left, frame.low.y))
+  words = panel.draw(scene, outcome, point(panel_left, frame.low.y), film)
   title_right = frame.low.x + 2.0 * svg.text_width(title)
   width = px(max(panel_left + words.width, title_right) + margin)
   height = px(max(frame.high.y, words.bottom) + margin)
@@ -22,7 +25,7 @@ pub fn draw(scene: Scene, outcome: Outcome) -> Text {
     <title>{title}</title>
     <rect width="{width}" height="{height}" fill="#faf8f3"/>
     <text x="{px(frame.low.x)}" y="46" font-size="24" font-weight="bold">{title}</text>
-    {plot.draw(scene, outcome)}
+    {plot.draw(scene, outcome, film)}
     {words.parts}
     </svg>
 

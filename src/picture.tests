@@ -2,7 +2,7 @@ import ./parse
 
 fn picture_of(text: Str) -> Text {
   scene = parse.scene(text)
-  draw(scene, chase.run(scene, 100_000))
+  draw(scene, chase.run(scene, 100_000), 12.0)
 }
 
 // Returns the words that a piece of SVG shows.
@@ -34,4 +34,38 @@ test "a scene in which nothing happens still makes a picture" {
   picture = picture_of(each("A: at 0,0 waits", "A: at 0,0 waits\nB: at 0,0 speed 1 chases A"))
   expect words_in(picture).ends_with("Everyone is at rest at time 0.")
   expect not picture.lower_ascii().contains("nan") and not picture.contains("inf")
+}
+
+fn attribute(tag: Str, name: Str) -> Text {
+  (_, some(rest)) = tag.cut_text(" {name}=\"") else panic("the attribute is missing")
+  rest.cut('"').0
+}
+
+fn numbers_in(tag: Str, name: Str) -> List<F64> {
+  attribute(tag, name).split(';').map(number => number.to_float() else panic("not a number"))
+}
+
+test "every animation has a value for each key, and keys in order from 0 to 1" {
+  text = each(relay, "A: at 0,0 speed 1 chases B\nB: at 0,0 speed 1 circles 1,1\nuntil 9")
+  tags = picture_of(text).split('<').filter(tag => tag.starts_with("animate "))
+  expect not tags.is_empty()
+  for tag in tags {
+    times = numbers_in(tag, "keyTimes")
+    expect times.size == numbers_in(tag, "values").size
+    expect times[0] == 0.0 and times.last() == 1.0
+    for at in 1..times.size { expect times[at - 1] <= times[at] }
+  }
+}
+
+test "a runner's dot slows down at the moment that its row lights up" {
+  picture = picture_of(relay)
+  (_, some(dots)) = picture.cut_text("id=\"runners\"") else panic("there are no dots")
+  b_moves = dots.split('<').filter(tag => tag.contains("attributeName=\"cx\""))[1]
+  (_, some(first_row)) = picture.cut_text("class=\"catch\"") else panic("there are no rows")
+
+  // B runs 3 in the first of 11 units of time, and then 10 more. The chase takes 12 seconds of 15.
+  (times, xs) = (numbers_in(b_moves, "keyTimes"), numbers_in(b_moves, "values"))
+  expect times[1].is_near(0.8 / 11.0, 1e-3)
+    and numbers_in(first_row, "keyTimes")[1].is_near(0.8 / 11.0, 1e-5)
+  expect ((xs[1] - xs[0]) / (xs[xs.size - 1] - xs[0])).is_near(3.0 / 13.0, 1e-3)
 }

@@ -22,9 +22,9 @@ pub fn px(length: F64) -> Text { numbers.rounded(length, 2) }
 // Estimates the width of text in the picture's 13-pixel font, whichever one the viewer has.
 pub fn text_width(text: Str) -> F64 { 7.4 * F64(unicode.display_width(text)) }
 
-pub fn line(from: Point, to: Point) -> Html {
+pub fn line(from: Point, to: Point, animation: Html = "") -> Html {
   """
-    <line x1="{px(from.x)}" y1="{px(from.y)}" x2="{px(to.x)}" y2="{px(to.y)}"/>
+    <line x1="{px(from.x)}" y1="{px(from.y)}" x2="{px(to.x)}" y2="{px(to.y)}">{animation}</line>
     """
 }
 

@@ -51,3 +51,11 @@ pub fn Trail.place_at(self, time: F64) -> Point {
   from = @waypoints[next - 1]
   from.place.mix(to.place, (time - from.time) / (to.time - from.time))
 }
+
+// Returns the part of the trail from one time to another.
+pub fn Trail.between(self, start: F64, end: F64) -> List<Waypoint> {
+  var part: List<Waypoint> = [Waypoint { time: start, place: @place_at(start) }]
+  part.append(@waypoints.filter(waypoint => start < waypoint.time < end))
+  part.push(Waypoint { time: end, place: @place_at(end) })
+  part
+}

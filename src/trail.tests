@@ -25,3 +25,9 @@ test "a trail passes near every step, at that step's time" (moves: List<(i8, i8)
 
   expect trail.latest().place == places[places.size - 1]
 }
+
+test "a part of a trail begins and ends between waypoints" {
+  corner = trail_through([point(0.0, 0.0), point(4.0, 0.0), point(4.0, 4.0)], 0.01)
+  expect corner.between(0.5, 1.25).map(waypoint => waypoint.place)
+    == [point(2.0, 0.0), point(4.0, 0.0), point(4.0, 1.0)]
+}
