@@ -30,6 +30,10 @@ test "lists the runners, every catch and the ending" {
   )
 }
 
+test "names each start, and numbers each catch" {
+  expect words_in(picture_of(relay)).contains(" A B C 1 2 ")
+}
+
 test "a scene in which nothing happens still makes a picture" {
   picture = picture_of(each("A: at 0,0 waits", "A: at 0,0 waits\nB: at 0,0 speed 1 chases A"))
   expect words_in(picture).ends_with("Everyone is at rest at time 0.")

@@ -45,6 +45,11 @@ pub fn Bounds.has(self, place: Point) -> Bool {
   @low.x <= place.x <= @high.x and @low.y <= place.y <= @high.y
 }
 
+pub fn Bounds.meets(self, other: Bounds) -> Bool {
+  common = @overlap(other)
+  common.low.x < common.high.x and common.low.y < common.high.y
+}
+
 pub fn Bounds.overlap(self, other: Bounds) -> Bounds {
   Bounds { low: @low.max(other.low), high: @high.min(other.high) }
 }

@@ -1,0 +1,122 @@
+// Writes names at the starting places, and numbers at the catches, clear of each other.
+import markup
+import ./chase { Outcome }
+import ./film { Film }
+import ./plane { Bounds, Point, distance, point }
+import ./scene { Scene }
+import ./svg { px }
+import ./view { View, frame }
+
+const label_height = 16.0
+
+// Catches within this many pixels of each other share a mark.
+const mark_radius = 8.0
+
+// A spot with one or more catches. `numbers` are their rows in the table, and `time` is the
+// first's.
+type Mark { pixel: Point, time: F64, numbers: List<Int> }
+
+pub fn draw(scene: Scene, outcome: Outcome, view: View, film: Film) -> Html {
+  marks = marks_in(outcome, view)
+  spots = scene.runners.map(runner => view.pixel(runner.start)) + marks.map(mark => mark.pixel)
+  var taken = spots.map(spot => box_around(spot, 12.0)), parts = List<Html>()
+  for id, runner in scene.runners {
+    center = find_room(edit taken, spots[id], svg.text_width(runner.name) + 4.0, 10.0)
+    parts.push("""
+      <g fill="{svg.color(id)}">{svg.text(center + point(0.0, 4.5), runner.name)}</g>
+
+      """)
+  }
+
+  for mark in marks {
+    words = number_ranges(mark.numbers)
+    width = svg.text_width(words) + 9.0
+    center = find_room(edit taken, mark.pixel, width, 20.0)
+    corner = box_around(center, width).low
+    parts.push("""
+      <g class="mark">{film.appear(mark.time)}<g stroke="{svg.ink}" stroke-width="1">{svg.line(mark.pixel, center)}</g>
+      <rect x="{px(corner.x)}" y="{px(corner.y)}" width="{px(width)}" height="{px(label_height)}" rx="8"/>
+      <g fill="#fff" font-size="11">{svg.text(center + point(0.0, 4.0), words)}</g></g>
+
+      """)
+  }
+
+  """
+    <g id="labels" text-anchor="middle" font-weight="bold">{parts}</g>
+    """
+}
+
+fn marks_in(outcome: Outcome, view: View) -> List<Mark> {
+  var marks = List<Mark>()
+  for index, one in outcome.catches {
+    pixel = view.pixel(one.place)
+    if marks.find_where(mark => distance(mark.pixel, pixel) <= mark_radius) is some(at) {
+      marks[at].numbers.push(index + 1)
+    } else {
+      marks.push(Mark { pixel, time: one.time, numbers: [index + 1] })
+    }
+  }
+
+  marks
+}
+
+// Writes rising numbers briefly, as in "1–3, 7".
+fn number_ranges(numbers: [Int]) -> Text {
+  var text = ""
+  for at, number in numbers {
+    continues_run = at > 0 and numbers[at - 1] == number - 1
+    if not continues_run {
+      text.add(if at == 0 { "{number}" } else { ", {number}" })
+    } else if numbers.get(at + 1) != number + 1 {
+      text.add("–{number}")
+    }
+  }
+
+  text
+}
+
+// Returns the center for a label near `spot`, and adds its box to those that are taken.
+fn find_room(edit taken: List<Bounds>, spot: Point, width: F64, clearance: F64) -> Point {
+  choices = centers_near(spot, width, clearance)
+  free = choices.first_where(center => {
+    box = box_around(center, width)
+    frame.has(box.low) and frame.has(box.high) and not taken.any(other => other.meets(box))
+  })
+
+  center = free else choices[0]  // In a crowd, labels have to overlap.
+  taken.push(box_around(center, width))
+  center
+}
+
+// The nearest come first, starting on the side away from the middle, where there's usually room.
+fn centers_near(spot: Point, width: F64, clearance: F64) -> List<Point> {
+  outward = spot - frame.center()
+  first_angle = outward.y.atan2(outward.x).to_degrees()
+  var centers = List<Point>()
+  for extra in [0.0, 14.0, 28.0] {
+    radii = point(width, label_height) / 2.0 + point(clearance + extra, clearance + extra)
+    for turn in [0.0, 45.0, -45.0, 90.0, -90.0, 135.0, -135.0, 180.0] {
+      centers.push(spot + plane.direction(first_angle + turn).times(radii))
+    }
+  }
+
+  centers
+}
+
+fn box_around(center: Point, width: F64) -> Bounds {
+  half = point(width, label_height) / 2.0
+  Bounds { low: center - half, high: center + half }
+}
+
+expect number_ranges([4]) == "4"
+expect number_ranges([1, 2, 3, 7, 9, 10]) == "1–3, 7, 9–10"
+
+test "labels for one spot stay in the frame, and don't overlap" {
+  spot = each(frame.center(), frame.low + point(48.0, 48.0))
+  var taken = List<Bounds>()
+  for _ in 0..3 { _ = find_room(edit taken, spot, 50.0, 10.0) }
+  for at, box in taken {
+    expect frame.has(box.low) and frame.has(box.high)
+    expect not taken[..at].any(other => other.meets(box))
+  }
+}
