@@ -1,6 +1,7 @@
 // Lays out the whole picture, as an SVG file.
 import markup
 import ./chase { Outcome }
+import ./clock
 import ./film { Film }
 import ./panel
 import ./plane { point }
@@ -19,13 +20,14 @@ pub fn draw(scene: Scene, outcome: Outcome, seconds: F64?) -> Text {
   words = panel.draw(scene, outcome, point(panel_left, frame.low.y), film)
   title_right = frame.low.x + 2.0 * svg.text_width(title)
   width = px(max(panel_left + words.width, title_right) + margin)
-  height = px(max(frame.high.y, words.bottom) + margin)
+  height = px(max(clock.bottom, words.bottom) + margin)
   page: Html = """
     <svg xmlns="http://www.w3.org/2000/svg" viewBox="0 0 {width} {height}" font-family="Helvetica, Arial, sans-serif" font-size="13" fill="{svg.ink}">
     <title>{title}</title>
     <rect width="{width}" height="{height}" fill="#faf8f3"/>
     <text x="{px(frame.low.x)}" y="46" font-size="24" font-weight="bold">{title}</text>
     {plot.draw(scene, outcome, film)}
+    {clock.draw(outcome, film)}
     {words.parts}
     </svg>
 

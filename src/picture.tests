@@ -34,6 +34,12 @@ test "names each start, and numbers each catch" {
   expect words_in(picture_of(relay)).contains(" A B C 1 2 ")
 }
 
+test "the time line has a diamond for each instant with catches" {
+  picture = picture_of(relay)
+  expect words_in(picture).contains(" time 0 2 4 6 8 10 Runners")
+  expect picture.count("<path") == 2 and picture.contains("<path d=\"M133.82 ")
+}
+
 test "a scene in which nothing happens still makes a picture" {
   picture = picture_of(each("A: at 0,0 waits", "A: at 0,0 waits\nB: at 0,0 speed 1 chases A"))
   expect words_in(picture).ends_with("Everyone is at rest at time 0.")
