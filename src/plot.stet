@@ -12,6 +12,9 @@ import ./view { View }
 // How far a drawn trail may stray from the recorded one, in pixels.
 const trail_tolerance = 0.1
 
+const dot_radius = 5.5
+const largest_pack_radius = 15.0
+
 // Faint sight lines stay behind at evenly spaced times. There are fewer times in a crowd.
 const most_sightings = 30
 const fewest_sightings = 3
@@ -24,10 +27,11 @@ pub fn draw(scene: Scene, outcome: Outcome, film: Film) -> Html {
   places = outcome.trails.flat_map(trail => trail.waypoints.map(waypoint => waypoint.place))
   view = View.of(Bounds.around(places), scene.span() / 2.0)
   trails = outcome.trails.map(trail => in_pixels(trail, view))
+  radii = dot_radii(outcome)
   var curves = List<Html>(), dots = List<Html>()
   for id, trail in trails {
     curves.push(curve(id, trail, film))
-    dots.push(dot(id, trail, film))
+    dots.push(dot(id, trail, radii[id], film))
   }
 
   watches = watches_in(outcome)
@@ -41,7 +45,7 @@ pub fn draw(scene: Scene, outcome: Outcome, film: Film) -> Html {
     <g id="trails" fill="none" stroke-width="2.2" stroke-linejoin="round">{curves}</g>
     <g id="live-sight-lines" stroke-width="1.4" stroke-dasharray="6 4">{live_lines}</g>
     {labels.draw(scene, outcome, view, film)}
-    <g id="runners" stroke="#fff">{dots}</g>
+    <g id="runners">{dots}</g>
     """
 }
 
@@ -125,12 +129,33 @@ fn curve(id: Id, trail: Trail, film: Film) -> Html {
     """
 }
 
-fn dot(id: Id, trail: Trail, film: Film) -> Html {
-  end = trail.latest().place
+fn dot(id: Id, trail: Trail, radii: [Key], film: Film) -> Html {
+  (end, last_radius) = (trail.latest().place, radii[radii.size - 1].value)
+  animation: Html = "{follow(trail.waypoints, :cx, :cy, film)}{film.jump(:radius, radii)}"
   """
-    <circle cx="{px(end.x)}" cy="{px(end.y)}" r="6" fill="{svg.color(id)}">{follow(trail.waypoints, :cx, :cy, film)}</circle>
+    <circle cx="{px(end.x)}" cy="{px(end.y)}" r="{px(last_radius)}" fill="{svg.color(id)}">{animation}</circle>
 
     """
+}
+
+// Returns how each runner's dot changes size. A pack's members share a spot, so each dot is made
+// larger than those that are drawn after it, and the pack shows as rings of equal area.
+fn dot_radii(outcome: Outcome) -> List<List<Key>> {
+  var radii = List.filled(outcome.trails.size, List<Key>())
+  for phase in outcome.phases {
+    for guide in phase.lineup.guides {
+      members = phase.lineup.packs.members(guide)
+      innermost = min(dot_radius, largest_pack_radius / F64(members.size).sqrt())
+      for rank, id in members {
+        radius = innermost * F64(members.size - rank).sqrt()
+        if radii[id].last()?.value != radius {
+          radii[id].push(Key { time: phase.start, value: radius })
+        }
+      }
+    }
+  }
+
+  radii
 }
 
 // Moves a pair of coordinates along these waypoints.

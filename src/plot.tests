@@ -16,3 +16,11 @@ test "a sight line moves to the pack's guide, and ends when its watcher joins a 
     Watch { watcher: 1, target: 2, start: 0.0, end: first },
   ]
 }
+
+test "at a catch, the lower dot grows so that both still show" {
+  outcome = chase.run(parse.scene("A: at 0,0 speed 1 chases B\nB: at 1,0 waits"), 100_000)
+  alone = Key { time: 0.0, value: dot_radius }
+  radii = dot_radii(outcome)
+  expect radii[0] == [alone, Key { time: outcome.end_time, value: dot_radius * 2.0.sqrt() }]
+  expect radii[1] == [alone]
+}
