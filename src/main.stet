@@ -13,11 +13,11 @@ import ./scene { Scene }
 // Works out a chase, and draws it as an animated SVG. With no SCENE, it reads standard input.
 data Options {
   scene: cli.File?,
-  out: cli.File?,                     // save to this file, and don't print
-  seconds: Seconds = 12.0,            // how long the chase takes to play
-  still: Bool,                        // draw only the finished chase, for printing
-  table: Bool,                        // write the table of catches as text, in place of the picture
-  max_steps: StepCount = 10_000_000,  // give up on the chase after this many steps
+  out: cli.File?,                    // save to this file, and don't print
+  seconds: Seconds = 12.0,           // how long the chase takes to play
+  still: Bool,                       // draw only the finished chase, for printing
+  table: Bool,                       // write the table of catches as text, in place of the picture
+  max_steps: StepCount = 2_000_000,  // give up on the chase after this many steps
 }
 
 Options is cli.Cli {

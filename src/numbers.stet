@@ -17,7 +17,7 @@ pub fn rounded(value: F64, places: Int) -> Text {
   if text == "-0" { "0" } else { text }
 }
 
-// Five digits are as many as the chase gets right.
+// Five digits are about as many as the chase gets right.
 pub fn short(value: F64) -> Text { rounded(value, places_for(value, 5)) }
 
 expect rounded(-0.0004, 3) == "0"
