@@ -21,3 +21,8 @@ SPEC.md is a short brief, so these were decided here.
 - If switching puts a pursuer within reach of its new pack, it catches that pack at the same time, just after the catch that made it switch.
 - A runner that's too slow to cut off its target still keeps the line of sight as steady as it can, and so may run sideways.
 - When runners in a ring all steer by each other's motion, each supposes that its target runs straight at its own prey, or stands still if it has none.
+- A scene is refused if someone starts on the center of its circle, or right on a target that it flees or keeps a distance from.
+- With no `until`, a scene in which nobody is out to catch anyone runs for the whole default time.
+- Runners are listed and colored in order of their names. After ten, the colors repeat.
+- The finished picture is held for 3 seconds before the animation starts again. A viewer that can't animate shows that picture.
+- The output is never saved over the scene that the command line names.
