@@ -57,5 +57,6 @@ The catcher and its prey become a pack. The pack takes its name and its habit fr
 
 **Only tested:**
 - Finding who reached whom and when, and steering by a habit. These are compared with known curves (polygons of dogs, Bouguer's pirate, the tractrix, the dog and duck) and with a slow model. Times are usually good to four or five digits, though a chase that's very sensitive to its start can do worse.
+- Carrying the packs from one instant to the next, and each pack's speed.
 - That the order of the lines changes nothing.
 - Reading scenes, the table, and the picture.

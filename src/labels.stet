@@ -1,13 +1,16 @@
-// Writes names at the starting places, and numbers at the catches, clear of each other.
+// Writes names at the starting places, and numbers at the catches, clear of each other and of the
+// trails.
 import markup
 import ./chase { Outcome }
 import ./film { Film }
 import ./plane { Bounds, Point, distance, point }
 import ./scene { Scene }
 import ./svg { px }
+import ./trail { Trail }
 import ./view { View, frame }
 
 const label_height = 16.0
+const cell_size = 4.0
 
 // Catches within this many pixels of each other share a mark.
 const mark_radius = 8.0
@@ -16,12 +19,19 @@ const mark_radius = 8.0
 // first's.
 type Mark { pixel: Point, time: F64, numbers: List<Int> }
 
-pub fn draw(scene: Scene, outcome: Outcome, view: View, film: Film) -> Html {
+// `trails` are in pixels.
+pub fn draw(scene: Scene, outcome: Outcome, trails: [Trail], view: View, film: Film) -> Html {
   marks = marks_in(outcome, view)
   spots = scene.runners.map(runner => view.pixel(runner.start)) + marks.map(mark => mark.pixel)
-  var taken = spots.map(spot => box_around(spot, 12.0)), parts = List<Html>()
+  var sheet = Sheet { taken: spots.map(spot => box_around(spot, 12.0)) }, parts = List<Html>()
+  for trail in trails {
+    for at in 1..trail.waypoints.size {
+      sheet.ink(trail.waypoints[at - 1].place, trail.waypoints[at].place)
+    }
+  }
+
   for id, runner in scene.runners {
-    center = find_room(edit taken, spots[id], svg.text_width(runner.name) + 4.0, 10.0)
+    center = sheet.find_room(spots[id], svg.text_width(runner.name) + 4.0, 10.0)
     parts.push("""
       <g fill="{svg.color(id)}">{svg.text(center + point(0.0, 4.5), runner.name)}</g>
 
@@ -31,7 +41,7 @@ pub fn draw(scene: Scene, outcome: Outcome, view: View, film: Film) -> Html {
   for mark in marks {
     words = number_ranges(mark.numbers)
     width = svg.text_width(words) + 9.0
-    center = find_room(edit taken, mark.pixel, width, 20.0)
+    center = sheet.find_room(mark.pixel, width, 20.0)
     corner = box_around(center, width).low
     parts.push("""
       <g class="mark">{film.appear(mark.time)}<g stroke="{svg.ink}" stroke-width="1">{svg.line(mark.pixel, center)}</g>
@@ -75,16 +85,41 @@ fn number_ranges(numbers: [Int]) -> Text {
   text
 }
 
-// Returns the center for a label near `spot`, and adds its box to those that are taken.
-fn find_room(edit taken: List<Bounds>, spot: Point, width: F64, clearance: F64) -> Point {
+// What labels keep clear of: each other, and the small cells that a trail runs through.
+type Sheet { taken: List<Bounds>, inked: Set<(Int, Int)> = Set() }
+
+fn cell_of(pixel: Point) -> (Int, Int) {
+  ((pixel.x / cell_size).to_int_clamped(), (pixel.y / cell_size).to_int_clamped())
+}
+
+fn Sheet.ink(edit self, from: Point, to: Point) {
+  pieces = 1 + (distance(from, to) / cell_size).to_int_clamped()
+  for piece in 0..=pieces { @inked.add(cell_of(from.mix(to, F64(piece) / F64(pieces)))) }
+}
+
+fn Sheet.ink_under(self, box: Bounds) -> Int {
+  (low, high) = (cell_of(box.low), cell_of(box.high))
+  var count = 0
+  for x in low.0..=high.0 {
+    for y in low.1..=high.1 {
+      if @inked.has((x, y)) { count += 1 }
+    }
+  }
+
+  count
+}
+
+// Returns the center for a label near `spot`, and takes that room.
+fn Sheet.find_room(edit self, spot: Point, width: F64, clearance: F64) -> Point {
   choices = centers_near(spot, width, clearance)
-  free = choices.first_where(center => {
+  free = choices.filter(center => {
     box = box_around(center, width)
-    frame.has(box.low) and frame.has(box.high) and not taken.any(other => other.meets(box))
+    frame.has(box.low) and frame.has(box.high) and not @taken.any(other => other.meets(box))
   })
 
-  center = free else choices[0]  // In a crowd, labels have to overlap.
-  taken.push(box_around(center, width))
+  // In a crowd, labels have to overlap.
+  center = free.min_by(choice => @ink_under(box_around(choice, width))) else choices[0]
+  @taken.push(box_around(center, width))
   center
 }
 
@@ -113,10 +148,17 @@ expect number_ranges([1, 2, 3, 7, 9, 10]) == "1–3, 7, 9–10"
 
 test "labels for one spot stay in the frame, and don't overlap" {
   spot = each(frame.center(), frame.low + point(48.0, 48.0))
-  var taken = List<Bounds>()
-  for _ in 0..3 { _ = find_room(edit taken, spot, 50.0, 10.0) }
-  for at, box in taken {
+  var sheet = Sheet { taken: [] }
+  for _ in 0..3 { _ = sheet.find_room(spot, 50.0, 10.0) }
+  for at, box in sheet.taken {
     expect frame.has(box.low) and frame.has(box.high)
-    expect not taken[..at].any(other => other.meets(box))
+    expect not sheet.taken[..at].any(other => other.meets(box))
   }
+}
+
+test "a label steps aside from a trail" {
+  spot = frame.center() + point(100.0, 0.0)
+  var sheet = Sheet { taken: [] }
+  sheet.ink(spot, spot + point(200.0, 0.0))
+  expect (sheet.find_room(spot, 30.0, 10.0).y - spot.y).abs() > label_height / 2.0
 }

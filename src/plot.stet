@@ -44,7 +44,7 @@ pub fn draw(scene: Scene, outcome: Outcome, film: Film) -> Html {
     <g id="sight-lines" stroke-width="0.8" stroke-opacity="0.35">{past_lines}</g>
     <g id="trails" fill="none" stroke-width="2.2" stroke-linejoin="round">{curves}</g>
     <g id="live-sight-lines" stroke-width="1.4" stroke-dasharray="6 4">{live_lines}</g>
-    {labels.draw(scene, outcome, view, film)}
+    {labels.draw(scene, outcome, trails, view, film)}
     <g id="runners">{dots}</g>
     """
 }
