@@ -153,6 +153,15 @@ test "a slower runner can cut off one that's coming past" {
   expect time.is_near((25.0 * 3.0.sqrt() / 2.0 - 5.0 * 2.75.sqrt()) / 16.0, 1e-5)
 }
 
+test "a slow runner that aims ahead curves toward the course of one that's coming past" {
+  places = final_places("""
+    Cart: at -5,0 speed 2 heads 0
+    Dog: at 0,4 speed 1 chases Cart aiming 10 ahead
+    until 5
+    """)
+  expect distance(places[1], point(4.90, 3.02)) < 0.01
+}
+
 test "four dogs who all aim ahead still meet in one instant" {
   outcome = outcome_of("""
     A: at 5@0 speed 1 chases B aiming 1 ahead
