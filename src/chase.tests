@@ -162,6 +162,27 @@ test "a slow runner that aims ahead curves toward the course of one that's comin
   expect distance(places[1], point(4.90, 3.02)) < 0.01
 }
 
+test "a runner that aims ahead meets a target that it's only just fast enough to meet" {
+  (a, b, c) = each((3.0, 4.0, 5.0), (12.0, 5.0, 13.0), (9.0, 40.0, 41.0))
+  x = each(0.0, 1000.0)
+  time = catch_time("""
+    Cart: at {x - b},0 speed {c} heads 0
+    Dog: at {x},{a} speed {a} chases Cart aiming 10 ahead
+    {each("", "reach 1e-8")}
+    """)
+  expect time.is_near(c / b, 1e-5)
+}
+
+test "one that's a hair too slow runs the full time ahead, whatever the reach" {
+  places = final_places("""
+    Cart: at -4,0 speed 5 heads 0
+    Dog: at 0,3 speed 2.9999999 chases Cart aiming 10 ahead
+    until 0.1
+    {each("", "reach 1e-8", "reach 1")}
+    """)
+  expect distance(places[1], point(0.3, 2.98)) < 0.01
+}
+
 test "four dogs who all aim ahead still meet in one instant" {
   outcome = outcome_of("""
     A: at 5@0 speed 1 chases B aiming 1 ahead

@@ -1,3 +1,4 @@
+import ./meeting
 import ./plane { point }
 
 const east = point(10.0, 0.0)
@@ -10,6 +11,19 @@ test "a cutter keeps the line of sight from turning, as far as its speed allows"
 test "aiming ahead runs at where the target will be, but not beyond where they'd meet" {
   expect velocity(:aim_ahead(1.0), 5.0, east, point(-2.0, 6.0)) == point(4.0, 3.0)
   expect velocity(:aim_ahead(9.0), 5.0, east, point(0.0, 3.0)) == point(4.0, 3.0)
+}
+
+// Whole numbers keep the algebra exact, even where a runner is only just fast enough to meet.
+test "whoever is faster, aiming ahead runs at the first meeting in time, or else the full time ahead" {
+  speed = F64(each(1..6))
+  lead = each(0.25, 1.0, 3.0, 1000.0)
+  grid = List.filled_by(121, at => point(F64(at % 11 - 5), F64(at / 11 - 5)))
+  for offset in grid.filter(place => place != Point.zero()) {
+    for motion in grid {
+      found = velocity(:aim_ahead(lead), speed, offset, motion)
+      expect plane.distance(found, meeting.aim(speed, offset, motion, lead) * speed) < 1e-6
+    }
+  }
 }
 
 test "no tactic asks for more than the runner's speed" (x: i8, y: i8, u: i8, v: i8) {
