@@ -1,11 +1,7 @@
 # Notes
 
 ## Open questions about the spec
-SPEC.md is a short brief, so these were decided here.
-- **Where does a pack go?** The catcher has got what it wanted, so the pack carries on with the habit of the runner that was caught, its *guide*. If that habit is about one of its own members, the pack rests.
-- **How fast is a pack?** As fast as its slowest member, since nobody may exceed their speed.
-- **Who is caught when a pack is caught?** Those of its members that hadn't been caught yet. That may be nobody.
-- **Is bumping into someone a catch?** No. A runner only catches its own target, and never does if it flees or keeps a distance.
+None.
 
 ## Rules that must always hold
 1. Nobody is caught twice.
@@ -14,11 +10,16 @@ SPEC.md is a short brief, so these were decided here.
 4. Nobody runs faster than their stated speed, alone or in a pack, and nobody jumps at a catch.
 5. Catches happen when and where the mathematics says, and no chaser steps through its target.
 6. The picture shows the chase that was worked out, with every catch in its table.
+7. A runner that aims T ahead always runs at a point on its target's present course, no more than time T ahead, and short of that only where they could meet.
 
 ## Other rules
+- A pack's *guide* is the runner that was caught, whose habit it follows.
+- Catching a pack whose members have all been caught before catches nobody new.
+- Bumping into someone is no catch. A runner only catches its own target, and never does if it flees or keeps a distance.
 - A pack is where its guide is, and the other members keep the offsets that they had when they joined. This only shows with a large `reach`.
 - When packs catch each other in a ring, the new guide is the last of their guides by name.
 - If switching puts a pursuer within reach of its new pack, it catches that pack at the same time, just after the catch that made it switch.
+- For a runner that aims ahead, to meet is to be at the same point, whatever the `reach`. Falling short by a billionth of the span or less is put down to rounding, so one that's only just fast enough still goes to meet its target.
 - A runner that's too slow to cut off its target still keeps the line of sight as steady as it can, and so may run sideways.
 - When runners in a ring all steer by each other's motion, each supposes that its target runs straight at its own prey, or stands still if it has none.
 - A scene is refused if someone starts on the center of its circle, or right on a target that it flees or keeps a distance from.

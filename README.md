@@ -21,7 +21,7 @@ Each runner has a one-word name, a place, a speed and a habit. A place is `X,Y` 
 | Habit | What the runner does |
 |-|-|
 | `chases NAME` | runs straight at it |
-| `chases NAME aiming T ahead` | runs at where it will be after time T if it keeps its course, but not beyond where they could meet |
+| `chases NAME aiming T ahead` | supposes that it keeps its velocity, and runs at the earliest place where they could meet within time T. If there's none, runs at where it will be after time T |
 | `cuts off NAME` | runs to meet it, by the quickest way if it keeps its course |
 | `chases NAME keeping D` | closes in or backs off to stay D away, and never catches it |
 | `flees NAME` | runs straight away from it |
@@ -56,7 +56,7 @@ The catcher and its prey become a pack. The pack takes its name and its habit fr
 **Checked at every step:** nobody covers more ground than their own stated speed allows. The program would stop rather than take such a step.
 
 **Only tested:**
-- Finding who reached whom and when, and steering by a habit. These are compared with known curves (polygons of dogs, Bouguer's pirate, the tractrix, the dog and duck) and with a slow model. Times are usually good to four or five digits, though a chase that's very sensitive to its start can do worse.
+- Finding who reached whom and when, and steering by a habit. These are compared with known curves (polygons of dogs, Bouguer's pirate, the tractrix, the dog and duck) and with a slow model, and aiming ahead with the algebra of a meeting. Times are usually good to four or five digits, though a chase that's very sensitive to its start can do worse.
 - Carrying the packs from one instant to the next, and each pack's speed.
 - That the order of the lines changes nothing.
 - Reading scenes, the table, and the picture.

@@ -21,6 +21,9 @@ const stall_fraction = 1e-3
 // Otherwise rounding, or the reach, would put in order catches that are really a tie.
 const instant_fraction = 1e-5
 
+// How far rounding may move a runner over a whole chase, as a fraction of the span.
+const rounding_fraction = 1e-9
+
 // How far a trail may stray from the steps, as a fraction of the span. It's well under a pixel.
 const trail_fraction = 1e-4
 
@@ -59,6 +62,7 @@ type Chase {
   reach: F64,
   stalled_reach: F64,
   slack: F64,  // a distance that's too small to matter
+  rounding: F64,
   time_limit: F64,
   ends_at_last_catch: Bool,
   field: Field,
@@ -85,6 +89,7 @@ fn Chase.new(scene: Scene) -> Chase {
     reach,
     stalled_reach: scene.reach else (heel_fraction * scene.span()),
     slack: min(reach, fine),
+    rounding: rounding_fraction * scene.span(),
     time_limit: scene.until else default_time_limit(scene),
     ends_at_last_catch: scene.until is none,
     field: Field.new(scene.runners),
@@ -103,7 +108,7 @@ fn default_time_limit(scene: Scene) -> F64 {
 
 // Settles one instant's catches, or else takes one step. Returns the ending if there's no going on.
 fn Chase.proceed(edit self, max_steps: Int) -> Ending? {
-  velocities = @phase.lineup.velocities(@field.places)
+  velocities = @phase.lineup.velocities(@field.places, @rounding)
   pursuits = @pursuits(velocities)
   if pursuits.any(pursuit => pursuit.gap <= pursuit.reach) {
     @settle(@reached_this_instant(pursuits))
@@ -204,7 +209,7 @@ fn Chase.mean_velocities(self, first: [Point], duration: F64) -> List<Point> {
 
 fn Chase.velocities_after(self, velocities: [Point], duration: F64) -> List<Point> {
   places = List.filled_by(velocities.size, id => @field.places[id] + velocities[id] * duration)
-  @phase.lineup.velocities(places)
+  @phase.lineup.velocities(places, @rounding)
 }
 
 fn Chase.outcome(self, ending: Ending) -> Outcome {

@@ -91,15 +91,15 @@ fn Course.anticipated(self) -> Id? {
 // Whether any pack is still trying to catch another.
 pub fn Lineup.has_hunter(self) -> Bool { @courses.any(course => course.prey() is not none) }
 
-// Returns each runner's velocity, if they stood at these places.
-pub fn Lineup.velocities(self, places: [Point]) -> List<Point> {
+// Returns each runner's velocity, if they stood at these places, give or take `rounding`.
+pub fn Lineup.velocities(self, places: [Point], rounding: F64) -> List<Point> {
   var velocities = List.filled(places.size, Point.zero())
   for guide in @ring_guides {
-    velocities[guide] = @velocity(guide, places, target => @guess(target, places))
+    velocities[guide] = @velocity(guide, places, rounding, target => @guess(target, places))
   }
 
   for guide in @other_guides {
-    velocity = @velocity(guide, places, target => velocities[target])
+    velocity = @velocity(guide, places, rounding, target => velocities[target])
     velocities[guide] = velocity
   }
 
@@ -107,7 +107,13 @@ pub fn Lineup.velocities(self, places: [Point]) -> List<Point> {
   velocities
 }
 
-fn Lineup.velocity(self, guide: Id, places: [Point], velocity_of: fn(Id) -> Point) -> Point {
+fn Lineup.velocity(
+  self,
+  guide: Id,
+  places: [Point],
+  rounding: F64,
+  velocity_of: fn(Id) -> Point,
+) -> Point {
   Course { speed, habit } = @courses[guide]
   match habit {
     :wait => Point.zero()
@@ -115,7 +121,7 @@ fn Lineup.velocity(self, guide: Id, places: [Point], velocity_of: fn(Id) -> Poin
     :circle(center, is_clockwise) => plane.toward(center, places[guide]).perpendicular()
       * if is_clockwise { -speed } else { speed }
     :watch(target, tactic) =>
-      tactics.velocity(tactic, speed, places[target] - places[guide], velocity_of(target))
+      tactics.velocity(tactic, speed, places[target] - places[guide], velocity_of(target), rounding)
   }
 }
 

@@ -13,7 +13,7 @@ fn velocities_after(text: Str, reached: [Id?]) -> List<Point> {
   runners = parse.scene(text).runners
   var packs = Packs.new(runners.size)
   _ = packs.settle(reached)
-  Lineup.new(runners, packs).velocities(runners.map(runner => runner.start))
+  Lineup.new(runners, packs).velocities(runners.map(runner => runner.start), 0.0)
 }
 
 test "a chaser runs straight at its target" {
@@ -36,8 +36,8 @@ test "steps shrink with the gap" {
   lineup = Lineup.new(runners, Packs.new(4))
   far = runners.map(runner => runner.start)
   near = far.map(place => place / 1024.0)
-  expect lineup.longest_step(0, near, lineup.velocities(near), 1e-9)
-    == lineup.longest_step(0, far, lineup.velocities(far), 1e-9) / 1024.0
+  expect lineup.longest_step(0, near, lineup.velocities(near, 0.0), 1e-9)
+    == lineup.longest_step(0, far, lineup.velocities(far, 0.0), 1e-9) / 1024.0
 }
 
 test "those who cut off a cutter see its true course, whatever their names" {

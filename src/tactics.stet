@@ -7,7 +7,8 @@ import ./scene { Tactic }
 const easing = 0.1
 
 // Returns the velocity of a runner whose target is at `offset` from it, and moving at `motion`.
-pub fn velocity(tactic: Tactic, speed: F64, offset: Point, motion: Point) -> Point {
+// `rounding` is the distance by which the arithmetic may have put them out of place.
+pub fn velocity(tactic: Tactic, speed: F64, offset: Point, motion: Point, rounding: F64) -> Point {
   sight = heading(offset)
   match tactic {
     :chase => sight * speed
@@ -19,7 +20,13 @@ pub fn velocity(tactic: Tactic, speed: F64, offset: Point, motion: Point) -> Poi
       // Aiming beyond the point where they could meet would leave the runner in front of its
       // target for ever.
       cut = cutting_off(speed, sight, motion)
-      can_meet_in_time = (cut - motion).dot(sight) * lead >= offset.length()
+      closing_speed = (cut - motion).dot(sight)
+      closes_in_time = closing_speed * lead >= offset.length()
+
+      // Closing along the line of sight is only a meeting if the runner keeps up across it too. One
+      // that only just can has no speed to spare, so rounding mustn't count against it.
+      shortfall = (sight.cross(motion).abs() - speed) * offset.length() / closing_speed
+      can_meet_in_time = closes_in_time and shortfall <= rounding
       if can_meet_in_time { cut } else { heading(offset + motion * lead) * speed }
     }
   }

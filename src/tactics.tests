@@ -2,15 +2,16 @@ import ./meeting
 import ./plane { point }
 
 const east = point(10.0, 0.0)
+const rounding = 1e-9
 
 test "a cutter keeps the line of sight from turning, as far as its speed allows" {
-  expect velocity(:cut_off, 5.0, east, point(1.0, -3.0)) == point(4.0, -3.0)
-  expect velocity(:cut_off, 5.0, east, point(1.0, 8.0)) == point(0.0, 5.0)
+  expect velocity(:cut_off, 5.0, east, point(1.0, -3.0), rounding) == point(4.0, -3.0)
+  expect velocity(:cut_off, 5.0, east, point(1.0, 8.0), rounding) == point(0.0, 5.0)
 }
 
 test "aiming ahead runs at where the target will be, but not beyond where they'd meet" {
-  expect velocity(:aim_ahead(1.0), 5.0, east, point(-2.0, 6.0)) == point(4.0, 3.0)
-  expect velocity(:aim_ahead(9.0), 5.0, east, point(0.0, 3.0)) == point(4.0, 3.0)
+  expect velocity(:aim_ahead(1.0), 5.0, east, point(-2.0, 6.0), rounding) == point(4.0, 3.0)
+  expect velocity(:aim_ahead(9.0), 5.0, east, point(0.0, 3.0), rounding) == point(4.0, 3.0)
 }
 
 // Whole numbers keep the algebra exact, even where a runner is only just fast enough to meet.
@@ -20,7 +21,7 @@ test "whoever is faster, aiming ahead runs at the first meeting in time, or else
   grid = List.filled_by(121, at => point(F64(at % 11 - 5), F64(at / 11 - 5)))
   for offset in grid.filter(place => place != Point.zero()) {
     for motion in grid {
-      found = velocity(:aim_ahead(lead), speed, offset, motion)
+      found = velocity(:aim_ahead(lead), speed, offset, motion, rounding)
       expect plane.distance(found, meeting.aim(speed, offset, motion, lead) * speed) < 1e-6
     }
   }
@@ -29,6 +30,6 @@ test "whoever is faster, aiming ahead runs at the first meeting in time, or else
 test "no tactic asks for more than the runner's speed" (x: i8, y: i8, u: i8, v: i8) {
   tactic: Tactic = each(:chase, :flee, :cut_off, :aim_ahead(0.5), :follow(2.0), :avoid(2.0))
   speed = each(1e-9, 3.0, 1e9)
-  result = velocity(tactic, speed, point(F64(x), F64(y)), point(F64(u), F64(v)))
+  result = velocity(tactic, speed, point(F64(x), F64(y)), point(F64(u), F64(v)), rounding)
   expect result.length() <= speed * (1.0 + 8.0 * F64.epsilon())
 }
