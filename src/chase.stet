@@ -24,6 +24,13 @@ const instant_fraction = 1e-5
 // How far rounding may move a runner over a whole chase, as a fraction of the span.
 const rounding_fraction = 1e-9
 
+// A pack has swerved if its velocity in mid-step is off the mean of those at the step's ends by
+// this fraction of its speed. On a smooth curve it's much nearer.
+const swerve_fraction = 0.01
+
+// How many times a step is halved to find a swerve. A sudden one shows in a step of any length.
+const max_halvings = 6
+
 // How far a trail may stray from the steps, as a fraction of the span. It's well under a pixel.
 const trail_fraction = 1e-4
 
@@ -56,6 +63,8 @@ pub data Outcome {
 pub fn Outcome.last_phase(self) -> read Phase { @phases[@phases.size - 1] }
 
 type Pursuit { hunter: Id, prey: Id, gap: F64, closing_speed: F64, reach: F64 }
+
+type Step { until: F64, velocities: List<Point>, has_swerve: Bool }
 
 type Chase {
   runners: List<Runner>,
@@ -121,10 +130,11 @@ fn Chase.proceed(edit self, max_steps: Int) -> Ending? {
   if @field.time >= @time_limit { return :time_up }
   if @step_count >= max_steps { return :out_of_steps }
 
-  until = min(@field.time + @step_length(velocities, pursuits), @time_limit)
+  step = @next_step(velocities, pursuits)
+  until = step.until
   if until <= @field.time or pursuits.any(pursuit => @is_unresolvable(pursuit)) { return :too_fine }
 
-  @field.advance(@runners, @mean_velocities(velocities, until - @field.time), until)
+  @field.advance(@runners, step.velocities, until)
   for id, place in @field.places { @trails[id].add(Waypoint { time: until, place }) }
   @step_count += 1
   none
@@ -181,6 +191,18 @@ fn Chase.settle(edit self, reached: [Id?]) {
   @past_phases.push(replace(edit @phase, next))
 }
 
+// One who aims ahead swerves at the moment when it gains or loses its chance to meet its target. A
+// whole step across that moment would put it off its curve.
+fn Chase.next_step(self, velocities: [Point], pursuits: [Pursuit]) -> Step {
+  var step = @step(velocities, min(@field.time + @step_length(velocities, pursuits), @time_limit))
+  for _ in 0..max_halvings {
+    if not step.has_swerve { break }
+    step = @step(velocities, (@field.time + step.until) / 2.0)
+  }
+
+  step
+}
+
 fn Chase.step_length(self, velocities: [Point], pursuits: [Pursuit]) -> F64 {
   var length = F64.infinity()
   for guide in @phase.lineup.guides {
@@ -200,11 +222,23 @@ fn Chase.step_length(self, velocities: [Point], pursuits: [Pursuit]) -> F64 {
 
 // The classical Runge-Kutta method. Its result is a weighted mean of velocities that each keep to
 // the runner's speed, so it does too.
-fn Chase.mean_velocities(self, first: [Point], duration: F64) -> List<Point> {
+fn Chase.step(self, first: [Point], until: F64) -> Step {
+  duration = until - @field.time
   second = @velocities_after(first, duration / 2.0)
   third = @velocities_after(second, duration / 2.0)
   fourth = @velocities_after(third, duration)
-  List.filled_by(first.size, id => (first[id] + 2.0 * (second[id] + third[id]) + fourth[id]) / 6.0)
+  velocities = List.filled_by(first.size, id => {
+    (first[id] + 2.0 * (second[id] + third[id]) + fourth[id]) / 6.0
+  })
+
+  has_swerve = @phase.lineup.guides.any(id => {
+    course = @phase.lineup.courses[id]
+    course.habit is :watch(_, :aim_ahead(_))
+      and distance(first[id] + fourth[id], second[id] + third[id]) / 2.0
+        > swerve_fraction * course.speed
+  })
+
+  Step { until, velocities, has_swerve }
 }
 
 fn Chase.velocities_after(self, velocities: [Point], duration: F64) -> List<Point> {
