@@ -30,6 +30,8 @@ Each runner has a one-word name, a place, a speed and a habit. A place is `X,Y` 
 | `circles X,Y`, `circles X,Y clockwise` | runs round that point |
 | `waits` | stands still, and needs no speed |
 
+A runner that keeps a distance D only moves straight toward its target or straight away. If the gap is off by a tenth of D or more, it runs at full speed to mend that. Within that tenth it eases off. Its speed toward the target is then the speed at which the target is moving away from it, plus (gap − D) / (D / 10) times the sum of its own top speed and the target's present speed, up to its top speed either way. One that flees stands still where this would take it toward the target.
+
 | Setting | Meaning | Without it |
 |-|-|-|
 | `title WORDS` | the picture's heading | "Curves of the chase" |

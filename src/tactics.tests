@@ -27,6 +27,37 @@ test "whoever is faster, aiming ahead runs at the first meeting in time, or else
   }
 }
 
+// Returns how fast one with a top speed of 3 runs at a target that's `gap` to its east.
+fn closing(tactic: Tactic, gap: F64, motion: Point) -> F64 {
+  found = velocity(tactic, 3.0, point(gap, 0.0), motion, rounding)
+  expect found.y == 0.0
+  found.x
+}
+
+test "a kept distance that's off by a tenth or more is mended at full speed" (u: i8, v: i8) {
+  motion = point(F64(u), F64(v))
+  error = each(1.0, 1.5, 9.0)
+  expect closing(:follow(10.0), 10.0 + error, motion) == 3.0
+  expect closing(:follow(10.0), 10.0 - error, motion) == -3.0
+  expect closing(:avoid(10.0), 10.0 + error, motion) == 0.0
+  expect closing(:avoid(10.0), 10.0 - error, motion) == -3.0
+}
+
+test "within a tenth of a kept distance, a runner eases off as README.md says" {
+  (gap, motion, expected) = each(
+    (10.5, point(0.0, 0.0), 1.5),
+    (9.25, point(0.0, 0.0), -2.25),
+    (10.0, point(2.0, 7.0), 2.0),
+    (10.0, point(-2.0, 7.0), -2.0),
+    (10.0, point(-8.0, 0.0), -3.0),
+    (10.25, point(-3.0, 4.0), -1.0),
+    (9.75, point(3.0, 4.0), 1.0),
+    (10.25, point(3.0, 4.0), 3.0),
+  )
+  expect closing(:follow(10.0), gap, motion) == expected
+  expect closing(:avoid(10.0), gap, motion) == min(expected, 0.0)
+}
+
 test "no tactic asks for more than the runner's speed" (x: i8, y: i8, u: i8, v: i8) {
   tactic: Tactic = each(:chase, :flee, :cut_off, :aim_ahead(0.5), :follow(2.0), :avoid(2.0))
   speed = each(1e-9, 3.0, 1e9)
