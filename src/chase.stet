@@ -52,12 +52,27 @@ pub data Phase { start: F64, lineup: Lineup }
 
 pub type Ending = all_resting | last_catch | time_up | out_of_steps | too_fine
 
-pub data Outcome {
-  phases: List<Phase>,
-  catches: List<Catch>,
-  trails: List<Trail>,
-  ending: Ending,
-  end_time: F64,
+pub type Outcome {
+  pub readonly phases: List<Phase>,
+  pub readonly catches: List<Catch>,
+  pub readonly trails: List<Trail>,
+  pub readonly ending: Ending,
+  pub readonly end_time: F64,
+}
+  // Nobody is caught twice.
+  claim every id: Id { times_listed(@catches, id) <= 1 }
+
+  claim @phases.size > 0 and lists_the_caught(@catches, @phases[@phases.size - 1].lineup.packs)
+
+pub spec fn times_listed(catches: [Catch], id: Id) -> Int {
+  catches.sum(one => one.caught.count_of(id))
+}
+
+// These catches list everyone whom the packs count as caught, and nobody else.
+spec fn lists_the_caught(catches: [Catch], packs: Packs) -> Bool {
+  every id: Id {
+    times_listed(catches, id) == (packs.times_caught.get(id) else 0)
+  }
 }
 
 pub fn Outcome.last_phase(self) -> read Phase { @phases[@phases.size - 1] }
@@ -81,6 +96,7 @@ type Chase {
   catches: List<Catch> = [],
   step_count: Int = 0,
 }
+  claim lists_the_caught(@catches, @phase.lineup.packs)
 
 pub fn run(scene: Scene, max_steps: Int) -> Outcome {
   var chase = Chase.new(scene)
@@ -172,12 +188,34 @@ fn Chase.reached_this_instant(self, pursuits: [Pursuit]) -> List<Id?> {
 }
 
 fn Chase.settle(edit self, reached: [Id?]) {
-  lineup = @phase.lineup
-  var packs = copy lineup.packs
+  var packs = copy @phase.lineup.packs
   caught = packs.settle(reached)
-  for prey in lineup.guides {
+  @catches.append(@catches_now(reached, caught))
+
+  next = Phase { start: @field.time, lineup: Lineup.new(@runners, packs) }
+  @past_phases.push(replace(edit @phase, next))
+}
+
+// Returns a catch for each pack that was reached, and shares out the `caught` among them.
+fn Chase.catches_now(self, reached: [Id?], caught: [Id]) -> List<Catch> {
+  claim every id: Id {
+    is_reached = @phase.lineup.packs.guides.get(id) is some(guide) and reached.has(guide)
+    times_listed(result, id) == if is_reached { caught.count_of(id) } else { 0 }
+  }
+
+  lineup = @phase.lineup
+  var catches = List<Catch>()
+  for at, prey in lineup.guides {
+    invariant every id: Id {
+      is_done = lineup.packs.guides.get(id) is some(guide)
+        and reached.has(guide)
+        and lineup.guides[..at].has(guide)
+      times_listed(catches, id) == if is_done { caught.count_of(id) } else { 0 }
+    }
+
+    prove not lineup.guides[..at].has(prey)
     if not reached.has(prey) { continue }
-    @catches.push(Catch {
+    catches.push(Catch {
       phase: @past_phases.size,
       time: @field.time,
       place: @field.places[prey],
@@ -187,8 +225,7 @@ fn Chase.settle(edit self, reached: [Id?]) {
     })
   }
 
-  next = Phase { start: @field.time, lineup: Lineup.new(@runners, packs) }
-  @past_phases.push(replace(edit @phase, next))
+  catches
 }
 
 // One who aims ahead swerves at the moment when it gains or loses its chance to meet its target. A

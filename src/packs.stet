@@ -61,6 +61,7 @@ pub fn Packs.settle(edit self, reached: [Id?]) -> List<Id> {
     result.has(id) == (reached.has(old @guides[id]) and old @times_caught[id] == 0)
   }
 
+  claim every id in result { id < reached.size and result.count_of(id) == 1 }
   claim every i in 1..result.size { result[i - 1] < result[i] }
   claim every id in 0..reached.size {
     @times_caught[id] == old @times_caught[id] + if result.has(id) { 1 } else { 0 }

@@ -21,8 +21,13 @@ pub type Lineup {
   ring_guides: List<Id>,
   other_guides: List<Id>,
 }
+  // Each pack is listed once.
+  claim every id: Id { @guides.has(id) == (@packs.guides.get(id) == id) }
+  claim every i in 1..@guides.size { @guides[i - 1] < @guides[i] }
 
 pub fn Lineup.new(runners: [Runner], packs: Packs) -> Lineup {
+  claim identical(result.packs, packs)
+
   var speeds = runners.map(runner => runner.speed), guides = List<Id>()
   for id, guide in packs.guides {
     speeds[guide] = min(speeds[guide], runners[id].speed)
