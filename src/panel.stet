@@ -26,9 +26,7 @@ pub type Panel {
 pub fn draw(scene: Scene, outcome: Outcome, corner: Point, film: Film) -> Panel {
   rows = report.rows(scene, outcome)
   var table: List<List<Text>> = [["#", "Time", "Place", "Caught", "By"]]
-  for index, row in rows {
-    table.push(["{index + 1}", row.time, row.place, row.caught, row.catchers])
-  }
+  for index, row in rows { table.push(row.cells(index + 1)) }
 
   widths = column_widths(table)
   name_width = widest(scene.runners.map(runner => runner.name))

@@ -6,16 +6,41 @@ import ./plane { Point }
 import ./scene { Id, Scene }
 import ./steering { Lineup }
 
-// A row of the table of catches. `then` says who follows whom afterward. If several catches in one
-// instant make one pack, only the last of them has it.
-pub data Row { time: Text, place: Text, caught: Text, catchers: Text, then: Text }
+// A row of the table of catches.
+pub data Row {
+  time: Text,
+  place: Text,
+  caught: List<Text>,  // the names of those who were caught
+  pack: Text?,         // the pack that they were in, unless it was one runner alone
+  catchers: Text,
+
+  // Who follows whom afterward. If several catches in one instant make one pack, only the last of
+  // them has this.
+  then: Text,
+}
 
 pub fn rows(scene: Scene, outcome: Outcome) -> List<Row> {
+  // Each catch has its row, which names those who were caught.
+  claim result.size == outcome.catches.size
+  claim every at, one in outcome.catches { result[at].caught == names_of(scene, one.caught) }
+
+  // No name is there twice.
+  claim if scene.has_distinct_names() {
+    every runner in scene.runners { times_named(result, runner.name) <= 1 }
+  }
+
   var rows = List<Row>()
   for index, this_catch in outcome.catches {
+    invariant if scene.has_distinct_names() {
+      every id, runner in scene.runners {
+        times_named(rows, runner.name) == chase.times_listed(outcome.catches[..index], id)
+      }
+    }
+
     before = outcome.phases[this_catch.phase].lineup
     after = outcome.phases[this_catch.phase + 1].lineup
     guide = after.packs.guides[this_catch.prey]
+    was_alone = before.packs.members(this_catch.prey).size == 1
     is_last_for_pack = not outcome.catches[index + 1..].any(later => {
       later.phase == this_catch.phase and after.packs.guides[later.prey] == guide
     })
@@ -23,7 +48,8 @@ pub fn rows(scene: Scene, outcome: Outcome) -> List<Row> {
     rows.push(Row {
       time: short(this_catch.time),
       place: place_text(scene, this_catch.place),
-      caught: caught_text(scene, before, this_catch),
+      caught: names_of(scene, this_catch.caught),
+      pack: if was_alone { none } else { pack_name(scene, before, this_catch.prey) },
       catchers: this_catch.catchers.map(catcher => pack_name(scene, before, catcher)).join(", "),
       then: if is_last_for_pack { aftermath(scene, before, after, guide) } else { "" },
     })
@@ -32,12 +58,28 @@ pub fn rows(scene: Scene, outcome: Outcome) -> List<Row> {
   rows
 }
 
+spec fn times_named(table: [Row], name: Text) -> Int { table.sum(row => row.caught.count_of(name)) }
+
+fn names_of(scene: Scene, ids: [Id]) -> List<Text> {
+  claim result == ids.map(id => scene.runners[id].name)
+  claim if scene.has_distinct_names() {
+    every id, runner in scene.runners { result.count_of(runner.name) == ids.count_of(id) }
+  }
+
+  ids.map(id => scene.runners[id].name)
+}
+
+// Returns the columns that the text table and the picture's have in common.
+pub fn Row.cells(self, number: Int) -> List<Text> {
+  var caught = if @caught.is_empty() { "nobody new" } else { @caught.join(", ") }
+  if @pack is some(pack) { caught.add(" in {pack}") }
+  ["{number}", @time, @place, caught, @catchers]
+}
+
 // Returns the table of catches as plain text, and how the chase ended.
 pub fn text(scene: Scene, outcome: Outcome) -> Text {
   var cells: List<List<Text>> = [["#", "Time", "Place", "Caught", "By", "Then"]]
-  for index, row in rows(scene, outcome) {
-    cells.push(["{index + 1}", row.time, row.place, row.caught, row.catchers, row.then])
-  }
+  for index, row in rows(scene, outcome) { cells.push(row.cells(index + 1) + [row.then]) }
 
   catches = if outcome.catches.is_empty() {
     "Nobody is caught.\n"
@@ -106,13 +148,6 @@ fn aftermath(scene: Scene, before: Lineup, after: Lineup, guide: Id) -> Text {
   }
 
   text
-}
-
-fn caught_text(scene: Scene, before: Lineup, this_catch: Catch) -> Text {
-  names = this_catch.caught.map(id => scene.runners[id].name).join(", ")
-  if before.packs.members(this_catch.prey).size == 1 { return names }
-  pack = pack_name(scene, before, this_catch.prey)
-  if names.is_empty() { "nobody new in {pack}" } else { "{names} in {pack}" }
 }
 
 fn pack_name(scene: Scene, lineup: Lineup, guide: Id) -> Text {

@@ -32,6 +32,12 @@ pub data Scene {
   until: F64?,
 }
 
+pub spec fn Scene.has_distinct_names(self) -> Bool {
+  every id, runner in @runners {
+    every earlier in @runners[..id] { earlier.name != runner.name }
+  }
+}
+
 // Whether a runner with this tactic catches its target on reaching it.
 pub table Tactic.catches(self) -> Bool {
   :chase or :aim_ahead(_) or :cut_off => true
