@@ -63,6 +63,8 @@ pub type Outcome {
   claim every id: Id { times_listed(@catches, id) <= 1 }
 
   claim @phases.size > 0 and lists_the_caught(@catches, @phases[@phases.size - 1].lineup.packs)
+  claim catchers_join_their_prey(@catches, @phases)
+  claim no_pack_splits(@phases)
 
 pub spec fn times_listed(catches: [Catch], id: Id) -> Int {
   catches.sum(one => one.caught.count_of(id))
@@ -72,6 +74,22 @@ pub spec fn times_listed(catches: [Catch], id: Id) -> Int {
 spec fn lists_the_caught(catches: [Catch], packs: Packs) -> Bool {
   every id: Id {
     times_listed(catches, id) == (packs.times_caught.get(id) else 0)
+  }
+}
+
+spec fn catchers_join_their_prey(catches: [Catch], phases: [Phase]) -> Bool {
+  every one in catches {
+    one.phase + 1 < phases.size and every catcher in one.catchers {
+      phases[one.phase + 1].lineup.packs.are_together(catcher, one.prey)
+    }
+  }
+}
+
+spec fn no_pack_splits(phases: [Phase]) -> Bool {
+  every at in 1..phases.size {
+    every id, guide in phases[at - 1].lineup.packs.guides {
+      phases[at].lineup.packs.are_together(id, guide)
+    }
   }
 }
 
@@ -97,10 +115,17 @@ type Chase {
   step_count: Int = 0,
 }
   claim lists_the_caught(@catches, @phase.lineup.packs)
+  claim catchers_join_their_prey(@catches, @past_phases + [@phase])
+  claim no_pack_splits(@past_phases + [@phase])
+  claim every phase in @past_phases + [@phase] { phase.lineup.suits(@runners) }
 
 pub fn run(scene: Scene, max_steps: Int) -> Outcome {
+  claim every phase in result.phases { phase.lineup.suits(scene.runners) }
+
   var chase = Chase.new(scene)
   loop {
+    invariant identical(chase.runners, scene.runners)
+
     if chase.proceed(max_steps) is some(ending) { return chase.outcome(ending) }
   }
 }
@@ -201,6 +226,11 @@ fn Chase.catches_now(self, reached: [Id?], caught: [Id]) -> List<Catch> {
   claim every id: Id {
     is_reached = @phase.lineup.packs.guides.get(id) is some(guide) and reached.has(guide)
     times_listed(result, id) == if is_reached { caught.count_of(id) } else { 0 }
+  }
+
+  claim every one in result {
+    one.phase == @past_phases.size
+      and every catcher in one.catchers { reached.get(catcher) is some(prey) and prey == one.prey }
   }
 
   lineup = @phase.lineup

@@ -26,6 +26,10 @@ pub fn Packs.new(runner_count: Size) -> Packs {
   }
 }
 
+pub spec fn Packs.are_together(self, one: Id, other: Id) -> Bool {
+  one < @guides.size and other < @guides.size and @guides[one] == @guides[other]
+}
+
 pub fn Packs.members(self, guide: Id) -> List<Id> {
   var members = List<Id>()
   for id, its_guide in @guides {

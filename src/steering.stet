@@ -25,11 +25,59 @@ pub type Lineup {
   claim every id: Id { @guides.has(id) == (@packs.guides.get(id) == id) }
   claim every i in 1..@guides.size { @guides[i - 1] < @guides[i] }
 
+// Everyone has the habit and the speed of the pack that they're in.
+pub spec fn Lineup.suits(self, runners: [Runner]) -> Bool {
+  @courses.size == runners.size
+    and @packs.guides.size == runners.size
+    and every id, course in @courses {
+      is_pack_habit(course.habit, runners, @packs, id)
+        and is_pack_speed(course.speed, runners, @packs, id)
+    }
+}
+
+// Whoever is after a runner is after that runner's pack, in the same way, unless they're in it.
+spec fn is_pack_habit(habit: Habit, runners: [Runner], packs: Packs, id: Id) -> Bool {
+  if runners[packs.guides[id]].habit is :watch(target, tactic) {
+    quarry = packs.guides.get(target) else return false
+    if quarry == packs.guides[id] {
+      habit is :wait
+    } else {
+      identical(habit, :watch(quarry, tactic))
+    }
+  } else {
+    identical(habit, runners[packs.guides[id]].habit)
+  }
+}
+
+// A pack runs at its slowest member's speed, if the speeds are all numbers.
+spec fn is_pack_speed(speed: F64, runners: [Runner], packs: Packs, id: Id) -> Bool {
+  if any runner in runners { runner.speed.is_nan() } { return true }
+  guide = packs.guides[id]
+  (every other, runner in runners {
+    if packs.guides[other] == guide { speed <= runner.speed }
+  }) and any other, runner in runners { packs.guides[other] == guide and speed == runner.speed }
+}
+
 pub fn Lineup.new(runners: [Runner], packs: Packs) -> Lineup {
-  claim identical(result.packs, packs)
+  require runners.size == packs.guides.size
+
+  claim identical(result.packs, packs) and result.suits(runners)
 
   var speeds = runners.map(runner => runner.speed), guides = List<Id>()
+  spec are_numbers = every runner in runners { not runner.speed.is_nan() }
   for id, guide in packs.guides {
+    invariant if are_numbers {
+      every done in 0..id { speeds[packs.guides[done]] <= runners[done].speed }
+    }
+
+    invariant if are_numbers {
+      every pack in packs.guides {
+        any other, runner in runners {
+          packs.guides[other] == pack and speeds[pack] == runner.speed
+        }
+      }
+    }
+
     speeds[guide] = min(speeds[guide], runners[id].speed)
     if id == guide { guides.push(id) }
   }
@@ -62,16 +110,7 @@ fn steering_order(guides: [Id], courses: [Course]) -> (List<Id>, List<Id>) {
 
 // Returns the habit that this runner's pack follows.
 fn pack_habit(runners: [Runner], packs: Packs, id: Id) -> Habit {
-  // Whoever is after a runner is after that runner's pack, in the same way, unless they're in it.
-  claim if runners[packs.guides[id]].habit is :watch(target, tactic) {
-    if packs.guides[target] == packs.guides[id] {
-      result is :wait
-    } else {
-      identical(result, :watch(packs.guides[target], tactic))
-    }
-  } else {
-    identical(result, runners[packs.guides[id]].habit)
-  }
+  claim is_pack_habit(result, runners, packs, id)
 
   habit = runners[packs.guides[id]].habit
   :watch(target, tactic) = habit else return habit
