@@ -3,7 +3,7 @@ import ./plane { Point }
 
 // Returns the first time at which a runner could be at the same point as a target that keeps its
 // course. That's the least positive root of |offset + motion * t| = speed * t.
-fn earliest_time(speed: F64, offset: Point, motion: Point) -> F64? {
+pub fn earliest_time(speed: F64, offset: Point, motion: Point) -> F64? {
   a = motion.dot(motion) - speed * speed
   half_b = offset.dot(motion)
   c = offset.dot(offset)
