@@ -1,6 +1,7 @@
 // Compares whole chases, and their tables, with the slow model's.
 import random
 import ./chase { Outcome }
+import ./drawn { Shape }
 import ./model { Instant, Pack, Story }
 import ./parse
 import ./plane { distance, point }
@@ -16,7 +17,7 @@ const tolerance = 1e-4
 const trail_tolerance = tolerance + 1.5e-4
 
 fn expect_agreement(scene: Scene) {
-  (outcome, story) = (chase.run(scene, 20_000), model.run(scene, model_step))
+  (outcome, story) = (chase.run(scene, 2_000_000), model.run(scene, model_step))
   expect story.is_finished
   expect outcome.phases.size == story.instants.size + 1
 
@@ -156,5 +157,31 @@ test "a slow runner that aims ahead agrees with the model" {
     Gate: at {gate.x},{gate.y} speed 0.5 heads 270
     reach 0.25
     until 10
+    """))
+}
+
+test "drawn scenes with every habit agree with the model" {
+  set_time_limit(300s)
+  expect_agreement(drawn.scene(each(Shape.all), each(0..100)))
+}
+
+test "a runner that cuts off one who's easing to a halt agrees with the model" {
+  expect_agreement(parse.scene("""
+    Dog: at -1,0 speed 3 chases Post keeping 1.5
+    Fox: at 0,-1 speed 2 cuts off Dog
+    Post: at -1,1 waits
+    reach 0.15
+    until 1
+    """))
+}
+
+test "a ring of cutters who lose their chance to meet agrees with the model" {
+  expect_agreement(parse.scene("""
+    A: at 2.305,-1.86 speed 0.7247 cuts off B
+    B: at -1.807,-1.893 speed 1.7228 cuts off C
+    C: at 1.824,-4.105 speed 0.7046 cuts off D
+    D: at -1.345,4.255 speed 1.2124 chases A aiming 3 ahead
+    reach 0.1395
+    until 8
     """))
 }

@@ -26,7 +26,7 @@ const rounding_fraction = 1e-9
 
 // A pack has swerved if its velocity in mid-step is off the mean of those at the step's ends by
 // this fraction of its speed. On a smooth curve it's much nearer.
-const swerve_fraction = 0.01
+const swerve_fraction = 0.002
 
 // How many times a step is halved to find a swerve. A sudden one shows in a step of any length.
 const max_halvings = 6
@@ -258,8 +258,9 @@ fn Chase.catches_now(self, reached: [Id?], caught: [Id]) -> List<Catch> {
   catches
 }
 
-// One who aims ahead swerves at the moment when it gains or loses its chance to meet its target. A
-// whole step across that moment would put it off its curve.
+// One who aims ahead or cuts off swerves at the moment when it gains or loses its chance to meet
+// its target, and one who keeps a distance does when it begins to ease off. A whole step across
+// that moment would put it off its curve.
 fn Chase.next_step(self, velocities: [Point], pursuits: [Pursuit]) -> Step {
   var step = @step(velocities, min(@field.time + @step_length(velocities, pursuits), @time_limit))
   for _ in 0..max_halvings {
@@ -300,7 +301,8 @@ fn Chase.step(self, first: [Point], until: F64) -> Step {
 
   has_swerve = @phase.lineup.guides.any(id => {
     course = @phase.lineup.courses[id]
-    course.habit is :watch(_, :aim_ahead(_))
+    course.habit is :watch(_, tactic)
+      and tactic.anticipates()
       and distance(first[id] + fourth[id], second[id] + third[id]) / 2.0
         > swerve_fraction * course.speed
   })

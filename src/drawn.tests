@@ -1,5 +1,6 @@
 // Draws scenes at random, with every habit, for the tests of whole chases.
 import random { Rng }
+import ./chase
 import ./parse
 import ./plane { Point, point }
 import ./scene { Habit, Id, Runner, Scene }
@@ -140,4 +141,24 @@ fn habit_text(scene: Scene, habit: Habit) -> Text {
 test "a scene reads back as it was written" (shape: Shape, seed: u32) {
   written = scene(shape, seed)
   expect parse.scene(text(written)) == written
+}
+
+test "the scenes aren't too tame to try the rules" {
+  var ties = 0, shared = 0, packs_caught = 0, nobody_new = 0, rings = 0
+  has_large_reach = each(0, 1)
+  for shape in Shape.all {
+    for pair in 0..30 {
+      outcome = chase.run(scene(shape, 2 * pair + has_large_reach), 20_000)
+      for one in outcome.catches {
+        (before, after) = (outcome.phases[one.phase].lineup, outcome.phases[one.phase + 1].lineup)
+        if outcome.catches.count(other => other.phase == one.phase) > 1 { ties += 1 }
+        if one.catchers.size > 1 { shared += 1 }
+        if before.packs.members(one.prey).size > 1 { packs_caught += 1 }
+        if one.caught.is_empty() { nobody_new += 1 }
+        if one.catchers.any(id => after.guides.has(id)) { rings += 1 }
+      }
+    }
+  }
+
+  expect ties >= 50 and shared >= 1 and packs_caught >= 20 and nobody_new >= 10 and rings >= 10
 }

@@ -199,7 +199,11 @@ fn World.step_share(self, places: [Point], velocities: [Point]) -> F64 {
     target = @target(pack) else continue
     var gap = (places[target.guide] - places[pack.guide]).length()
     if @prey(pack) is not none { gap = @approach(pack, target, places, velocities).0 }
-    share = min(share, 20.0 * max(gap, @span / 1e8) / (@speed(pack) + @speed(target)))
+
+    // Two who run in file count as closing slowly, or the one behind would weave.
+    relative = (velocities[target.guide] - velocities[pack.guide]).length()
+    rate = relative + (@speed(pack) + @speed(target)) / 50.0
+    share = min(share, 20.0 * max(gap, @span / 1e8) / rate)
   }
 
   share
