@@ -1,0 +1,105 @@
+// Reads a picture back and plays it, as a browser would. It shares no code with the drawing.
+import html
+import ./plane { Point, point }
+
+// The tokenizer gives the names of attributes in lower case.
+pub data Element { tag: html.Tag, words: Text = "", children: List<Element> = [] }
+
+pub fn open(svg: Str) -> Element {
+  var unclosed = List<Element>()
+  for token in html.tokens(svg) {
+    if token is :start(tag) { unclosed.push(Element { tag }) }
+    if token is :text(words) { unclosed[unclosed.size - 1].words.add(words) }
+    if token is :end(_) or (token is :start(tag) and tag.is_self_closing) {
+      element = unclosed.pop() else panic("a tag closes nothing")
+      if unclosed.is_empty() { return element }
+      unclosed[unclosed.size - 1].children.push(element)
+    }
+  }
+
+  panic("the picture isn't closed")
+}
+
+// Returns the elements of this kind at any depth, in the order that they're drawn.
+pub fn Element.all(self, name: Str) -> List<Element> {
+  var found = List<Element>()
+  for child in @children {
+    if child.tag.name == name { found.push(child) }
+    found.append(child.all(name))
+  }
+
+  found
+}
+
+pub fn Element.group(self, id: Str) -> read Element {
+  @children.first_where(child => child.tag.get("id") == id) else panic("a group is missing")
+}
+
+pub fn Element.attribute(self, name: Str) -> Text {
+  @tag.get(name) else panic("an attribute is missing")
+}
+
+pub fn Element.number(self, name: Str) -> F64 { number(@attribute(name)) }
+
+pub fn Element.point(self, x: Str, y: Str) -> Point { point(@number(x), @number(y)) }
+
+pub fn number(text: Str) -> F64 { text.to_float() else panic("not a number") }
+
+// How an attribute changes. The times are in seconds from the start of the loop.
+pub data Track { times: List<F64>, values: List<F64>, is_sudden: Bool }
+
+pub fn Element.track(self, attribute: Str) -> Track {
+  [animation] = @children.filter(child => child.tag.get("attributename") == attribute)
+    else panic("there should be one animation")
+  loop_seconds = number(animation.attribute("dur").trim_suffix("s"))
+  times = animation.attribute("keytimes").split(';').map(key => number(key) * loop_seconds)
+  values = animation.attribute("values").split(';').map(value => number(value))
+
+  // A browser ignores an animation that breaks these rules.
+  expect times.size == values.size and times[0] == 0.0 and times.last() == loop_seconds
+  for at in 1..times.size { expect times[at - 1] <= times[at] }
+
+  Track { times, values, is_sudden: animation.attribute("calcmode") == "discrete" }
+}
+
+pub fn Track.at(self, second: F64) -> F64 {
+  key = @times.partition_point(time => time <= second) - 1
+  if @is_sudden or key == @times.size - 1 { return @values[key] }
+  share = (second - @times[key]) / (@times[key + 1] - @times[key])
+  @values[key] + share * (@values[key + 1] - @values[key])
+}
+
+// The scale of the graph paper, as a reader would take it from the numbers on its lines.
+pub data Paper { origin: Point, pixels_per_unit: F64, low: Point, high: Point }
+
+pub fn Paper.of(picture: Element) -> Paper {
+  at = picture.children.find_where(child => child.tag.get("fill") == "#fff")
+    else panic("there's no paper")
+  [sheet, grid, numbers, ..] = picture.children[at..] else panic("the paper isn't ruled")
+  (lines, labels) = (grid.all("line"), numbers.all("text"))
+  var columns = List<(F64, F64)>(), rows = List<(F64, F64)>()
+  for index, line in lines {
+    (from, value) = (line.point("x1", "y1"), number(labels[index].words))
+    if from.x == line.number("x2") {
+      expect labels[index].number("x") == from.x
+      columns.push((value, from.x))
+    } else {
+      expect labels[index].number("y").is_near(from.y, 5.0)
+      rows.push((value, from.y))
+    }
+  }
+
+  ((west, left), (east, right), (south, bottom)) = (columns[0], columns[columns.size - 1], rows[0])
+  scale = (right - left) / (east - west)
+  origin = point(left - west * scale, bottom + south * scale)
+  low = sheet.point("x", "y")
+  paper = Paper { origin, pixels_per_unit: scale, low, high: low + sheet.point("width", "height") }
+  expect scale > 0.0
+  for (x, pixel) in columns { expect paper.pixel(point(x, 0.0)).x.is_near(pixel, 0.03) }
+  for (y, pixel) in rows { expect paper.pixel(point(0.0, y)).y.is_near(pixel, 0.03) }
+  paper
+}
+
+pub fn Paper.pixel(self, place: Point) -> Point {
+  @origin + point(place.x, -place.y) * @pixels_per_unit
+}
