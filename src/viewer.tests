@@ -49,8 +49,15 @@ pub fn number(text: Str) -> F64 { text.to_float() else panic("not a number") }
 pub data Track { times: List<F64>, values: List<F64>, is_sudden: Bool }
 
 pub fn Element.track(self, attribute: Str) -> Track {
-  [animation] = @children.filter(child => child.tag.get("attributename") == attribute)
-    else panic("there should be one animation")
+  animation = @children.last_where(child => child.tag.get("attributename") == attribute) else {
+    unstated: Str = if attribute == "opacity" { "1" } else { "0" }
+    return Track {
+      times: [0.0],
+      values: [number(@tag.get(attribute) else unstated)],
+      is_sudden: true,
+    }
+  }
+
   loop_seconds = number(animation.attribute("dur").trim_suffix("s"))
   times = animation.attribute("keytimes").split(';').map(key => number(key) * loop_seconds)
   values = animation.attribute("values").split(';').map(value => number(value))
