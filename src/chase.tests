@@ -94,6 +94,28 @@ test "one who arrives a ten-thousandth later catches the pack instead" {
   expect outcome.catches.map(one => (one.catchers, one.caught)) == [([0], [2]), ([1], [0])]
 }
 
+test "an instant is a hundred-thousandth of the time so far" {
+  (x, catch_count) = each((1.000009, 1), (1.000011, 2))
+  speed = each(1e-3, 1.0, 1e3)
+  outcome = outcome_of("""
+    A: at -1,0 speed {speed} chases Post
+    B: at {x},0 speed {speed} chases Post
+    Post: at 0,0 waits
+    """)
+  expect outcome.catches.size == catch_count
+}
+
+test "the default reach is a ten-millionth of the span" {
+  expect catch_time("A: at 0,0 speed 1 chases B\nB: at 1e7,0 waits").is_near(1e7 - 1.0, 0.2)
+}
+
+test "the reach is a ten-thousandth of the span for one that gains a thousandth of the speeds" {
+  others = "A: at 0,0 speed 1 chases B\nPost: at 10000,0 waits\nuntil 1"
+  expect catch_time("{others}\nB: at 0.99,0 speed {each(0.9981, 1.0, 2.0)} heads 0") == 0.0
+  expect outcome_of("{others}\nB: at 0.99,0 speed 0.9979 heads 0").catches.is_empty()
+  expect outcome_of("{others}\nB: at 1.01,0 speed 1 heads 0").catches.is_empty()
+}
+
 test "a chase ends at its time limit, which by default is ten crossings" {
   slower = "A: at 0,0 speed 2 chases B\nB: at 3,0 speed 5 heads 0"
   expect (outcome_of(slower).ending, outcome_of(slower).end_time) == (:time_up, 15.0)
