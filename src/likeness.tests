@@ -79,6 +79,19 @@ test "each dot is always where its runner was, in its runner's color" {
   }
 }
 
+test "no dot is hidden under another of its pack" {
+  set_time_limit(120s)
+  showing = each_showing()
+  radii = showing.picture.group("runners").children.map(dot => dot.track("r"))
+  for phase in showing.outcome.phases {
+    second = showing.second_of(phase.start) + showing.blink()
+    for guide in phase.lineup.guides {
+      sizes = phase.lineup.packs.members(guide).map(id => radii[id].at(second)) + [0.0]
+      for at in 1..sizes.size { expect sizes[at - 1] > sizes[at] }
+    }
+  }
+}
+
 // Returns the point that's `length` along a line with these corners.
 fn along(corners: [Point], length: F64) -> Point {
   var left = length
@@ -210,6 +223,10 @@ test "the faint sight lines are those of evenly spaced times, and appear then" {
   expect total == groups.sum(group => group.children.size)
 }
 
+fn Showing.rows(self) -> List<Element> {
+  @picture.children.filter(part => part.tag.get("class") == "catch")
+}
+
 // Returns the words in each column of a row. A cell may be wrapped onto several lines.
 fn columns(lines: [Element]) -> List<Text> {
   lines.chunks_by(line => line.attribute("x")).map(cell => cell.map(line => line.words).join(" "))
@@ -219,7 +236,7 @@ fn columns(lines: [Element]) -> List<Text> {
 test "the picture's table has every catch, on the page, and lights it up at its time" {
   set_time_limit(120s)
   showing = each_showing()
-  shown = showing.picture.children.filter(part => part.tag.get("class") == "catch")
+  shown = showing.rows()
   expect shown.size == showing.outcome.catches.size
   expect showing.picture.children.any(part => part.words == "Nobody is caught.") == shown.is_empty()
 
@@ -236,6 +253,15 @@ test "the picture's table has every catch, on the page, and lights it up at its 
 
     for line in lines { bottom = max(bottom, line.number("y")) }
   }
+}
+
+test "the text table has the same rows as the picture's" {
+  set_time_limit(120s)
+  showing = each_showing()
+  shown = showing.rows()
+  text = report.text(showing.scene, showing.outcome)
+  lines = text.lines().map(line => line.words().list().join(" "))
+  expect lines[1..lines.size - 1] == shown.map(row => columns(row.all("text")).join(" "))
 }
 
 // Reads numbers such as "1–3, 7".
