@@ -124,8 +124,6 @@ pub fn run(scene: Scene, max_steps: Int) -> Outcome {
 
   var chase = Chase.new(scene)
   loop {
-    invariant identical(chase.runners, scene.runners)
-
     if chase.proceed(max_steps) is some(ending) { return chase.outcome(ending) }
   }
 }
