@@ -1,7 +1,7 @@
 # Notes
 
 ## Open questions about the spec
-None.
+- Should rule 7 hold in a ring of runners who all steer by each other's motion? There, nobody's course is known until its target's is. Today each aims along the course that it supposes its target has (see "Other rules"), which may not be the real one.
 
 ## Rules that must always hold
 1. Nobody is caught twice.

@@ -50,15 +50,23 @@ The catcher and its prey become a pack. The pack takes its name and its habit fr
 
 ## What's proved, and what isn't
 
-**Proved,** given which packs reached which in an instant:
-- Nobody is caught twice. Those caught are exactly the members of the reached packs who were still free.
-- Every catcher ends up in one pack with its prey, even if it's caught in that instant too. No pack splits, and a pack that caught nobody still follows the same runner's habit.
-- A pack's habit is aimed at whichever pack now holds its target, and it rests if that's itself.
+**Proved of every whole chase:**
+- Nobody is caught twice.
+- The table has one row for each catch, which lists those who were caught in it. No name is listed as caught twice, given that no two runners share a name. Refusing a shared name, and setting the rows as text or in the picture, are only tested.
+- After each catch, the catchers are in one pack with their prey. No pack ever splits.
+- A pack's habit is always aimed at whichever pack now holds its target, and it rests if that's itself. Its speed is its slowest member's.
+
+**Proved of one instant,** given which packs reached which:
+- Those caught are exactly the members of the reached packs who were still free.
+- Every catcher ends up in one pack with its prey, even if it's caught in that instant too. A pack that caught nobody still follows the same runner's habit.
+
+None of that says that a catch is found when it should be, or that a pack moves as its habit says.
 
 **Checked at every step:** nobody covers more ground than their own stated speed allows. The program would stop rather than take such a step.
 
 **Only tested:**
-- Finding who reached whom and when, and steering by a habit. These are compared with known curves (polygons of dogs, Bouguer's pirate, the tractrix, the dog and duck) and with a slow model, and aiming ahead with the algebra of a meeting. Times are usually good to four or five digits, though a chase that's very sensitive to its start can do worse.
-- Carrying the packs from one instant to the next, and each pack's speed.
-- That the order of the lines changes nothing.
-- Reading scenes, the table, and the picture.
+- Finding who reached whom, when and where, and steering by a habit. These are compared with known curves (polygons of dogs, Bouguer's pirate, the tractrix, the dog and duck), and aiming ahead with the algebra of a meeting.
+- The same against a slow model, on 400 random scenes with every habit, rings, ties, and both large and default reaches. The two have to agree on who catches whom and who switches to whom, on the catches to a ten-thousandth of the time and of the span, and on the trails. A chase that's very sensitive to its start can do worse than that, and rounding may then split a tie.
+- That the order of the lines changes nothing, and that new names change no catch until a ring of catches gets another guide by them.
+- That the picture shows the chase. The SVGs of 120 random scenes are read back and played. Their dots, trails and sight lines have to be within a fifth of a pixel of where the runners were, and each catch has to have its row and its number. No test uses a real browser.
+- Reading scenes, and the wording of the table.
