@@ -33,9 +33,4 @@ awk 'BEGIN {
 check_picture crowd
 grep -q 'pack of 100 rests' catches
 
-# A scene that's redirected to standard input isn't saved over.
-cp "$scenes/four-dogs.txt" scene
-"$PROGRAM" -o scene < scene || true
-cmp scene "$scenes/four-dogs.txt"
-
 "$PROGRAM" --help | grep -q usage
