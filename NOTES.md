@@ -27,4 +27,4 @@
 - With no `until`, a scene in which nobody is out to catch anyone runs for the whole default time.
 - Runners are listed and colored in order of their names. After ten, the colors repeat.
 - The finished picture is held for 3 seconds before the animation starts again. A viewer that can't animate shows that picture.
-- The output is never saved over the scene that the command line names.
+- The output is never saved over the scene's file, whether that's named or redirected by `<`. A scene that comes through a pipe has no file to protect.

@@ -34,30 +34,40 @@ const bad_scene: u8 = 1
 const bad_file: u8 = 2
 const unfinished: u8 = 3
 
-fn read_scene(file: cli.File?) -> Scene {
-  bytes = io.reader_or_stdin(file?.path()).read_all() catch e {
-    fail Failure { code: bad_file, message: "{e}" }
+// A scene as it was written. `file` is what it was read from, unless that's a stream.
+type Source { bytes: List<u8>, file: io.Stat? }
+
+fn read_source(named: cli.File?) -> Source {
+  if named is some(file) {
+    return Source { bytes: io.reader(file.path()).read_all(), file: io.stat(file.path()) }
   }
 
-  text = bytes.utf8() else fail Failure { code: bad_scene, message: "the scene isn't UTF-8 text" }
+  redirected = io.open_stdin() else return Source { bytes: io.read_stdin(), file: none }
+  Source { bytes: redirected.read_all(), file: redirected.stat() }
+}
+
+fn Source.scene(self) -> Scene {
+  text = @bytes.utf8() else fail Failure { code: bad_scene, message: "the scene isn't UTF-8 text" }
   parse.scene(text) catch mistake {
     line = if mistake.line_number is some(number) { "line {number}: " } else { "" }
     fail Failure { code: bad_scene, message: "{line}{mistake.message}" }
   }
 }
 
-fn save(options: Options, output: Str) {
-  if options.scene is some(input)
-      and options.out is some(out)
-      and io.is_same_file(input.path(), out.path()) {
+fn save(output: Str, out: cli.File?, source: Source) {
+  if out is some(file)
+      and source.file is some(scene_file)
+      and io.stat(file.path()) is some(out_file)
+      and out_file.is_same_file(scene_file) {
     fail Failure { code: bad_file, message: "the output would overwrite the scene" }
   }
 
-  io.save_or_print(options.out?.path(), add => add(output))
+  io.save_or_print(out?.path(), add => add(output))
 }
 
 fn run(options: Options) {
-  scene = read_scene(options.scene)
+  source = read_source(options.scene) catch e { fail Failure { code: bad_file, message: "{e}" } }
+  scene = source.scene()
   outcome = chase.run(scene, options.max_steps)
   seconds: F64? = if options.still { none } else { options.seconds }
   output = if options.table {
@@ -66,7 +76,9 @@ fn run(options: Options) {
     picture.draw(scene, outcome, seconds)
   }
 
-  save(options, output) catch io.Error(e) { fail Failure { code: bad_file, message: "{e}" } }
+  save(output, options.out, source) catch io.Error(e) {
+    fail Failure { code: bad_file, message: "{e}" }
+  }
 
   if outcome.ending is :out_of_steps | :too_fine {
     fail Failure { code: unfinished, message: report.ending(outcome) }
