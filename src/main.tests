@@ -194,6 +194,22 @@ test "a cutter that's too slow to meet its target still runs sideways" with scen
   )
 }
 
+test "a slow gainer and a fast one who arrive together share the catch" with scenarios {
+  expect_table(
+    """
+      Cart: at 0.2,0 speed 1 heads 0
+      Dog: at 0,0 speed 1.02 chases Cart
+      Fox: at 40.2,0 speed 3 chases Cart
+      """,
+    """
+      #  Time  Place      Caught  By        Then
+      1  10    (10.2, 0)  Cart    Dog, Fox  Cart's pack of 3 heads 0° at speed 1
+      Nobody is left to catch at time 10.
+
+      """,
+  )
+}
+
 test "each failure has its message and exit code" with scenarios {
   with_tool(() => {
     expect run_command("", input: "\nA: at 0,0 speed 1 chases B")
