@@ -108,3 +108,33 @@ test "in a pinwheel, each catch is settled together with the one a quarter turn 
 
   expect count >= 200
 }
+
+// Two chasers whose catches are known by algebra. Dog comes up behind Cart, gaining `gain` in each
+// unit of time, and reaches it at `dog_time`. Fox comes from in front, and meets it at `fox_time`.
+fn race(gain: F64, dog_time: F64, fox_speed: F64, fox_time: F64, cart_speed: F64) -> Outcome {
+  degrees = each(0, 37)
+  scene = parse.scene("""
+    Cart: at 0,0 {if cart_speed == 0.0 { "waits" } else { "speed {cart_speed} heads {degrees}" }}
+    Dog: at {-gain * dog_time}@{degrees} speed {cart_speed + gain} chases Cart
+    Fox: at {(cart_speed + fox_speed) * fox_time}@{degrees} speed {fox_speed} chases Cart
+    until {1.1 * dog_time}
+    """)
+  chase.run(scene, 2_000_000)
+}
+
+test "only the times at which two would arrive decide a tie, however differently they gain" {
+  set_time_limit(120s)
+  (gain, cart_speed) = each((0.02, 1.0), (1.0, 1.0), (0.003, 0.0), (0.03, 0.0), (1.0, 0.0))
+  time = each(0.01, 70.0)
+
+  // How much later Fox is, in hundred-thousandths of the time, and who then catches Cart.
+  (lag, first) = each((0.0, "both"), (0.8, "both"), (-0.8, "both"), (1.2, "Dog"), (-1.2, "Fox"))
+  catches = race(gain, time, each(0.5, 3.0, 20.0), time * (1.0 + lag * 1e-5), cart_speed).catches
+  expect catches[0].catchers == match first {
+    "Dog" => [1]
+    "Fox" => [2]
+    else => [1, 2]
+  }
+
+  expect catches[0].time.is_near(time * (1.0 + min(lag, 0.0) * 1e-5), 2e-6 * time)
+}
