@@ -18,6 +18,7 @@
 - Bumping into someone is no catch. A runner only catches its own target, and never does if it flees or keeps a distance.
 - A pack is where its guide is, and the other members keep the offsets that they had when they joined. This only shows with a large `reach`.
 - A chaser has all but stopped gaining if the gap is closing at less than a thousandth of the sum of the two packs' speeds, or is growing.
+- For any other chaser, the default reach shrinks to what it gains in a millionth of the time so far, as far as the arithmetic allows.
 - When packs catch each other in a ring, the new guide is the last of their guides by name.
 - If switching puts a pursuer within reach of its new pack, it catches that pack at the same time, just after the catch that made it switch.
 - For a runner that aims ahead, to meet is to be at the same point, whatever the `reach`. Falling short by a billionth of the span or less is put down to rounding, so one that's only just fast enough still goes to meet its target.

@@ -6,9 +6,12 @@ import ./scene { Id, Runner, Scene }
 import ./steering { Lineup }
 import ./trail { Trail, Waypoint }
 
-// The default reach, as a fraction of the scene's span. It's small enough that times come out as
-// they would for points.
+// The default reach, as a fraction of the scene's span.
 const fine_fraction = 1e-7
+
+// The default reach shrinks if it would bring a catch forward by more than this fraction of the
+// time so far. It's well under an instant, so times and ties come out as they would for points.
+const early_fraction = 1e-6
 
 // The default reach for a chaser that has all but stopped gaining. At equal speeds, one can stay
 // just behind its target for ever, in steps no longer than the gap.
@@ -95,15 +98,16 @@ spec fn no_pack_splits(phases: [Phase]) -> Bool {
 
 pub fn Outcome.last_phase(self) -> read Phase { @phases[@phases.size - 1] }
 
-type Pursuit { hunter: Id, prey: Id, gap: F64, closing_speed: F64, reach: F64 }
+// `slack` is a part of the gap that's too small to matter. It's never more than the reach.
+type Pursuit { hunter: Id, prey: Id, gap: F64, closing_speed: F64, reach: F64, slack: F64 }
 
 type Step { until: F64, velocities: List<Point>, has_swerve: Bool }
 
 type Chase {
   runners: List<Runner>,
-  reach: F64,
-  stalled_reach: F64,
-  slack: F64,  // a distance that's too small to matter
+  span: F64,
+  reach: F64?,  // the scene's own
+  slack: F64,   // a distance that's too small to matter
   rounding: F64,
   time_limit: F64,
   ends_at_last_catch: Bool,
@@ -129,15 +133,15 @@ pub fn run(scene: Scene, max_steps: Int) -> Outcome {
 }
 
 fn Chase.new(scene: Scene) -> Chase {
-  fine = fine_fraction * scene.span()
-  reach = scene.reach else fine
-  tolerance = trail_fraction * scene.span()
+  span = scene.span()
+  fine = fine_fraction * span
+  tolerance = trail_fraction * span
   Chase {
     runners: scene.runners,
-    reach,
-    stalled_reach: scene.reach else (heel_fraction * scene.span()),
-    slack: min(reach, fine),
-    rounding: rounding_fraction * scene.span(),
+    span,
+    reach: scene.reach,
+    slack: min(scene.reach else fine, fine),
+    rounding: rounding_fraction * span,
     time_limit: scene.until else default_time_limit(scene),
     ends_at_last_catch: scene.until is none,
     field: Field.new(scene.runners),
@@ -171,7 +175,8 @@ fn Chase.proceed(edit self, max_steps: Int) -> Ending? {
 
   step = @next_step(velocities, pursuits)
   until = step.until
-  if until <= @field.time or pursuits.any(pursuit => @is_unresolvable(pursuit)) { return :too_fine }
+  is_unresolvable = pursuits.any(pursuit => pursuit.gap < @resolution(pursuit.hunter))
+  if until <= @field.time or is_unresolvable { return :too_fine }
 
   @field.advance(@runners, step.velocities, until)
   for id, place in @field.places { @trails[id].add(Waypoint { time: until, place }) }
@@ -186,15 +191,23 @@ fn Chase.pursuits(self, velocities: [Point]) -> List<Pursuit> {
     prey = try courses[hunter].prey()
     (from, to) = (@field.places[hunter], @field.places[prey])
     closing_speed = (velocities[hunter] - velocities[prey]).dot(plane.toward(from, to))
-    is_stalled = closing_speed < stall_fraction * (courses[hunter].speed + courses[prey].speed)
-    reach = if is_stalled { @stalled_reach } else { @reach }
-    Pursuit { hunter, prey, gap: distance(from, to), closing_speed, reach }
+    reach = @reach else @default_reach(hunter, prey, closing_speed)
+    slack = min(@slack, reach)
+    Pursuit { hunter, prey, gap: distance(from, to), closing_speed, reach, slack }
   })
 }
 
-// Whether a chaser's next steps would be lost in the rounding of its coordinates.
-fn Chase.is_unresolvable(self, pursuit: Pursuit) -> Bool {
-  pursuit.gap < 1000.0 * F64.epsilon() * @field.places[pursuit.hunter].max_abs_component()
+fn Chase.default_reach(self, hunter: Id, prey: Id, closing_speed: F64) -> F64 {
+  courses = @phase.lineup.courses
+  is_stalled = closing_speed < stall_fraction * (courses[hunter].speed + courses[prey].speed)
+  if is_stalled { return heel_fraction * @span }
+  last_gain = closing_speed * early_fraction * @field.time
+  min(fine_fraction * @span, max(last_gain, 10.0 * @resolution(hunter)))
+}
+
+// Returns the gap below which a chaser's steps would be lost in the rounding of its coordinates.
+fn Chase.resolution(self, hunter: Id) -> F64 {
+  1000.0 * F64.epsilon() * @field.places[hunter].max_abs_component()
 }
 
 // Returns, for each guide, the pack that it has reached or will within this instant.
@@ -202,7 +215,7 @@ fn Chase.reached_this_instant(self, pursuits: [Pursuit]) -> List<Id?> {
   instant = instant_fraction * @field.time
   var reached: List<Id?> = List.filled(@runners.size, none)
   for pursuit in pursuits {
-    if pursuit.gap <= pursuit.reach + @slack + max(pursuit.closing_speed, 0.0) * instant {
+    if pursuit.gap <= pursuit.reach + max(pursuit.slack, pursuit.closing_speed * instant) {
       reached[pursuit.hunter] = pursuit.prey
     }
   }
@@ -279,8 +292,8 @@ fn Chase.step_length(self, velocities: [Point], pursuits: [Pursuit]) -> F64 {
   // and none can pass through it.
   for pursuit in pursuits {
     if pursuit.closing_speed <= 0.0 { continue }
-    length =
-      min(length, (0.75 * (pursuit.gap - pursuit.reach) + @slack / 8.0) / pursuit.closing_speed)
+    gain = 0.75 * (pursuit.gap - pursuit.reach) + pursuit.slack / 8.0
+    length = min(length, gain / pursuit.closing_speed)
   }
 
   length

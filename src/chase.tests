@@ -109,6 +109,16 @@ test "the default reach is a ten-millionth of the span" {
   expect catch_time("A: at 0,0 speed 1 chases B\nB: at 1e7,0 waits").is_near(1e7 - 1.0, 0.2)
 }
 
+test "a slow gainer's reach is what it gains in a millionth of the time so far" {
+  text = "A: at 0,0 speed 1 chases B\nB: at 1,0 waits\nPost: at {each(100.0, 1e9)},0 waits"
+  expect catch_time(text).is_near(1.0 - 1e-6, 2e-7)
+}
+
+test "a slow gainer's reach doesn't shrink to what the arithmetic can't resolve" {
+  text = "A: at 1e6,0 speed 1 chases B\nB: at 1000000.01,0 waits\nPost: at 1e6,10 waits"
+  expect catch_time(text).is_near(0.01, 2e-6)
+}
+
 test "the reach is a ten-thousandth of the span for one that gains a thousandth of the speeds" {
   others = "A: at 0,0 speed 1 chases B\nPost: at 10000,0 waits\nuntil 1"
   expect catch_time("{others}\nB: at 0.99,0 speed {each(0.9981, 1.0, 2.0)} heads 0") == 0.0

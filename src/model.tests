@@ -22,7 +22,7 @@ pub data Snapshot { time: F64, places: List<Point> }
 // There's a snapshot at each whole unit of time, and at the end.
 pub data Story { instants: List<Instant>, snapshots: List<Snapshot>, is_finished: Bool }
 
-type World { scene: Scene, span: F64, packs: List<Pack> }
+type World { scene: Scene, span: F64, packs: List<Pack>, time: F64 = 0.0 }
 
 const max_steps = 300_000
 
@@ -31,10 +31,10 @@ pub fn run(scene: Scene, longest_step: F64) -> Story {
   until = scene.until else panic("the model needs a time limit")
   packs = List.filled_by(scene.runners.size, id => Pack { guide: id, members: [id] })
   var world = World { scene, span: span_of(scene.runners), packs }
-  var time = 0.0, places = scene.runners.map(runner => runner.start)
+  var places = scene.runners.map(runner => runner.start)
   var story = Story { instants: [], snapshots: [], is_finished: false }
   for _ in 0..max_steps {
-    velocities = world.velocities(places)
+    (time, velocities) = (world.time, world.velocities(places))
     if not world.arrivals(places, velocities, 0.0).is_empty() {
       arrivals = world.arrivals(places, velocities, time / 100_000.0)
       reached = Set.of(arrivals.flat_map(arrival => arrival.prey.members)).keys().sorted()
@@ -54,7 +54,7 @@ pub fn run(scene: Scene, longest_step: F64) -> Story {
     next = min(time + step, min(time.floor() + 1.0, until))
     halfway = moved(places, velocities, (next - time) / 2.0)
     places = moved(places, world.velocities(halfway), next - time)
-    time = next
+    world.time = next
   }
 
   story
@@ -178,7 +178,8 @@ fn World.approach(
   offset = places[prey.guide] - places[pack.guide]
   gain = (velocities[pack.guide] - velocities[prey.guide]).dot(offset.normalize_or_zero())
   has_stalled = gain < (@speed(pack) + @speed(prey)) / 1000.0
-  reach = @scene.reach else (@span / if has_stalled { 1e4 } else { 1e7 })
+  fine = min(gain * @time / 1e6, @span / 1e7)
+  reach = @scene.reach else if has_stalled { @span / 1e4 } else { fine }
   (offset.length() - reach, gain)
 }
 

@@ -176,8 +176,9 @@ fn Lineup.guess(self, guide: Id, places: [Point]) -> Point {
   plane.toward(places[guide], places[prey]) * @courses[guide].speed
 }
 
-// Returns the longest step over which this pack's velocity changes only a little. Gaps count as at
-// least `least_gap`, so that runners who pass through each other don't bring time to a stop.
+// Returns the longest step over which this pack's velocity changes only a little. A gap that no
+// catch will end counts as at least `least_gap`, so that runners who pass through each other don't
+// bring time to a stop.
 pub fn Lineup.longest_step(
   self,
   guide: Id,
@@ -190,7 +191,8 @@ pub fn Lineup.longest_step(
     :wait | :head(_) => F64.infinity()
     :circle(center, _) => step_fraction * distance(center, places[guide]) / course.speed
     :watch(target, tactic) => {
-      gap = max(distance(places[guide], places[target]), least_gap)
+      var gap = distance(places[guide], places[target])
+      if not tactic.catches() { gap = max(gap, least_gap) }
 
       // Two who run in file hardly move relative to each other, but a step as long as their gap
       // would make the one behind weave. Easing to a kept distance needs shorter steps still.
