@@ -225,6 +225,17 @@ test "four dogs who all aim ahead still meet in one instant" {
   expect outcome.phases.size == 2 and outcome.catches.size == 4
 }
 
+test "four dogs who each cut off the next are all caught, in one instant" {
+  outcome = outcome_of("""
+    A: at 5@0 speed 1 cuts off B
+    B: at 5@90 speed 1 cuts off C
+    C: at 5@180 speed 1 cuts off D
+    D: at 5@270 speed 1 cuts off A
+    """)
+  expect outcome.catches.map(one => (one.phase, one.caught))
+    == [(0, [0]), (0, [1]), (0, [2]), (0, [3])]
+}
+
 test "a follower who keeps its distance draws a tractrix" {
   places = final_places("""
     Dog: at 0,2 speed 5 chases Owner keeping 2
