@@ -27,6 +27,26 @@ test "dogs on a regular polygon all meet in the middle, in one instant" {
   expect outcome.catches.all(one => one.place.length() < 1e-4)
 }
 
+// Larger rings that steer by each other's motion are unstable, as NOTES.md says.
+test "a small regular ring meets in one instant, whatever its habit and however it's placed" {
+  set_time_limit(120s)
+  count = each(2..8)
+  habit = each("chases *", "cuts off *", "chases * aiming 1 ahead", "chases * aiming 100 ahead")
+  (radius, speed) = each((5.0, 1.0), (3.0, 0.7))
+  turn = each(0.0, 17.0, 45.0)
+  center = each(point(0.0, 0.0), point(20.0, -5.0))
+  var text = ""
+  for dog in 0..count {
+    place = center + plane.direction(turn + 360.0 * F64(dog) / F64(count)) * radius
+    target = "d{(dog + 1) % count}"
+    text.add("d{dog}: at {place.x},{place.y} speed {speed} {habit.replace("*", target)}\n")
+  }
+
+  outcome = outcome_of(text)
+  expect outcome.phases.size == 2 and outcome.catches.size == count
+  expect outcome.catches.all(one => distance(one.place, center) < 1e-3 * radius)
+}
+
 test "a pirate catches a merchant when Bouguer says" {
   speed = each(1.1, 1.5, 2.0, 10.0, 1000.0)
   time =

@@ -9,6 +9,15 @@ test "a cutter keeps the line of sight from turning, as far as its speed allows"
   expect velocity(:cut_off, 5.0, east, point(1.0, 8.0), rounding) == point(0.0, 5.0)
 }
 
+test "a cutter that's as fast as its target mirrors its course, to within rounding" (degrees: u16) {
+  speed = each(0.7, 1.0, 3.0)
+  sight = plane.direction(F64(degrees))
+  slant = each(0.0, 1e-9, 1e-6, 1e-3, 30.0)
+  motion = plane.direction(F64(degrees % 360) + 90.0 + slant) * speed
+  mirrored = plane.direction(F64(degrees % 360) + 90.0 - slant) * speed
+  expect plane.distance(velocity(:cut_off, speed, sight * 7.0, motion, rounding), mirrored) < 1e-13
+}
+
 test "aiming ahead runs at where the target will be, but not beyond where they'd meet" {
   expect velocity(:aim_ahead(1.0), 5.0, east, point(-2.0, 6.0), rounding) == point(4.0, 3.0)
   expect velocity(:aim_ahead(9.0), 5.0, east, point(0.0, 3.0), rounding) == point(4.0, 3.0)
