@@ -38,7 +38,17 @@ fn heading(offset: Point) -> Point { plane.toward(Point.zero(), offset) }
 // speed that's left. That's the quickest way to meet a target that keeps its course.
 fn cutting_off(speed: F64, sight: Point, motion: Point) -> Point {
   across = sight.cross(motion).clamp(-speed, speed)
-  sight.perpendicular() * across + sight * (speed * speed - across * across).sqrt()
+
+  // At equal speeds, what's left is the target's own speed along the line. Where that's near zero,
+  // a square root would lose half its digits, which is enough to pull a ring out of shape.
+  is_as_fast = motion.length().is_near(speed, 4.0 * F64.epsilon() * speed)
+  along = if is_as_fast {
+    sight.dot(motion).abs()
+  } else {
+    (speed * speed - across * across).sqrt()
+  }
+
+  sight.perpendicular() * across + sight * along
 }
 
 // Returns the speed toward the target that holds the gap steady, plus a correction if the gap isn't
