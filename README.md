@@ -52,7 +52,7 @@ The catcher and its prey become a pack. The pack takes its name and its habit fr
 
 **Proved of every whole chase:**
 - Nobody is caught twice.
-- The table has one row for each catch, which lists those who were caught in it. No name is listed as caught twice, given that no two runners share a name. Refusing a shared name, and setting the rows as text or in the picture, are only tested.
+- The table has one row for each catch, which lists those who were caught in it, all from the pack that was reached. No name is listed as caught twice, given that no two runners share a name. Refusing a shared name, and setting the rows as text or in the picture, are only tested.
 - After each catch, the catchers are in one pack with their prey. No pack ever splits.
 - A pack's habit is always aimed at whichever pack now holds its target, and it rests if that's itself. Its speed is its slowest member's.
 

@@ -66,6 +66,7 @@ pub type Outcome {
   claim every id: Id { times_listed(@catches, id) <= 1 }
 
   claim @phases.size > 0 and lists_the_caught(@catches, @phases[@phases.size - 1].lineup.packs)
+  claim caught_were_in_the_prey(@catches, @phases)
   claim catchers_join_their_prey(@catches, @phases)
   claim no_pack_splits(@phases)
 
@@ -77,6 +78,14 @@ pub spec fn times_listed(catches: [Catch], id: Id) -> Int {
 spec fn lists_the_caught(catches: [Catch], packs: Packs) -> Bool {
   every id: Id {
     times_listed(catches, id) == (packs.times_caught.get(id) else 0)
+  }
+}
+
+// Each catch lists only members of the pack that it reached.
+spec fn caught_were_in_the_prey(catches: [Catch], phases: [Phase]) -> Bool {
+  every one in catches {
+    one.phase < phases.size
+      and every id in one.caught { phases[one.phase].lineup.packs.guides.get(id) == one.prey }
   }
 }
 
@@ -119,6 +128,7 @@ type Chase {
   step_count: Int = 0,
 }
   claim lists_the_caught(@catches, @phase.lineup.packs)
+  claim caught_were_in_the_prey(@catches, @past_phases + [@phase])
   claim catchers_join_their_prey(@catches, @past_phases + [@phase])
   claim no_pack_splits(@past_phases + [@phase])
   claim every phase in @past_phases + [@phase] { phase.lineup.suits(@runners) }
@@ -242,6 +252,10 @@ fn Chase.catches_now(self, reached: [Id?], caught: [Id]) -> List<Catch> {
   claim every one in result {
     one.phase == @past_phases.size
       and every catcher in one.catchers { reached.get(catcher) is some(prey) and prey == one.prey }
+  }
+
+  claim every one in result {
+    every id in one.caught { @phase.lineup.packs.guides.get(id) == one.prey }
   }
 
   lineup = @phase.lineup
