@@ -1,7 +1,10 @@
 # Notes
 
 ## Open questions about the spec
-- Should rule 7 hold in a ring of runners who all steer by each other's motion? There, nobody's course is known until its target's is. Today each aims along the course that it supposes its target has (see "Other rules"), which may not be the real one.
+- Should rule 7 hold in a ring of runners who all steer by each other's motion? There, nobody's course is known until its target's is. Today each aims along the course that it supposes its target has (see "Other rules"), which may not be the real one. So four dogs on a square who cut each other off each run straight at their own pursuer.
+- Should a chaser that has all but stopped gaining get the larger default reach even where that breaks rules 2 and 5? It's there to end a chase at equal speeds, and a scene's own `reach` turns it off. Today a chaser at speed 1.002, 1 behind a target at speed 1, catches it at time 495 and not 500 if a bystander stands 100 away. A regular ring of 100 dogs meets 0.45% early. With a bystander 20,000 away, a hunter at once catches a faster hare that's 1 ahead and running away. The alternative is to run on, which takes more steps and leaves more chases unfinished.
+- Should the output warn when rounding decides a chase? A regular ring of eight or more who cut off or aim ahead is unstable, so today its tie is often split, and 16 cutters never meet. Running each chase again from a nudged start would show that, in twice the time.
+- With a large `reach`, should reaching any member of a pack count? Today only its guide does, so a pursuer can run right up to the runner that it names, or through it, without a catch, despite rule 5.
 
 ## Rules that must always hold
 1. Nobody is caught twice.
@@ -26,6 +29,7 @@
 - When runners in a ring all steer by each other's motion, each supposes that its target runs straight at its own prey, or stands still if it has none.
 - A scene is refused if someone starts on the center of its circle, or right on a target that it flees or keeps a distance from.
 - With no `until`, a scene in which nobody is out to catch anyone runs for the whole default time.
+- Any word that starts with # begins a comment, so `title Problem #3` gives the heading "Problem".
 - Runners are listed and colored in order of their names. After ten, the colors repeat.
 - The finished picture is held for 3 seconds before the animation starts again. A viewer that can't animate shows that picture.
 - The output is never saved over the scene's file, whether that's named or redirected by `<`. A scene that comes through a pipe has no file to protect.
