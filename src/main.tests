@@ -210,6 +210,96 @@ test "a slow gainer and a fast one who arrive together share the catch" with sce
   )
 }
 
+test "a slower runner doesn't catch a faster one that gets away" with scenarios {
+  expect_table(
+    """
+      Ship: at 0,0 speed 1.1 heads 0
+      Pirate: at 10,0.1 speed 1 chases Ship
+      until 20
+      """,
+    """
+      Nobody is caught.
+      The chase is still on at time 20. Set a later 'until' to see more.
+
+      """,
+  )
+  expect_table(
+    """
+      Hound: at 0,0 speed 1 chases Hare
+      Hare: at 1,0 speed 2 flees Hound
+      Oak: at 20000,0 waits
+      until 10
+      """,
+    """
+      Nobody is caught.
+      The chase is still on at time 10. Set a later 'until' to see more.
+
+      """,
+  )
+}
+
+test "a bystander doesn't bring a slow gainer's catch forward" with scenarios {
+  expect_table(
+    """
+      Dog: at 0,0 speed 1.002 chases Cart
+      Cart: at 1,0 speed 1 heads 0
+      Oak: at 100,0 waits
+      """,
+    """
+      #  Time  Place     Caught  By   Then
+      1  500   (501, 0)  Cart    Dog  Cart's pack of 2 heads 0° at speed 1
+      Nobody is left to catch at time 500.
+
+      """,
+  )
+}
+
+test "a regular ring of 100 dogs meets at its center, on time" with scenarios {
+  set_time_limit(120s)
+  var ring = "until 1000\n", catches = "  #  Time    Place   Caught  By   Then\n"
+  names = List.filled_by(100, dog => "D{dog.zero_pad(2)}")
+  for dog, name in names {
+    ring.add("{name}: at 10@{F64(36 * dog) / 10.0} speed 1 chases {names[(dog + 1) % 100]}\n")
+    number = "{dog + 1}".pad_start(3)
+    then = if dog == 99 { "  D99's pack of 100 rests" } else { "" }
+    catches.add("{number}  318.36  (0, 0)  {name}     {names[(dog + 99) % 100]}{then}\n")
+  }
+
+  expect_table(ring, "{catches}Everyone is at rest at time 318.36.\n")
+}
+
+test "a chaser that barely gains still shares a dead heat" with scenarios {
+  expect_table(
+    """
+      Dog: at 0,0 speed 1.002 chases Cart
+      Cart: at 0.1,0 speed 1 heads 0
+      Fox: at 100.1,0 speed 1 chases Cart
+      """,
+    """
+      #  Time  Place      Caught  By        Then
+      1  50    (50.1, 0)  Cart    Dog, Fox  Cart's pack of 3 heads 0° at speed 1
+      Nobody is left to catch at time 50.
+
+      """,
+  )
+}
+
+test "a dog that starts at the heel of a cart as fast as itself has caught it" with scenarios {
+  expect_table(
+    """
+      Dog: at -0.005,0 speed 1 chases Cart
+      Cart: at 0,0 speed 1 heads 0
+      Oak: at 100,0 waits
+      """,
+    """
+      #  Time  Place   Caught  By   Then
+      1  0     (0, 0)  Cart    Dog  Cart's pack of 2 heads 0° at speed 1
+      Nobody is left to catch at time 0.
+
+      """,
+  )
+}
+
 test "each failure has its message and exit code" with scenarios {
   with_tool(() => {
     expect run_command("", input: "\nA: at 0,0 speed 1 chases B")
