@@ -14,6 +14,9 @@
 5. Catches happen when and where the mathematics says, and no chaser steps through its target.
 6. The picture shows the chase that was worked out, with every catch in its table.
 7. A runner that aims T ahead always runs at a point on its target's present course, no more than time T ahead, and short of that only where they could meet.
+8. With no `reach` set, a chaser that's faster than its target catches it when the mathematics says, and shares a dead heat, unless the chase ends unfinished.
+9. With no `reach` set, a target that's running clearly faster than its chaser is never caught by a miss wider than the ordinary default reach.
+10. A chase at equal speeds that settles just behind its target, within the larger reach, ends in a catch.
 
 ## Other rules
 - A pack's *guide* is the runner that was caught, whose habit it follows.

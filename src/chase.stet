@@ -196,6 +196,14 @@ fn Chase.proceed(edit self, max_steps: Int) -> Ending? {
 
 // Returns how each pack that's out to catch another is getting on.
 fn Chase.pursuits(self, velocities: [Point]) -> List<Pursuit> {
+  // By default, one that's faster than its prey, or clearly slower, has only the ordinary reach.
+  claim every one in result {
+    speed = @phase.lineup.courses[one.hunter].speed
+    is_faster = speed > @phase.lineup.courses[one.prey].speed
+    is_outrun = velocities[one.prey].length() - speed > 1e-3 * speed
+    if @reach is none and (is_faster or is_outrun) { not (one.reach > 1e-7 * @span) }
+  }
+
   courses = @phase.lineup.courses
   @phase.lineup.guides.filter_map(hunter => {
     prey = try courses[hunter].prey()

@@ -124,7 +124,8 @@ fn race(gain: F64, dog_time: F64, fox_speed: F64, fox_time: F64, cart_speed: F64
 
 test "only the times at which two would arrive decide a tie, however differently they gain" {
   set_time_limit(120s)
-  (gain, cart_speed) = each((0.02, 1.0), (1.0, 1.0), (0.003, 0.0), (0.03, 0.0), (1.0, 0.0))
+  (gain, cart_speed) =
+    each((0.002, 1.0), (0.02, 1.0), (1.0, 1.0), (0.003, 0.0), (0.03, 0.0), (1.0, 0.0))
   time = each(0.01, 70.0)
 
   // How much later Fox is, in hundred-thousandths of the time, and who then catches Cart.
