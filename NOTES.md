@@ -2,7 +2,6 @@
 
 ## Open questions about the spec
 - Should rule 7 hold in a ring of runners who all steer by each other's motion? There, nobody's course is known until its target's is. Today each aims along the course that it supposes its target has (see "Other rules"), which may not be the real one. So four dogs on a square who cut each other off each run straight at their own pursuer.
-- Should a chaser that has all but stopped gaining get the larger default reach even where that breaks rules 2 and 5? It's there to end a chase at equal speeds, and a scene's own `reach` turns it off. Today a chaser at speed 1.002, 1 behind a target at speed 1, catches it at time 495 and not 500 if a bystander stands 100 away. A regular ring of 100 dogs meets 0.45% early. With a bystander 20,000 away, a hunter at once catches a faster hare that's 1 ahead and running away. The alternative is to run on, which takes more steps and leaves more chases unfinished.
 - Should the output warn when rounding decides a chase? A regular ring of eight or more who cut off or aim ahead is unstable, so today its tie is often split, and 16 cutters never meet. Running each chase again from a nudged start would show that, in twice the time.
 - With a large `reach`, should reaching any member of a pack count? Today only its guide does, so a pursuer can run right up to the runner that it names, or through it, without a catch, despite rule 5.
 
@@ -23,8 +22,7 @@
 - Catching a pack whose members have all been caught before catches nobody new.
 - Bumping into someone is no catch. A runner only catches its own target, and never does if it flees or keeps a distance.
 - A pack is where its guide is, and the other members keep the offsets that they had when they joined. This only shows with a large `reach`.
-- A chaser has all but stopped gaining if the gap is closing at less than a thousandth of the sum of the two packs' speeds, or is growing.
-- For any other chaser, the default reach shrinks to what it gains in a millionth of the time so far, as far as the arithmetic allows.
+- A chaser's ordinary default reach shrinks to what it gains in a millionth of the time so far, as far as the arithmetic allows.
 - When packs catch each other in a ring, the new guide is the last of their guides by name.
 - If switching puts a pursuer within reach of its new pack, it catches that pack at the same time, just after the catch that made it switch.
 - For a runner that aims ahead, to meet is to be at the same point, whatever the `reach`. Falling short by a billionth of the span or less is put down to rounding, so one that's only just fast enough still goes to meet its target.

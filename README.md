@@ -35,10 +35,22 @@ A runner that keeps a distance D only moves straight toward its target or straig
 | Setting | Meaning | Without it |
 |-|-|-|
 | `title WORDS` | the picture's heading | "Curves of the chase" |
-| `reach D` | how near counts as a catch | at most a ten-millionth of the span, or a ten-thousandth for a chaser that has all but stopped gaining |
+| `reach D` | how near counts as a catch | at most a ten-millionth of the span, except for [the larger reach](#the-larger-reach) |
 | `until T` | when the chase ends, unless everyone is at rest sooner. One that's keeping a distance isn't at rest, even while it stands still | at the last possible catch, or when the slowest runner could have crossed the span ten times |
 
 The *span* is the diagonal of a box around the starting places and any circles.
+
+## The larger reach
+
+At equal speeds, a chaser can stay at its target's heel for ever. To end such a chase, the default reach grows to a ten-thousandth of the span while all of these hold:
+- The gap is closing at less than a thousandth of the sum of the two packs' top speeds, or isn't closing.
+- The chaser's pack has a top speed no higher than its target's pack.
+- The target's present speed is within a thousandth of the chaser's.
+- At its present rate of gain, the chaser wouldn't close the gap within another tenth of the time so far.
+
+Such a catch is one that true points might never make, and a far bystander still widens this reach, by widening the span. Setting `reach` turns it off.
+
+Every other chaser has the ordinary reach. One that gains very slowly can then run out of steps, and the chase ends as unfinished.
 
 ## After a catch
 

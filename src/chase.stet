@@ -13,12 +13,18 @@ const fine_fraction = 1e-7
 // time so far. It's well under an instant, so times and ties come out as they would for points.
 const early_fraction = 1e-6
 
-// The default reach for a chaser that has all but stopped gaining. At equal speeds, one can stay
-// just behind its target for ever, in steps no longer than the gap.
+// The default reach for a chaser that's stuck at its target's heel. At equal speeds, one can stay
+// there for ever, in steps no longer than the gap.
 const heel_fraction = 1e-4
 
 // A chaser has stalled if it's gaining at less than this fraction of the two runners' speeds.
 const stall_fraction = 1e-3
+
+// A target runs at its chaser's pace if their speeds are within this fraction of the chaser's.
+const pace_fraction = 1e-3
+
+// A chaser is getting there if it would close the gap within this fraction of the time so far.
+const patience_fraction = 0.1
 
 // Catches are in the same instant if they're apart by less than this fraction of the time so far.
 // Otherwise rounding, or the reach, would put in order catches that are really a tie.
@@ -106,6 +112,14 @@ spec fn no_pack_splits(phases: [Phase]) -> Bool {
 }
 
 pub fn Outcome.last_phase(self) -> read Phase { @phases[@phases.size - 1] }
+
+// The speeds of two packs. A hunter always runs at its top speed, but its prey may not.
+type Speeds { hunter: F64, prey_top: F64, prey_now: F64 }
+
+// Whether the hunter can't outrun its prey, and isn't being left behind either.
+fn Speeds.are_even(self) -> Bool {
+  @hunter <= @prey_top and (@prey_now - @hunter).abs() <= pace_fraction * @hunter
+}
 
 // `slack` is a part of the gap that's too small to matter. It's never more than the reach.
 type Pursuit { hunter: Id, prey: Id, gap: F64, closing_speed: F64, reach: F64, slack: F64 }
@@ -208,17 +222,26 @@ fn Chase.pursuits(self, velocities: [Point]) -> List<Pursuit> {
   @phase.lineup.guides.filter_map(hunter => {
     prey = try courses[hunter].prey()
     (from, to) = (@field.places[hunter], @field.places[prey])
+    gap = distance(from, to)
     closing_speed = (velocities[hunter] - velocities[prey]).dot(plane.toward(from, to))
-    reach = @reach else @default_reach(hunter, prey, closing_speed)
+    speeds = Speeds {
+      hunter: courses[hunter].speed,
+      prey_top: courses[prey].speed,
+      prey_now: velocities[prey].length(),
+    }
+
+    reach = @reach else @default_reach(hunter, speeds, gap, closing_speed)
     slack = min(@slack, reach)
-    Pursuit { hunter, prey, gap: distance(from, to), closing_speed, reach, slack }
+    Pursuit { hunter, prey, gap, closing_speed, reach, slack }
   })
 }
 
-fn Chase.default_reach(self, hunter: Id, prey: Id, closing_speed: F64) -> F64 {
-  courses = @phase.lineup.courses
-  is_stalled = closing_speed < stall_fraction * (courses[hunter].speed + courses[prey].speed)
-  if is_stalled { return heel_fraction * @span }
+fn Chase.default_reach(self, hunter: Id, speeds: Speeds, gap: F64, closing_speed: F64) -> F64 {
+  is_stuck = speeds.are_even()
+    and closing_speed < stall_fraction * (speeds.hunter + speeds.prey_top)
+    and closing_speed * patience_fraction * @field.time < gap
+  if is_stuck { return heel_fraction * @span }
+
   last_gain = closing_speed * early_fraction * @field.time
   min(fine_fraction * @span, max(last_gain, 10.0 * @resolution(hunter)))
 }

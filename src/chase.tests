@@ -139,11 +139,55 @@ test "a slow gainer's reach doesn't shrink to what the arithmetic can't resolve"
   expect catch_time(text).is_near(0.01, 2e-6)
 }
 
-test "the reach is a ten-thousandth of the span for one that gains a thousandth of the speeds" {
+test "the reach is a ten-thousandth of the span for one whose target is at most a thousandth faster" {
   others = "A: at 0,0 speed 1 chases B\nPost: at 10000,0 waits\nuntil 1"
-  expect catch_time("{others}\nB: at 0.99,0 speed {each(0.9981, 1.0, 2.0)} heads 0") == 0.0
-  expect outcome_of("{others}\nB: at 0.99,0 speed 0.9979 heads 0").catches.is_empty()
+  expect catch_time("{others}\nB: at 0.99,0 speed {each(1.0, 1.001)} heads 0") == 0.0
   expect outcome_of("{others}\nB: at 1.01,0 speed 1 heads 0").catches.is_empty()
+
+  speed = each(0.9979, 0.9981, 0.999999, 1.0010005, 2.0)
+  expect outcome_of("{others}\nB: at 0.99,0 speed {speed} heads 0").catches.is_empty()
+}
+
+test "the larger reach is only for one that gains less than a thousandth of the two speeds" {
+  dogs = "A: at 0,0 speed 1 chases B\nPost: at 10000,0 waits\nuntil 1e-3\nB: at 0.99,0 speed 1"
+  expect catch_time("{dogs} heads 3.6") == 0.0
+  expect outcome_of("{dogs} heads 3.7").catches.is_empty()
+}
+
+test "the larger reach waits while the gap would close in another tenth of the time" {
+  // B is 0.25 ahead, and A gains 0.001, so at this rate the gap would last for 250.
+  scene = parse.scene("""
+    A: at 0,0 speed 1 chases B
+    B: at 0.25,0 speed 1 heads {0.999.acos().to_degrees()}
+    Post: at 10000,0 waits
+    """)
+  (time, catch_count) = each((2490.0, 1), (2510.0, 0))
+  var chase = Chase.new(scene)
+  chase.field.advance(scene.runners, [Point.zero(); 3], time)
+  _ = chase.proceed(1)
+  expect chase.catches.size == catch_count
+}
+
+test "the larger reach goes by the target's present speed, and by the speeds of packs" {
+  // B could run at 3, but keeps to the cart's speed.
+  convoy = """
+    A: at 0,0 speed 1 chases B
+    B: at 0.5,0 speed 3 chases Cart keeping 5
+    Post: at 10000,0 waits
+    until 1
+    """
+  expect catch_time("{convoy}\nCart: at 5.5,0 speed {each(0.9991, 1.0009)} heads 0") == 0.0
+  speed = each(0.9989, 1.0011)
+  expect outcome_of("{convoy}\nCart: at 5.5,0 speed {speed} heads 0").catches.is_empty()
+
+  // A is only as slow as B once it has a tick to carry.
+  outcome = outcome_of("""
+    A: at 0,0 speed 2 chases B
+    B: at 0.5,0 speed 1 heads 0
+    Post: at 10000,0 waits
+    Tick: at 0,0 speed 1 chases A
+    """)
+  expect outcome.catches.map(one => (one.time, one.prey)) == [(0.0, 0), (0.0, 1)]
 }
 
 test "a chase ends at its time limit, which by default is ten crossings" {

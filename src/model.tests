@@ -178,8 +178,12 @@ fn World.approach(
   offset = places[prey.guide] - places[pack.guide]
   gain = (velocities[pack.guide] - velocities[prey.guide]).dot(offset.normalize_or_zero())
   has_stalled = gain < (@speed(pack) + @speed(prey)) / 1000.0
+  is_no_faster = @speed(pack) <= @speed(prey)
+  keeps_pace = velocities[prey.guide].length().is_near(@speed(pack), @speed(pack) / 1000.0)
+  closes_soon = gain > 0.0 and offset.length() / gain <= @time / 10.0
+  is_at_heel = has_stalled and is_no_faster and keeps_pace and not closes_soon
   fine = min(gain * @time / 1e6, @span / 1e7)
-  reach = @scene.reach else if has_stalled { @span / 1e4 } else { fine }
+  reach = @scene.reach else if is_at_heel { @span / 1e4 } else { fine }
   (offset.length() - reach, gain)
 }
 
