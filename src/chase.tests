@@ -67,6 +67,15 @@ test "a dog that's stuck at its target's heels has caught it, unless the scene s
   expect outcome_of("{dogs}\nreach 1e-6\nuntil 5.1").catches.is_empty()
 }
 
+test "a faster dog that just misses a cart head-on has to run it down from behind" {
+  time = catch_time("""
+    Cart: at 0,0 speed 1 heads 0
+    Dog: at 10,0.01 speed 1.002 chases Cart
+    Oak: at 100,0 waits
+    """)
+  expect time.is_near(4.99626, 1e-5)
+}
+
 test "a fast target that only grazes the reach is caught, and one just outside it isn't" {
   post = "Snail: at 0,0 speed 1e-9 chases Dart\nreach 1\nuntil 1"
   expect outcome_of("{post}\nDart: at -500,0.9999 speed 1000 heads 0").catches.size == 1
