@@ -13,7 +13,7 @@ fn Voyage.drawn(edit rng: Rng, speed: F64) -> Voyage {
   Voyage {
     speed,
     gap: magnitude(edit rng, 0.1, 10.0),
-    angle: (180.0 - magnitude(edit rng, 5.0, 180.0)).to_radians(),
+    angle: (180.0 - magnitude(edit rng, 0.01, 180.0)).to_radians(),
     oak: magnitude(edit rng, 1.0, 1e5),
   }
 }
@@ -50,7 +50,7 @@ fn finished(scene: Scene) -> Outcome {
 
 test "a faster pirate catches the ship on time, however slowly it gains" {
   set_time_limit(120s)
-  var rng = random.new(each(0..25))
+  var rng = random.new(each(0..40))
   voyage = Voyage.drawn(edit rng, each(1.0009, 1.002, 1.05, 3.0))
   time = voyage.catch_time()
   catches = finished(voyage.scene(2.0 * time)).catches
