@@ -242,7 +242,10 @@ fn Chase.default_reach(self, hunter: Id, speeds: Speeds, gap: F64, closing_speed
     and closing_speed * patience_fraction * @field.time < gap
   if is_stuck { return heel_fraction * @span }
 
-  last_gain = closing_speed * early_fraction * @field.time
+  // A faster hunter that's closing head-on may yet miss, and have to make up the rest from behind.
+  var gain_rate = closing_speed
+  if speeds.hunter > speeds.prey_top { gain_rate = min(gain_rate, speeds.hunter - speeds.prey_now) }
+  last_gain = gain_rate * early_fraction * @field.time
   min(fine_fraction * @span, max(last_gain, 10.0 * @resolution(hunter)))
 }
 

@@ -182,7 +182,9 @@ fn World.approach(
   keeps_pace = velocities[prey.guide].length().is_near(@speed(pack), @speed(pack) / 1000.0)
   closes_soon = gain > 0.0 and offset.length() / gain <= @time / 10.0
   is_at_heel = has_stalled and is_no_faster and keeps_pace and not closes_soon
-  fine = min(gain * @time / 1e6, @span / 1e7)
+  gain_from_behind = @speed(pack) - velocities[prey.guide].length()
+  sure_gain = if is_no_faster { gain } else { min(gain, gain_from_behind) }
+  fine = min(sure_gain * @time / 1e6, @span / 1e7)
   reach = @scene.reach else if is_at_heel { @span / 1e4 } else { fine }
   (offset.length() - reach, gain)
 }
