@@ -134,6 +134,16 @@ test "an instant is a hundred-thousandth of the time so far" {
   expect outcome.catches.size == catch_count
 }
 
+test "a snail doesn't catch a dart that stops short of it in the instant of another catch" {
+  outcome = outcome_of("""
+    Dart: at -1000,0 speed 1000 chases Gate
+    Gate: at 0,0 waits
+    Snail: at 0.004,0.003 speed 0.001 chases Dart
+    until 2
+    """)
+  expect outcome.catches.map(one => (one.catchers, one.caught)) == [([0], [1])]
+}
+
 test "the default reach is a ten-millionth of the span" {
   expect catch_time("A: at 0,0 speed 1 chases B\nB: at 1e7,0 waits").is_near(1e7 - 1.0, 0.2)
 }
