@@ -21,12 +21,13 @@ fn Voyage.drawn(edit rng: Rng, speed: F64) -> Voyage {
 // Returns a number from `low` to `high`, with each power of ten as likely as the next.
 fn magnitude(edit rng: Rng, low: F64, high: F64) -> F64 { low * (high / low).pow(rng.float()) }
 
-fn Voyage.scene(self, until: F64) -> Scene {
+fn Voyage.scene(self, until: F64, others: Str = "") -> Scene {
   parse.scene("""
     Pirate: at 0,0 speed {@speed} chases Ship
     Ship: at {@gap},0 speed 1 heads {@angle.to_degrees()}
     Oak: at 0,{@oak} waits
     until {until}
+    {others}
     """)
 }
 
@@ -72,4 +73,26 @@ test "a pirate as fast as the ship catches it just if it settles within the larg
   voyage = Voyage.drawn(edit rng, 1.0)
   scene = voyage.scene(5.0 * voyage.gap)
   expect finished(scene).catches.is_empty() == (voyage.final_gap() > 1e-4 * scene.span())
+}
+
+test "a catch elsewhere, just as a pirate is passing the ship, doesn't help the pirate" {
+  set_time_limit(120s)
+  var rng = random.new(each(0..30))
+  voyage = Voyage {
+    speed: each(0.01, 0.5, 0.9, 1.002, 1.05),
+    gap: 10.0,
+    angle: (180.0 - magnitude(edit rng, 1e-5, 0.1)).to_radians(),
+    oak: 5.0,
+  }
+
+  // The fox reaches the oak less than an instant before the other two are level.
+  fox_time = voyage.gap / (voyage.speed + 1.0) * (1.0 - 1e-5 * rng.float())
+  scene = voyage.scene(20.0, "Fox: at {fox_time},5 speed 1 chases Oak")
+  boarding = finished(scene).catches.filter(one => scene.runners[one.prey].name == "Ship")
+  if voyage.speed < 1.0 {
+    expect boarding.is_empty() or voyage.least_gap() <= 1e-7 * scene.span()
+  } else {
+    // A catch in the same instant as the fox's is given the fox's time.
+    expect boarding[0].time.is_near(voyage.catch_time(), 1.2e-5 * voyage.catch_time())
+  }
 }
