@@ -23,6 +23,7 @@
 - Bumping into someone is no catch. A runner only catches its own target, and never does if it flees or keeps a distance.
 - A pack is where its guide is, and the other members keep the offsets that they had when they joined. This only shows with a large `reach`.
 - A chaser's ordinary default reach shrinks to what it gains in a millionth of the time so far, as far as the arithmetic allows. For one that's faster than its target, that's no more than it would gain from straight behind.
+- With no `reach` set, a chaser that's faster than its target, or not at its pace, only shares the instant of another catch if it really comes within reach in that instant. Finding that out has its own allowance of `--max-steps` steps. For any other chaser, it's enough that it would at its present rate of gain.
 - When packs catch each other in a ring, the new guide is the last of their guides by name.
 - If switching puts a pursuer within reach of its new pack, it catches that pack at the same time, just after the catch that made it switch.
 - For a runner that aims ahead, to meet is to be at the same point, whatever the `reach`. Falling short by a billionth of the span or less is put down to rounding, so one that's only just fast enough still goes to meet its target.

@@ -122,7 +122,15 @@ fn Speeds.are_even(self) -> Bool {
 }
 
 // `slack` is a part of the gap that's too small to matter. It's never more than the reach.
-type Pursuit { hunter: Id, prey: Id, gap: F64, closing_speed: F64, reach: F64, slack: F64 }
+type Pursuit {
+  hunter: Id,
+  prey: Id,
+  speeds: Speeds,
+  gap: F64,
+  closing_speed: F64,
+  reach: F64,
+  slack: F64,
+}
 
 type Step { until: F64, velocities: List<Point>, has_swerve: Bool }
 
@@ -187,7 +195,8 @@ fn Chase.proceed(edit self, max_steps: Int) -> Ending? {
   velocities = @phase.lineup.velocities(@field.places, @rounding)
   pursuits = @pursuits(velocities)
   if pursuits.any(pursuit => pursuit.gap <= pursuit.reach) {
-    @settle(@reached_this_instant(pursuits))
+    reached = @reached_this_instant(pursuits, max_steps) else return :out_of_steps
+    @settle(reached)
     return none
   }
 
@@ -232,7 +241,7 @@ fn Chase.pursuits(self, velocities: [Point]) -> List<Pursuit> {
 
     reach = @reach else @default_reach(hunter, speeds, gap, closing_speed)
     slack = min(@slack, reach)
-    Pursuit { hunter, prey, gap, closing_speed, reach, slack }
+    Pursuit { hunter, prey, speeds, gap, closing_speed, reach, slack }
   })
 }
 
@@ -254,17 +263,54 @@ fn Chase.resolution(self, hunter: Id) -> F64 {
   1000.0 * F64.epsilon() * @field.places[hunter].max_abs_component()
 }
 
-// Returns, for each guide, the pack that it has reached or will within this instant.
-fn Chase.reached_this_instant(self, pursuits: [Pursuit]) -> List<Id?> {
+// Returns, for each guide, the pack that it has reached or will within this instant. Returns none
+// if it takes too many steps to tell.
+fn Chase.reached_this_instant(self, pursuits: [Pursuit], max_steps: Int) -> List<Id?>? {
   instant = instant_fraction * @field.time
+  due = pursuits.filter(pursuit => {
+    pursuit.gap <= pursuit.reach + max(pursuit.slack, pursuit.closing_speed * instant)
+  })
+
   var reached: List<Id?> = List.filled(@runners.size, none)
-  for pursuit in pursuits {
-    if pursuit.gap <= pursuit.reach + max(pursuit.slack, pursuit.closing_speed * instant) {
-      reached[pursuit.hunter] = pursuit.prey
-    }
+  for pursuit in due { reached[pursuit.hunter] = pursuit.prey }
+  if @reach is not none { return reached }
+
+  // A gap closes just as fast before a near miss. At even speeds that ends in a catch anyway.
+  doubtful = due.filter(pursuit => not pursuit.speeds.are_even())
+  for miss in try @misses(doubtful, @field.time + instant, max_steps) {
+    reached[miss.hunter] = none
   }
 
   reached
+}
+
+// Plays the chase on with nobody caught, and returns those of these pursuits that haven't come
+// within reach by `deadline`. Returns none if the steps run out first.
+fn Chase.misses(
+  self,
+  take pursuits: List<Pursuit>,
+  deadline: F64,
+  max_steps: Int,
+) -> List<Pursuit>? {
+  lineup = @phase.lineup
+  var field = copy @field
+  for _ in 0..=max_steps {
+    pursuits.retain(one => distance(field.places[one.hunter], field.places[one.prey]) > one.reach)
+    if pursuits.is_empty() or field.time >= deadline { return pursuits }
+
+    // Only these gaps shorten the step, since one that has closed would bring time to a stop.
+    velocities = lineup.velocities(field.places, @rounding)
+    var until = deadline
+    for one in pursuits {
+      length = lineup.longest_step(one.hunter, field.places, velocities, @slack)
+      until = min(until, field.time + length)
+    }
+
+    step = @step(field, velocities, until)
+    field.advance(@runners, step.velocities, until)
+  }
+
+  none
 }
 
 fn Chase.settle(edit self, reached: [Id?]) {
@@ -321,10 +367,11 @@ fn Chase.catches_now(self, reached: [Id?], caught: [Id]) -> List<Catch> {
 // its target, and one who keeps a distance does when it begins to ease off. A whole step across
 // that moment would put it off its curve.
 fn Chase.next_step(self, velocities: [Point], pursuits: [Pursuit]) -> Step {
-  var step = @step(velocities, min(@field.time + @step_length(velocities, pursuits), @time_limit))
+  until = min(@field.time + @step_length(velocities, pursuits), @time_limit)
+  var step = @step(@field, velocities, until)
   for _ in 0..max_halvings {
     if not step.has_swerve { break }
-    step = @step(velocities, (@field.time + step.until) / 2.0)
+    step = @step(@field, velocities, (@field.time + step.until) / 2.0)
   }
 
   step
@@ -349,11 +396,11 @@ fn Chase.step_length(self, velocities: [Point], pursuits: [Pursuit]) -> F64 {
 
 // The classical Runge-Kutta method. Its result is a weighted mean of velocities that each keep to
 // the runner's speed, so it does too.
-fn Chase.step(self, first: [Point], until: F64) -> Step {
-  duration = until - @field.time
-  second = @velocities_after(first, duration / 2.0)
-  third = @velocities_after(second, duration / 2.0)
-  fourth = @velocities_after(third, duration)
+fn Chase.step(self, field: Field, first: [Point], until: F64) -> Step {
+  duration = until - field.time
+  second = @velocities_after(field, first, duration / 2.0)
+  third = @velocities_after(field, second, duration / 2.0)
+  fourth = @velocities_after(field, third, duration)
   velocities = List.filled_by(first.size, id => {
     (first[id] + 2.0 * (second[id] + third[id]) + fourth[id]) / 6.0
   })
@@ -369,8 +416,8 @@ fn Chase.step(self, first: [Point], until: F64) -> Step {
   Step { until, velocities, has_swerve }
 }
 
-fn Chase.velocities_after(self, velocities: [Point], duration: F64) -> List<Point> {
-  places = List.filled_by(velocities.size, id => @field.places[id] + velocities[id] * duration)
+fn Chase.velocities_after(self, field: Field, velocities: [Point], duration: F64) -> List<Point> {
+  places = List.filled_by(velocities.size, id => field.places[id] + velocities[id] * duration)
   @phase.lineup.velocities(places, @rounding)
 }
 

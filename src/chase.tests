@@ -144,6 +144,37 @@ test "a snail doesn't catch a dart that stops short of it in the instant of anot
   expect outcome.catches.map(one => (one.catchers, one.caught)) == [([0], [1])]
 }
 
+test "a slower pup that's drawn into the dogs' spiral shares their instant" {
+  var text = "pup: at 0,0 speed 0.99 chases d0\n"
+  for dog in 0..6 {
+    text.add("d{dog}: at 5@{60 * dog} speed 1 chases d{(dog + 1) % 6}\n")
+  }
+
+  outcome = outcome_of(text)
+  expect outcome.phases.size == 2 and outcome.catches[0].catchers == [5, 6]
+}
+
+test "a slower cutter that meets a cart just as it reaches its gate shares that instant" {
+  outcome = outcome_of("""
+    Cart: at -10,0 speed 2 chases Gate
+    Dog: at 3,{each(3.99998, 4.0, 4.00002)} speed 1 cuts off Cart
+    Gate: at 0,0 waits
+    """)
+  expect outcome.catches.map(one => (one.phase, one.caught)) == [(0, [0]), (0, [2])]
+}
+
+test "a tie that there aren't enough steps to judge leaves the chase unfinished" {
+  scene = parse.scene("""
+    A: at 0,0 speed 1 chases Post
+    B: at 5e-6,0 speed 1 chases Post
+    Post: at 0,0 waits
+    """)
+  var chase = Chase.new(scene)
+  chase.field.advance(scene.runners, [Point.zero(); 3], 1.0)
+  expect chase.proceed(10) == :out_of_steps and chase.catches.is_empty()
+  expect chase.proceed(1000) is none and chase.catches[0].catchers == [0, 1]
+}
+
 test "the default reach is a ten-millionth of the span" {
   expect catch_time("A: at 0,0 speed 1 chases B\nB: at 1e7,0 waits").is_near(1e7 - 1.0, 0.2)
 }
