@@ -322,6 +322,16 @@ test "an unfinished chase is written as far as it got, and fails" with scenarios
   })
 }
 
+test "a lone duck that runs out of steps isn't told to set a reach" with scenarios {
+  ending = "Unfinished: the steps ran out at time 0.4. Raise --max-steps."
+  with_tool(() => {
+    expect run_command(
+      "--table --max-steps 10",
+      input: "Duck: at 1,0 speed 1 circles 0,0\nuntil 100",
+    ) == CommandResult { ..refusal(3, ending), stdout: "Nobody is caught.\n{ending}\n" }
+  })
+}
+
 test "whatever fails, the output is saved whole or not at all" with scenarios {
   with_tool(() => check_all_or_nothing("-o out", input: "A: at 0,0 waits"))
 }
