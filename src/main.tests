@@ -332,6 +332,31 @@ test "a lone duck that runs out of steps isn't told to set a reach" with scenari
   })
 }
 
+test "a larger reach is advised, everywhere, just while someone is out to catch" with scenarios {
+  (dog, is_hunting) = each(
+    ("9,0 speed 1 chases Duck", true),
+    ("9,0 speed 1 chases Duck aiming 1 ahead", true),
+    ("9,0 speed 1 cuts off Duck", true),
+    ("1,0 speed 1 chases Duck", false),  // It makes its catch at once.
+    ("9,0 speed 1 chases Duck keeping 1", false),
+    ("9,0 speed 1 flees Duck", false),
+    ("9,0 speed 1 flees Duck keeping 1", false),
+    ("9,0 speed 1 circles 0,0", false),
+    ("9,0 speed 1 heads 0", false),
+    ("9,0 waits", false),
+  )
+  input = "Dog: at {dog}\nDuck: at 1,0 speed 1 circles 0,0\nuntil 100"
+  advice = if is_hunting { ", or set a larger 'reach'" } else { "" }
+  ending = "Unfinished: the steps ran out at time 0.4. Raise --max-steps{advice}.\n"
+  with_tool(() => {
+    expect run_command("--max-steps 10 --table", input: input).stdout.ends_with(ending)
+
+    drawing = run_command("--max-steps 10", input: input)
+    expect drawing.exit_code == 3 and drawing.stderr == "chase: {ending}"
+    expect drawing.stdout.contains("--max-steps") and drawing.stdout.contains("reach") == is_hunting
+  })
+}
+
 test "whatever fails, the output is saved whole or not at all" with scenarios {
   with_tool(() => check_all_or_nothing("-o out", input: "A: at 0,0 waits"))
 }
