@@ -99,8 +99,9 @@ pub fn ending(outcome: Outcome) -> Text {
     :time_up if hunt_goes_on =>
       "The chase is still on at time {time}. Set a later 'until' to see more."
     :time_up => "Time is up at {time}."
-    :out_of_steps =>
+    :out_of_steps if hunt_goes_on =>
       "Unfinished: the steps ran out at time {time}. Raise --max-steps, or set a larger 'reach'."
+    :out_of_steps => "Unfinished: the steps ran out at time {time}. Raise --max-steps."
     :too_fine =>
       "Unfinished: at time {time}, a gap is too small for the arithmetic. Set a larger 'reach'."
   }
