@@ -30,6 +30,11 @@ test "reads settings, and runners in order of their names" {
   }
 }
 
+test "a title keeps a problem's number" {
+  line = each("title Problem #3", "title Problem #3  # for Monday")
+  expect scene("{line}\nA: at 0,0 waits").title == "Problem #3"
+}
+
 test "reads a file from Windows" {
   expect scene("\u{feff}{sample.replace("\n", "\r\n")}") == scene(sample)
 }
