@@ -35,6 +35,19 @@ test "a title keeps a problem's number" {
   expect scene("{line}\nA: at 0,0 waits").title == "Problem #3"
 }
 
+test "a title keeps any word that starts with # and a digit, and loses just its comment" {
+  word = "#{each(0..10)}{each("", "2", "b:")}"
+  heading = each("*", "Problem *", "* and * in C#").replace("*", word)
+  comment = each("", " #", " # 4", " #four #4", " ##4", " #-4", "\t#é")
+  expect scene("{each("", "  ")}title {heading}{comment}\nA: at 0,0 waits").title == heading
+}
+
+test "on any other line, # and a digit begins a comment" {
+  line = each("", "# title", "reach 1", "until 2", "B: at 1,0 speed 1 chases title")
+  expect scene("title: at 0,0 waits #1\n{line} #{each(0..10)} title")
+    == scene("title: at 0,0 waits\n{line}")
+}
+
 test "reads a file from Windows" {
   expect scene("\u{feff}{sample.replace("\n", "\r\n")}") == scene(sample)
 }
