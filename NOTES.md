@@ -31,7 +31,6 @@
 - When runners in a ring all steer by each other's motion, each supposes that its target runs straight at its own prey, or stands still if it has none.
 - A scene is refused if someone starts on the center of its circle, or right on a target that it flees or keeps a distance from.
 - With no `until`, a scene in which nobody is out to catch anyone runs for the whole default time.
-- Any word that starts with # begins a comment, so `title Problem #3` gives the heading "Problem".
 - Runners are listed and colored in order of their names. After ten, the colors repeat.
 - The finished picture is held for 3 seconds before the animation starts again. A viewer that can't animate shows that picture.
 - The output is never saved over the scene's file, whether that's named or redirected by `<`. A scene that comes through a pipe has no file to protect.

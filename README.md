@@ -18,6 +18,8 @@ Animates runners who chase, flee or cut off one another. It writes an SVG with t
 
 Each runner has a one-word name, a place, a speed and a habit. A place is `X,Y` or `RADIUS@DEGREES`, with no spaces. Angles go counterclockwise from east. Numbers go up to 1e9, and speeds, times and distances start at 1e-9.
 
+A word that starts with # begins a comment. On a title line, one that starts with # and then a digit belongs to the heading, so `title Problem #3  # for Monday` gives "Problem #3".
+
 | Habit | What the runner does |
 |-|-|
 | `chases NAME` | runs straight at it |

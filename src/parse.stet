@@ -46,13 +46,15 @@ fn check_start(runner: Runner, runners: [Runner]) {
   }
 }
 
-// Leaves out blank lines and comments. A comment begins at a word that starts with #.
+// Leaves out blank lines and comments. A comment begins at a word that starts with #, unless that
+// word is a number in a title, such as #3.
 fn split_lines(text: Str) -> List<Line> {
   var lines = List<Line>()
   for index, line in text.trim_prefix("\u{feff}").lines() {
     var words = List<Text>()
     for word in line.words() {
-      if word.starts_with("#") { break }
+      is_title_number = words.first() == "title" and word.get(1) is some('0'..='9')
+      if word.starts_with("#") and not is_title_number { break }
       words.push(word)
     }
 
