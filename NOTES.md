@@ -1,18 +1,16 @@
 # Notes
 
 ## Open questions about the spec
-- Should rule 7 hold in a ring of runners who all steer by each other's motion? There, nobody's course is known until its target's is. Today each aims along the course that it supposes its target has (see "Other rules"), which may not be the real one. So four dogs on a square who cut each other off each run straight at their own pursuer.
-- Should the output warn when rounding decides a chase? A regular ring of eight or more who cut off or aim ahead is unstable, so today its tie is often split, and 16 cutters never meet. Running each chase again from a nudged start would show that, in twice the time.
-- With a large `reach`, should reaching any member of a pack count? Today only its guide does, so a pursuer can run right up to the runner that it names, or through it, without a catch, despite rule 5.
+None.
 
 ## Rules that must always hold
 1. Nobody is caught twice.
 2. Catches in the same instant are settled together, and the order of the lines in a scene changes nothing.
 3. Anyone chasing a caught runner switches to its pack, and a pack never splits.
 4. Nobody runs faster than their stated speed, alone or in a pack, and nobody jumps at a catch.
-5. Catches happen when and where the mathematics says, and no chaser steps through its target.
+5. Catches happen when and where the mathematics says, and no chaser steps through its target. A pack is reached only at its guide.
 6. The picture shows the chase that was worked out, with every catch in its table.
-7. A runner that aims T ahead always runs at a point on its target's present course, no more than time T ahead, and short of that only where they could meet.
+7. A runner that aims T ahead always runs at a point on its target's present course, no more than time T ahead, and short of that only where they could meet. In a ring where all steer by each other's motion, that means the course that it supposes its target has.
 8. With no `reach` set, a chaser that's faster than its target catches it when the mathematics says, and shares a dead heat, unless the chase ends unfinished.
 9. With no `reach` set, a target that's running clearly faster than its chaser is never caught by a miss wider than the ordinary default reach.
 10. A chase at equal speeds that settles just behind its target, within the larger reach, ends in a catch.

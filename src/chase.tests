@@ -27,7 +27,7 @@ test "dogs on a regular polygon all meet in the middle, in one instant" {
   expect outcome.catches.all(one => one.place.length() < 1e-4)
 }
 
-// Larger rings that steer by each other's motion are unstable, as NOTES.md says.
+// Larger rings that steer by each other's motion are unstable, as README.md says.
 test "a small regular ring meets in one instant, whatever its habit and however it's placed" {
   set_time_limit(120s)
   count = each(2..8)
