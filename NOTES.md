@@ -1,7 +1,8 @@
 # Notes
 
 ## Open questions about the spec
-None.
+- Should rule 10 cover a gap that goes on halving for ever? At its present rate such a chaser is always about to arrive, so it doesn't get the larger reach, and the chase ends unfinished. That happens with `A: at 5,0 speed 1 chases B keeping 1`, `B: at 2,4 speed 1 chases C keeping 1` and `C: at 0,4 speed 1 chases A`. Today "settles" means that the gap levels off above zero.
+- Should a chase end unfinished where the arithmetic keeps the ordinary reach too wide for rule 8? That takes a chaser whose whole gain is less than about a millionth of its distance from 0,0. Today it catches slightly early, with no warning. At x = 1,000,000, a dog at speed 1.002 that's 0.1 behind a cart at speed 1 catches it at 49.999 and not 50, which can split a dead heat.
 
 ## Rules that must always hold
 1. Nobody is caught twice.
@@ -11,7 +12,7 @@ None.
 5. Catches happen when and where the mathematics says, and no chaser steps through its target. A pack is reached only at its guide.
 6. The picture shows the chase that was worked out, with every catch in its table.
 7. A runner that aims T ahead always runs at a point on its target's present course, no more than time T ahead, and short of that only where they could meet. In a ring where all steer by each other's motion, that means the course that it supposes its target has.
-8. With no `reach` set, a chaser that's faster than its target catches it when the mathematics says, and shares a dead heat, unless the chase ends unfinished.
+8. With no `reach` set, a chaser that's faster than its target catches it when the mathematics says, and shares a dead heat, unless the chase ends unfinished. Faster means that its pack has the higher top speed.
 9. With no `reach` set, a target that's running clearly faster than its chaser is never caught by a miss wider than the ordinary default reach.
 10. A chase at equal speeds that settles just behind its target, within the larger reach, ends in a catch.
 

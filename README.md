@@ -74,13 +74,16 @@ The catcher and its prey become a pack. The pack takes its name and its habit fr
 - Those caught are exactly the members of the reached packs who were still free.
 - Every catcher ends up in one pack with its prey, even if it's caught in that instant too. A pack that caught nobody still follows the same runner's habit.
 
+**Proved of the reach that a chaser is given:** with no `reach` set, it's at most a ten-millionth of the span if the chaser's pack has the higher top speed, or if the target is running more than a thousandth faster.
+
 None of that says that a catch is found when it should be, that a pack moves as its habit says, or that a ring of catches gets the right guide and takes in no outsider.
 
 **Checked at every step:** nobody covers more ground than their own stated speed allows. The program would stop rather than take such a step.
 
 **Only tested:**
 - Finding who reached whom, when and where, and steering by a habit. These are compared with known curves (polygons of dogs, Bouguer's pirate, the tractrix, the dog and duck), and aiming ahead and dead heats with the algebra of a meeting.
-- The same against a slow model, on 400 random scenes with every habit, rings, ties, and both large and default reaches. The two have to agree on who catches whom and who switches to whom, on the catches to a ten-thousandth of the time and of the span, and on the trails. A chase that's very sensitive to its start can do worse than that, and rounding may then split a tie. A regular ring of eight or more who cut off or aim ahead is such a chase, and there's no warning.
+- That a faster chaser catches on time, that a slower one doesn't catch what it misses, and that one at equal speed catches if it settles within the larger reach. Drawn chases are compared with the exact curve of pursuit. NOTES.md begins with two cases where these fall short.
+- Whole chases against a slow model, on 400 random scenes with every habit, rings, ties, and both large and default reaches. The two have to agree on who catches whom and who switches to whom, on the catches to a ten-thousandth of the time and of the span, and on the trails. A chase that's very sensitive to its start can do worse than that, and rounding may then split a tie. A regular ring of eight or more who cut off or aim ahead is such a chase, and there's no warning.
 - That the order of the lines changes nothing, and that new names change no catch until a ring of catches gets another guide by them.
 - That the picture shows the chase. The SVGs of 120 random scenes are read back and played. Their dots, trails and sight lines have to be within a fifth of a pixel of where the runners were, and each catch has to have its row and its number. No test uses a real browser.
 - Reading scenes, and the wording of the table.

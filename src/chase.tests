@@ -218,6 +218,17 @@ test "the larger reach waits while the gap would close in another tenth of the t
   expect chase.catches.size == catch_count
 }
 
+test "a gap that goes on halving for ever leaves the chase unfinished" {
+  // By time 3.6 it's within the larger reach, but it would always close in another 0.05.
+  scene = parse.scene("""
+    A: at 5,0 speed 1 chases B keeping 1
+    B: at 2,4 speed 1 chases C keeping 1
+    C: at 0,4 speed 1 chases A
+    """)
+  outcome = run(scene, 50_000)
+  expect outcome.catches.is_empty() and outcome.ending == :out_of_steps and outcome.end_time > 3.6
+}
+
 test "the larger reach goes by the target's present speed, and by the speeds of packs" {
   // B could run at 3, but keeps to the cart's speed.
   convoy = """
