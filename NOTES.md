@@ -1,8 +1,7 @@
 # Notes
 
 ## Open questions about the spec
-- Should rule 10 cover a gap that goes on halving for ever? At its present rate such a chaser is always about to arrive, so it doesn't get the larger reach, and the chase ends unfinished. That happens with `A: at 5,0 speed 1 chases B keeping 1`, `B: at 2,4 speed 1 chases C keeping 1` and `C: at 0,4 speed 1 chases A`. Today "settles" means that the gap levels off above zero.
-- Should a chase end unfinished where the arithmetic keeps the ordinary reach too wide for rule 8? That takes a chaser whose whole gain is less than about a millionth of its distance from 0,0. Today it catches slightly early, with no warning. At x = 1,000,000, a dog at speed 1.002 that's 0.1 behind a cart at speed 1 catches it at 49.999 and not 50, which can split a dead heat.
+None.
 
 ## Rules that must always hold
 1. Nobody is caught twice.
@@ -12,9 +11,12 @@
 5. Catches happen when and where the mathematics says, and no chaser steps through its target. A pack is reached only at its guide.
 6. The picture shows the chase that was worked out, with every catch in its table.
 7. A runner that aims T ahead always runs at a point on its target's present course, no more than time T ahead, and short of that only where they could meet. In a ring where all steer by each other's motion, that means the course that it supposes its target has.
-8. With no `reach` set, a chaser that's faster than its target catches it when the mathematics says, and shares a dead heat, unless the chase ends unfinished. Faster means that its pack has the higher top speed.
+8. With no `reach` set, a chaser that's faster than its target catches it when the mathematics says, and shares a dead heat, unless the chase ends unfinished. Faster means that its pack has the higher top speed. This holds as far as the arithmetic allows.
 9. With no `reach` set, a target that's running clearly faster than its chaser is never caught by a miss wider than the ordinary default reach.
-10. A chase at equal speeds that settles just behind its target, within the larger reach, ends in a catch.
+10. A chase at equal speeds that settles just behind its target, within the larger reach, ends in a catch. Settles means that the gap levels off above zero.
+11. `view` and `show` never change the chase, its catches or its ending. A scene with neither is drawn and listed exactly as if those settings didn't exist.
+12. A close-up, which is a scene with `view` or `show`, is true. At every allowed zoom, trails and marks are within half a pixel of the runners' curves, between steps too.
+13. Every catch is either marked on the plot or listed as not shown, never both.
 
 ## Other rules
 - A pack's *guide* is the runner that was caught, whose habit it follows.
@@ -33,3 +35,10 @@
 - Runners are listed and colored in order of their names. After ten, the colors repeat.
 - The finished picture is held for 3 seconds before the animation starts again. A viewer that can't animate shows that picture.
 - The output is never saved over the scene's file, whether that's named or redirected by `<`. A scene that comes through a pipe has no file to protect.
+- In a close-up, a runner counts as in view up to half a pixel beyond the edge, as a catch does. Its trail still stops at the edge itself.
+- A trail's small ring is where its runner was at the start of the stretch, so one that comes in from outside has none.
+- An arrow is where the line from the square's center to its runner crosses the edge. One that would take more than 60 turns a second to animate jumps 30 times a second instead.
+- Catches within 8 pixels of each other share a mark, but in a close-up only those within 0.4 of a pixel do.
+- The row of a catch before the stretch is lit from the start, and that of one after it lights up with the finished picture. The time line has a diamond for each instant with catches in the stretch, in view or not.
+- A chase that ends within a millionth of the time after T1 has ended by T1, unless `until` ended it.
+- "Shown from" gives more than five digits only where its two times would otherwise read the same.

@@ -54,6 +54,10 @@ Such a catch is one that true points might never make, and a far bystander still
 
 Every other chaser has the ordinary reach. One that gains very slowly can then run out of steps, and the chase ends as unfinished.
 
+There are two limits:
+- The larger reach only ends a chase whose gap levels off above zero. If the gap goes on halving for ever, the chaser always seems about to arrive, and the chase ends as unfinished.
+- A faster chaser catches on time only as far as the arithmetic allows, so set your scenes near 0,0. If its whole gain is less than about a millionth of its distance from there, it catches slightly early, with no warning. At x = 1,000,000, a dog at speed 1.002 that's 0.1 behind a cart at speed 1 catches it at 49.999 and not 50, which can split a dead heat.
+
 ## After a catch
 
 The catcher and its prey become a pack. The pack takes its name and its habit from the prey, runs at its slowest member's speed, and rests if its target is one of its own. Anyone who was after a member is now after the pack. A pack is reached only at its guide, the member whose habit it follows, so with a large `reach` a pursuer can pass other members without a catch. Catching a pack catches those of its members who were still free. Catches are in the same instant, and are settled together, if they're apart by less than a hundred-thousandth of the time so far.
@@ -82,7 +86,7 @@ None of that says that a catch is found when it should be, that a pack moves as 
 
 **Only tested:**
 - Finding who reached whom, when and where, and steering by a habit. These are compared with known curves (polygons of dogs, Bouguer's pirate, the tractrix, the dog and duck), and aiming ahead and dead heats with the algebra of a meeting.
-- That a faster chaser catches on time, that a slower one doesn't catch what it misses, and that one at equal speed catches if it settles within the larger reach. Drawn chases are compared with the exact curve of pursuit. NOTES.md begins with two cases where these fall short.
+- That a faster chaser catches on time, that a slower one doesn't catch what it misses, and that one at equal speed catches if it settles within the larger reach. Drawn chases are compared with the exact curve of pursuit. [The larger reach](#the-larger-reach) gives their two limits.
 - Whole chases against a slow model, on 400 random scenes with every habit, rings, ties, and both large and default reaches. The two have to agree on who catches whom and who switches to whom, on the catches to a ten-thousandth of the time and of the span, and on the trails. A chase that's very sensitive to its start can do worse than that, and rounding may then split a tie. A regular ring of eight or more who cut off or aim ahead is such a chase, and there's no warning.
 - That the order of the lines changes nothing, and that new names change no catch until a ring of catches gets another guide by them.
 - That the picture shows the chase. The SVGs of 120 random scenes are read back and played. Their dots, trails and sight lines have to be within a fifth of a pixel of where the runners were, and each catch has to have its row and its number. No test uses a real browser.
