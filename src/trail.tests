@@ -31,3 +31,30 @@ test "a part of a trail begins and ends between waypoints" {
   expect corner.between(0.5, 1.25).map(waypoint => waypoint.place)
     == [point(2.0, 0.0), point(4.0, 0.0), point(4.0, 1.0)]
 }
+
+test "a trail follows a circle between its steps, after a straight run and before one" {
+  var trail = Trail.new(Waypoint { time: -2.0, place: point(1.0, -2.0) }, 1e-8)
+  for step in -49..=150 {
+    time = F64(step) / 25.0
+    leaving = hairpin_velocity(trail.latest().time)
+    trail.add_curve(Waypoint { time, place: on_hairpin(time) }, leaving, hairpin_velocity(time))
+  }
+
+  // Each straight run is thinned to its ends.
+  expect trail.waypoints.size == 1 + 1 + 75 + 1
+  for count in -2000..=6000 {
+    time = F64(count) / 1000.0
+    expect plane.distance(trail.place_at(time), on_hairpin(time)) < 1e-8
+  }
+}
+
+// A runner at speed 1 is on the unit circle from time 0 to 3, and on its tangents otherwise.
+fn on_hairpin(time: F64) -> Point {
+  angle = time.clamp(0.0, 3.0)
+  point(angle.cos(), angle.sin()) + hairpin_velocity(time) * (time - angle)
+}
+
+fn hairpin_velocity(time: F64) -> Point {
+  angle = time.clamp(0.0, 3.0)
+  point(-angle.sin(), angle.cos())
+}
