@@ -17,8 +17,10 @@ pub fn rounded(value: F64, places: Int) -> Text {
   if text == "-0" { "0" } else { text }
 }
 
+pub fn significant(value: F64, digits: Int) -> Text { rounded(value, places_for(value, digits)) }
+
 // Five digits are about as many as the chase gets right.
-pub fn short(value: F64) -> Text { rounded(value, places_for(value, 5)) }
+pub fn short(value: F64) -> Text { significant(value, 5) }
 
 expect rounded(-0.0004, 3) == "0"
 expect rounded(100.0, 0) == "100" and rounded(100.0, 2) == "100" and rounded(-1.256, 2) == "-1.26"

@@ -1,6 +1,7 @@
 // Reads a scene, which has a runner or a setting on each line. README.md describes the lines.
+import ./numbers
 import ./plane { Point, point }
-import ./scene { Habit, Id, Runner, Scene, Tactic, largest, smallest }
+import ./scene { Center, Habit, Id, Runner, Scene, Stretch, Tactic, Window, largest, smallest }
 
 // line_number is none if the fault is in the scene as a whole.
 pub data Mistake { line_number: Int?, message: Text }
@@ -12,12 +13,12 @@ pub fn scene(text: Str) -> Scene {
   lines = split_lines(text)
   ids = assign_ids(lines)
   var scene = Scene { title: none, runners: [], reach: none, until: none }
-  for unread in take lines {
-    var line = unread
+  for unread in lines {
+    var line = copy unread
     if line.runner_name() is some(name) {
       scene.runners.push(line.runner(name, ids))
     } else {
-      line.setting(edit scene)
+      line.setting(edit scene, ids)
     }
 
     if line.at < line.words.size { fail line.expected("the end of the line") }
@@ -29,7 +30,26 @@ pub fn scene(text: Str) -> Scene {
 
   scene.runners.sort_by(runner => runner.name[..])
   for runner in scene.runners { check_start(runner, scene.runners) }
+  if scene.view is some(view) {
+    line = lines.first_where(line => line.words[0] == "view") else panic("a view has its line")
+    line.check_width(view.across, max(scene.least_width(), smallest))
+  }
+
   scene
+}
+
+fn Line.check_width(self, across: F64, least: F64) {
+  // A span that's round on paper may be a hair over in the arithmetic.
+  accepted = least * (1.0 - 1e-9)
+  if across >= accepted { return }
+
+  // The width that's advised mustn't be refused in its turn.
+  var digits = 5
+  while number(numbers.significant(least, digits)) is some(advised) and advised < accepted {
+    digits += 1
+  }
+
+  fail @mistake("this scene's view has to be at least {numbers.significant(least, digits)} across")
 }
 
 // Refuses a start from which a habit gives no direction to run in.
@@ -81,7 +101,7 @@ fn assign_ids(lines: [Line]) -> Map<Text, Id> {
 
 fn Line.runner_name(self) -> Text? { try @words[0].strip_suffix(":") }
 
-fn Line.setting(edit self, edit scene: Scene) {
+fn Line.setting(edit self, edit scene: Scene, ids: Map<Text, Id>) {
   if @accept("title") {
     if scene.title is not none { fail @mistake("title is given twice") }
     if @at == @words.size { fail @expected("a title") }
@@ -93,9 +113,33 @@ fn Line.setting(edit self, edit scene: Scene) {
   } else if @accept("until") {
     if scene.until is not none { fail @mistake("until is given twice") }
     scene.until = @positive("a time")
+  } else if @accept("view") {
+    if scene.view is not none { fail @mistake("view is given twice") }
+    scene.view = @window(ids)
+  } else if @accept("show") {
+    if scene.show is not none { fail @mistake("show is given twice") }
+    scene.show = @stretch()
   } else {
-    fail @expected("a runner's name with a colon after it, or title, reach or until")
+    fail @expected("a runner's name with a colon after it, or title, reach, until, view or show")
   }
+}
+
+// The width is checked later, once the span is known.
+fn Line.window(edit self, ids: Map<Text, Id>) -> Window {
+  center: Center = if @accept("from") { :runner(@target(ids)) } else { :place(@place()) }
+  @keyword("across")
+  Window { center, across: @value("a width up to 1e9", number) }
+}
+
+fn Line.stretch(edit self) -> Stretch {
+  start = @time()
+  @keyword("to")
+  end = @time()
+  if end <= start {
+    fail @mistake("show's second time has to be after its first")
+  }
+
+  Stretch { start, end }
 }
 
 fn Line.runner(edit self, name: Str, ids: Map<Text, Id>) -> Runner {
@@ -149,6 +193,13 @@ fn Line.positive(edit self, what: Str) -> F64 {
   @value("{what} from 1e-9 to 1e9", word => {
     amount = try number(word)
     if amount >= smallest { amount } else { none }
+  })
+}
+
+fn Line.time(edit self) -> F64 {
+  @value("0 or a time from 1e-9 to 1e9", word => {
+    time = try number(word)
+    if time == 0.0 or time >= smallest { time } else { none }
   })
 }
 

@@ -98,3 +98,44 @@ test "refuses a start that leaves no direction to run in" {
   expect mistake_in("A: at 1,2 speed 1 flees B\nB: at 1,2 waits")
     == "0: A starts right on its target, and can't tell which way to run"
 }
+
+const gate = "Dog: at 0,0 speed 1 chases Gate\nGate: at 6,8 waits"
+
+test "reads a view and a stretch, before the runners or after them" {
+  fixed = scene("view 6,8 across 0.01\nshow 0 to 2.5\n{gate}")
+  expect fixed.view == Window { center: :place(point(6.0, 8.0)), across: 0.01 }
+  expect fixed.show == Stretch { start: 0.0, end: 2.5 }
+  expect scene("{gate}\nview from Gate across 5").view == Window { center: :runner(1), across: 5.0 }
+}
+
+test "says what's wrong with a view or a stretch, and on which line" {
+  (lines, mistake) = each(
+    ("view 0,0 across 1\nview from Dog across 1", "4: view is given twice"),
+    ("show 0 to 1\nshow 1 to 2", "4: show is given twice"),
+    ("view from Wolf across 5", "3: there's no runner named Wolf"),
+    ("view Dog across 5", "3: expected a place such as 3,4 or 5@90, but found 'Dog'"),
+    ("view 0,0", "3: expected 'across', but the line ends"),
+    ("view 0,0 across 2e9", "3: expected a width up to 1e9, but found '2e9'"),
+    ("show 2 to 2", "3: show's second time has to be after its first"),
+    ("show 2 to 0", "3: show's second time has to be after its first"),
+    ("show -1 to 2", "3: expected 0 or a time from 1e-9 to 1e9, but found '-1'"),
+    ("show 1 2", "3: expected 'to', but found '2'"),
+  )
+  expect mistake_in("{gate}\n{lines}") == mistake
+}
+
+test "a view under a thousandth of the span is refused, with the least width" {
+  view = "view {each("6,8", "from Dog")} across {each("0.009", "0.0099999", "1e-10", "0", "-1")}"
+  expect mistake_in("\n{view}\n{gate}") == "2: this scene's view has to be at least 0.01 across"
+}
+
+test "a thousandth of the span is allowed, however the span is rounded" {
+  runners = "A: at 0,0 waits\nB: at 10@{each(0..360)} waits"
+  expect mistake_in("{runners}\nview 0,0 across 0.01") == "no mistake"
+}
+
+test "the least width that's advised is allowed" (x: i16, y: i16) {
+  text = "A: at 0,0 waits\nB: at {x}e{each(-9, 0, 4)},{y}e-9 waits\nview 0,0 across"
+  advised = mistake_in("{text} 0").words().get(9) else panic("no width is advised")
+  expect mistake_in("{text} {advised}") == "no mistake"
+}

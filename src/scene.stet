@@ -25,12 +25,27 @@ pub type Tactic =
 
 pub data Runner { name: Text, start: Point, speed: F64, habit: Habit }
 
+// The square that the plot shows, whose side is `across`.
+pub data Window { center: Center, across: F64 }
+pub type Center = place(Point) | runner(Id)
+
+// The times from `start` to `end`, with both of those.
+pub data Stretch { start: F64, end: F64 }
+
 pub data Scene {
   title: Text?,
   runners: List<Runner>,  // in order of their names, so that the order of the lines can't matter
   reach: F64?,
   until: F64?,
+  view: Window? = none,
+  show: Stretch? = none,
 }
+
+// Whether the picture shows a chosen place or time, and not simply the whole chase.
+pub fn Scene.is_close_up(self) -> Bool { @view is not none or @show is not none }
+
+// Returns the side of the smallest square that a close-up may show.
+pub fn Scene.least_width(self) -> F64 { @span() / 1000.0 }
 
 pub spec fn Scene.has_distinct_names(self) -> Bool {
   every id, runner in @runners {
