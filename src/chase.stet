@@ -43,6 +43,9 @@ const max_halvings = 6
 // How far a trail may stray from the steps, as a fraction of the span. It's well under a pixel.
 const trail_fraction = 1e-4
 
+// The same for a close-up, as a fraction of the least width that one can have.
+const close_trail_fraction = 3e-5
+
 // The default time limit is long enough for the slowest runner to cross the span this many times.
 const default_crossings = 10.0
 
@@ -142,6 +145,7 @@ type Chase {
   rounding: F64,
   time_limit: F64,
   ends_at_last_catch: Bool,
+  records_curves: Bool,  // which only the trails depend on
   field: Field,
   trails: List<Trail>,
   phase: Phase,
@@ -167,7 +171,13 @@ pub fn run(scene: Scene, max_steps: Int) -> Outcome {
 fn Chase.new(scene: Scene) -> Chase {
   span = scene.span()
   fine = fine_fraction * span
-  tolerance = trail_fraction * span
+  records_curves = scene.is_close_up()
+  tolerance = if records_curves {
+    close_trail_fraction * scene.least_width()
+  } else {
+    trail_fraction * span
+  }
+
   Chase {
     runners: scene.runners,
     span,
@@ -176,6 +186,7 @@ fn Chase.new(scene: Scene) -> Chase {
     rounding: rounding_fraction * span,
     time_limit: scene.until else default_time_limit(scene),
     ends_at_last_catch: scene.until is none,
+    records_curves,
     field: Field.new(scene.runners),
     trails: scene.runners.map(
       runner => Trail.new(Waypoint { time: 0.0, place: runner.start }, tolerance)
@@ -212,9 +223,22 @@ fn Chase.proceed(edit self, max_steps: Int) -> Ending? {
   if until <= @field.time or is_unresolvable { return :too_fine }
 
   @field.advance(@runners, step.velocities, until)
-  for id, place in @field.places { @trails[id].add(Waypoint { time: until, place }) }
+  @record_step(velocities)
   @step_count += 1
   none
+}
+
+// Extends the trails by the step that was just taken, which began at these velocities.
+fn Chase.record_step(edit self, leaving: [Point]) {
+  time = @field.time
+  if @records_curves {
+    arriving = @phase.lineup.velocities(@field.places, @rounding)
+    for id, place in @field.places {
+      @trails[id].add_curve(Waypoint { time, place }, leaving[id], arriving[id])
+    }
+  } else {
+    for id, place in @field.places { @trails[id].add(Waypoint { time, place }) }
+  }
 }
 
 // Returns how each pack that's out to catch another is getting on.

@@ -1,0 +1,62 @@
+// Rules 11 and 12 in NOTES.md, tried on the trails that are recorded for a close-up.
+import ./chase
+import ./drawn { Shape }
+import ./parse
+import ./plane { Point, distance, point }
+
+test "view and show change no catch, no ending and nobody's last place" {
+  set_time_limit(120s)
+  seed = each(0..20)
+  plain = drawn.scene(each(Shape.all), seed)
+  setting = ["view 1,2 across 0.5", "view from r1 across 3", "show 1 to 2"][seed % 3]
+  max_steps = each(50, 20_000)
+  before = chase.run(plain, max_steps)
+  after = chase.run(parse.scene("{drawn.text(plain)}\n{setting}"), max_steps)
+  expect after.catches == before.catches
+  expect after.ending == before.ending and after.end_time == before.end_time
+  expect after.trails.map(trail => trail.latest()) == before.trails.map(trail => trail.latest())
+}
+
+// Expects the first runner to be within a tenth of a pixel of its curve, at the greatest zoom.
+fn expect_curve(text: Str, miss: fn(F64, Point) -> F64) {
+  scene = parse.scene("{text}\nshow 0 to 1")
+  outcome = chase.run(scene, 100_000)
+  for count in 0..2000 {
+    time = outcome.end_time * F64(count) / 2000.0
+    expect miss(time, outcome.trails[0].place_at(time)) <= 0.1 * scene.span() / 1000.0 / 680.0
+  }
+}
+
+test "a duck stays on its circle between steps, for a hundred laps" {
+  expect_curve("Duck: at 5,0 speed 1 circles 0,0\nuntil 3142", (_, place) => {
+    (place.length() - 5.0).abs()
+  })
+}
+
+test "a duck keeps time between steps" {
+  expect_curve("Duck: at 5,0 speed 1 circles 0,0\nuntil 32", (time, place) => {
+    distance(place, point((time / 5.0).cos(), (time / 5.0).sin()) * 5.0)
+  })
+}
+
+test "four dogs stay on their spirals between steps" {
+  dogs = """
+    A: at 5,0 speed 1 chases B
+    B: at 0,5 speed 1 chases C
+    C: at -5,0 speed 1 chases D
+    D: at 0,-5 speed 1 chases A
+    """
+  expect_curve(dogs, (time, place) => {
+    radius = 5.0 - time / 2.0.sqrt()
+    angle = (5.0 / radius).ln()
+    distance(place, point(angle.cos(), angle.sin()) * radius)
+  })
+}
+
+test "a pirate stays on Bouguer's curve between steps" {
+  expect_curve("A: at 0,0 speed 2 chases B\nB: at 1,0 speed 1 heads 90", (_, place) => {
+    left = 1.0 - place.x
+    slope = (1.0 / left.sqrt() - left.sqrt()) / 2.0
+    (left.pow(1.5) / 3.0 - left.sqrt() + 2.0 / 3.0 - place.y).abs() / slope.hypot(1.0)
+  })
+}
