@@ -116,6 +116,10 @@ spec fn no_pack_splits(phases: [Phase]) -> Bool {
 
 pub fn Outcome.last_phase(self) -> read Phase { @phases[@phases.size - 1] }
 
+pub fn are_one_instant(time: F64, other: F64) -> Bool {
+  time == other or (time - other).abs() < instant_fraction * max(time, other)
+}
+
 // The speeds of two packs. A hunter always runs at its top speed, but its prey may not.
 type Speeds { hunter: F64, prey_top: F64, prey_now: F64 }
 

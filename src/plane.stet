@@ -41,6 +41,10 @@ pub fn Bounds.diagonal(self) -> F64 { distance(@low, @high) }
 
 pub fn Bounds.center(self) -> Point { (@low + @high) / 2.0 }
 
+pub fn Bounds.grown(self, margin: F64) -> Bounds {
+  Bounds { low: @low - point(margin, margin), high: @high + point(margin, margin) }
+}
+
 pub fn Bounds.has(self, place: Point) -> Bool {
   @low.x <= place.x <= @high.x and @low.y <= place.y <= @high.y
 }

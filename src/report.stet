@@ -3,7 +3,8 @@ import unicode
 import ./chase { Catch, Outcome }
 import ./numbers { short }
 import ./plane { Point }
-import ./scene { Id, Scene }
+import ./scene { Id, Scene, Stretch }
+import ./shot { Shot }
 import ./steering { Lineup }
 
 // A row of the table of catches.
@@ -76,7 +77,7 @@ pub fn Row.cells(self, number: Int) -> List<Text> {
   ["{number}", @time, @place, caught, @catchers]
 }
 
-// Returns the table of catches as plain text, and how the chase ended.
+// Returns the table of catches as plain text, how the chase ended, and what the picture leaves out.
 pub fn text(scene: Scene, outcome: Outcome) -> Text {
   var cells: List<List<Text>> = [["#", "Time", "Place", "Caught", "By", "Then"]]
   for index, row in rows(scene, outcome) { cells.push(row.cells(index + 1) + [row.then]) }
@@ -87,7 +88,36 @@ pub fn text(scene: Scene, outcome: Outcome) -> Text {
     unicode.format_table(cells, [:right])
   }
 
-  "{catches}{ending(outcome)}\n"
+  var lines: List<Text> = [ending(outcome)]
+  if scene.is_close_up() { lines.append(omissions(scene, Shot(scene, outcome))) }
+  "{catches}{lines.join("\n")}\n"
+}
+
+// Returns the lines that say what a close-up leaves out.
+pub fn omissions(scene: Scene, shot: Shot) -> List<Text> {
+  var lines = List<Text>(), unseen = List<Text>()
+  if scene.show is not none { lines.push("Shown from time {stretch_text(shot.stretch)}.") }
+
+  unmarked = shot.catches_not_shown().map(number => "{number}")
+  if not unmarked.is_empty() { lines.push("Catches not shown: {unmarked.join(", ")}.") }
+
+  for id, runner in scene.runners {
+    if shot.visits[id].is_empty() { unseen.push(runner.name) }
+  }
+
+  if not unseen.is_empty() { lines.push("Never in view: {unseen.join(", ")}.") }
+  lines
+}
+
+// A very short stretch needs more digits than usual to tell its ends apart.
+fn stretch_text(stretch: Stretch) -> Text {
+  for digits in 5..=17 {
+    start = numbers.significant(stretch.start, digits)
+    end = numbers.significant(stretch.end, digits)
+    if start != end { return "{start} to {end}" }
+  }
+
+  "{short(stretch.start)} to {short(stretch.end)}"
 }
 
 pub fn ending(outcome: Outcome) -> Text {

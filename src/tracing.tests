@@ -37,10 +37,6 @@ fn on_cubic(controls: [Point], time: F64) -> Point {
   on_cubic(controls[..controls.size - 1], time).mix(on_cubic(controls[1..], time), time)
 }
 
-fn grown(margin: F64) -> Bounds {
-  Bounds { low: box.low - point(margin, margin), high: box.high + point(margin, margin) }
-}
-
 test "the visits hold all that's in the box, and nothing else" {
   var rng = random.new(each(0..100))
   from = any_cubic(edit rng)
@@ -55,7 +51,7 @@ test "the visits hold all that's in the box, and nothing else" {
     visit = found.first_where(
       one => one.to.waypoints[0].time <= time <= one.to.latest().time
     ) else {
-      expect whole.clip(grown(-0.1)) is none
+      expect whole.clip(box.grown(-0.1)) is none
       continue
     }
 

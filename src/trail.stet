@@ -87,7 +87,8 @@ pub fn Trail.place_at(self, time: F64) -> Point {
 // Returns the part of the trail from one time to another.
 pub fn Trail.between(self, start: F64, end: F64) -> List<Waypoint> {
   var part: List<Waypoint> = [Waypoint { time: start, place: @place_at(start) }]
-  part.append(@waypoints.filter(waypoint => start < waypoint.time < end))
+  earlier = @waypoints[..@waypoints.partition_point(waypoint => waypoint.time < end)]
+  part.extend(earlier[earlier.partition_point(waypoint => waypoint.time <= start)..])
   part.push(Waypoint { time: end, place: @place_at(end) })
   part
 }

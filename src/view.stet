@@ -9,7 +9,7 @@ pub const side = 680.0
 pub const frame = Bounds { low: point(72.0, 68.0), high: point(72.0 + side, 68.0 + side) }
 
 // The part of the square's side that the chase fills. The rest leaves room for names.
-const fill = 0.86
+pub const fill = 0.86
 
 pub type View { center: Point, pixels_per_unit: F64 }
 
@@ -17,6 +17,15 @@ pub type View { center: Point, pixels_per_unit: F64 }
 pub fn View.of(bounds: Bounds, least_size: F64) -> View {
   size = max((bounds.high - bounds.low).max_abs_component(), least_size)
   View { center: bounds.center(), pixels_per_unit: fill * side / size }
+}
+
+pub fn View.square(center: Point, across: F64) -> View {
+  View { center, pixels_per_unit: side / across }
+}
+
+// Returns by how many pixels rounding may move a place whose coordinates are as large as this.
+pub fn View.blur(self, coordinate: F64) -> F64 {
+  8.0 * F64.epsilon() * max(coordinate, @center.max_abs_component()) * @pixels_per_unit
 }
 
 pub fn View.pixel(self, place: Point) -> Point {
