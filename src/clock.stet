@@ -3,19 +3,24 @@ import markup
 import ./chase { Outcome }
 import ./film { Film, Key }
 import ./plane { point }
+import ./scene { Stretch }
+import ./shot { Shot }
 import ./svg { px }
 import ./view { frame }
 
 const level = frame.high.y + 42.0
 pub const bottom = level + 20.0
 
-pub fn draw(outcome: Outcome, film: Film) -> Html {
-  end_time = outcome.end_time
-  if end_time == 0.0 { return "" }
-  labels = view.ticks(0.0, end_time)
-    .map(((time, label)) => svg.text(point(x_at(time, end_time), bottom), label))
-  diamonds = outcome.phases[1..].map(phase => diamond(x_at(phase.start, end_time)))
-  sweep = [Key { time: 0.0, value: frame.low.x }, Key { time: end_time, value: frame.high.x }]
+pub fn draw(outcome: Outcome, shot: Shot, film: Film) -> Html {
+  Stretch { start, end } = shot.stretch
+  if start == end { return "" }
+  labels = view.ticks(start, end)
+    .map(((time, label)) => svg.text(point(x_at(time, shot.stretch), bottom), label))
+  diamonds = outcome.phases[1..].filter_map(phase => {
+    if shot.covers(phase.start) { diamond(x_at(phase.start, shot.stretch)) } else { none }
+  })
+
+  sweep = [Key { time: start, value: frame.low.x }, Key { time: end, value: frame.high.x }]
   """
     <g id="clock" fill="{svg.faint_ink}" font-size="11" text-anchor="middle">
     {svg.text(point(frame.low.x - 24.0, level + 4.0), "time")}{labels}
@@ -26,7 +31,10 @@ pub fn draw(outcome: Outcome, film: Film) -> Html {
     """
 }
 
-fn x_at(time: F64, end_time: F64) -> F64 { frame.low.x + view.side * time / end_time }
+fn x_at(time: F64, stretch: Stretch) -> F64 {
+  Stretch { start, end } = stretch
+  frame.low.x + view.side * (time.clamp(start, end) - start) / (end - start)
+}
 
 fn diamond(x: F64) -> Html {
   """

@@ -1,14 +1,16 @@
 // Turns changes over the chase's time into SVG animations, which all loop together.
 //
-// An element's own attributes always show the end of the chase. So a viewer that doesn't animate
+// An element's own attributes always show the end of the film. So a viewer that doesn't animate
 // shows the finished picture.
 import markup
 import ./numbers
+import ./scene { Stretch }
 
 // The finished picture stays for this many seconds before the film starts again.
 const hold_seconds = 3.0
 
-pub type Film = still | moving(end_time: F64, seconds: F64)
+// `places` is how many decimal places a key's time is written with, as a fraction of the loop.
+pub type Film { stretch: Stretch, seconds: F64?, places: Int }
 
 pub table Attribute | text: Str {
   cx                | "cx"
@@ -25,9 +27,14 @@ pub table Attribute | text: Str {
 // An attribute's value at one time in the chase.
 pub data Key { time: F64, value: F64 }
 
-// The chase plays for `seconds`, or not at all if that's none.
-pub fn Film.new(end_time: F64, seconds: F64?) -> Film {
-  if seconds is some(length) and end_time > 0.0 { :moving(end_time, length) } else { :still }
+// The stretch plays for `seconds`, or not at all if that's none. Runners cross a close-up up to a
+// thousand times as fast, so its keys are timed that much more finely.
+pub fn Film.new(stretch: Stretch, seconds: F64?, is_close_up: Bool) -> Film {
+  Film {
+    stretch,
+    seconds: if stretch.end > stretch.start { seconds } else { none },
+    places: if is_close_up { 9 } else { 6 },
+  }
 }
 
 // Changes an attribute steadily from each key to the next.
@@ -45,12 +52,30 @@ pub fn Film.appear(self, time: F64, opacity_before: F64 = 0.0) -> Html {
   @jump(:opacity, [Key { time: 0.0, value: opacity_before }, Key { time, value: 1.0 }])
 }
 
+// Shows an element just during these spells, which are in order, and once the film is over if
+// `stays` is true.
+pub fn Film.reveal_during(self, spells: [Stretch], stays: Bool) -> Html {
+  var keys: List<Key> = [Key { time: 0.0, value: 0.0 }]
+  for spell in spells {
+    keys.extend([Key { time: spell.start, value: 1.0 }, Key { time: spell.end, value: 0.0 }])
+  }
+
+  if stays { _ = keys.pop() }
+  @jump(:opacity, keys)
+}
+
+// A key from before the stretch takes effect at its start, and one from after it at its end.
 fn Film.animate(self, attribute: Attribute, keys: [Key], mode: Literal) -> Html {
   require not keys.is_empty()
 
-  :moving(end_time, seconds) = self else return ""
+  seconds = @seconds else return ""
   loop_seconds = seconds + hold_seconds
-  var times = keys.map(key => numbers.rounded(key.time / end_time * seconds / loop_seconds, 6))
+  Stretch { start, end } = @stretch
+  var times = keys.map(key => {
+    share = (key.time.clamp(start, end) - start) / (end - start)
+    numbers.rounded(share * seconds / loop_seconds, @places)
+  })
+
   var values = keys.map(key => numbers.rounded(key.value, 2))
 
   // SVG wants keys from the very start of the loop to its very end.
@@ -70,10 +95,16 @@ fn Film.animate(self, attribute: Attribute, keys: [Key], mode: Literal) -> Html 
 
 test "keys are spread over the playing time, and held before and after" {
   keys = [Key { time: 10.0, value: 1.0 }, Key { time: 40.0, value: 2.5 }]
-  expect Film.new(40.0, 12.0).glide(:cx, keys).text() == """
+  expect Film(Stretch { start: 0.0, end: 40.0 }, 12.0, false).glide(:cx, keys).text() == """
     <animate attributeName="cx" calcMode="linear" dur="15s" repeatCount="indefinite" keyTimes="0;0.2;0.8;1" values="1;1;2.5;2.5"/>
     """
 }
 
-expect Film.new(40.0, none).appear(1.0).text() == ""
-expect Film.new(0.0, 12.0).appear(0.0).text() == ""
+test "a stretch takes the whole playing time" {
+  keys = [5.0, 20.0, 50.0].map(time => Key { time, value: time })
+  animation = Film(Stretch { start: 10.0, end: 40.0 }, 12.0, true).jump(:cx, keys)
+  expect animation.text().contains("keyTimes=\"0;0.266666667;0.8;1\" values=\"5;20;50;50\"")
+}
+
+expect Film(Stretch { start: 0.0, end: 40.0 }, none, false).appear(1.0).text() == ""
+expect Film(Stretch { start: 0.0, end: 0.0 }, 12.0, false).appear(0.0).text() == ""

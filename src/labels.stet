@@ -1,37 +1,40 @@
-// Writes names at the starting places, and numbers at the catches, clear of each other and of the
-// trails.
+// Writes names where their runners are first in view, and numbers at the catches, clear of each
+// other and of the trails.
 import markup
 import ./chase { Outcome }
 import ./film { Film }
 import ./plane { Bounds, Point, distance, point }
 import ./scene { Scene }
+import ./shot { Shot }
 import ./svg { px }
-import ./trail { Trail }
-import ./view { View, frame }
+import ./view { frame }
 
 const label_height = 16.0
 const cell_size = 4.0
 
-// Catches within this many pixels of each other share a mark.
+// Catches within this many pixels of each other share a mark. A close-up has to be true to half a
+// pixel.
 const mark_radius = 8.0
+const close_mark_radius = 0.4
 
-// A spot with one or more catches. `numbers` are their rows in the table, and `time` is the
-// first's.
-type Mark { pixel: Point, time: F64, numbers: List<Int> }
+// A spot with one or more catches. `numbers` are their rows in the table.
+type Mark { pixel: Point, numbers: List<Int> }
 
-// `trails` are in pixels.
-pub fn draw(scene: Scene, outcome: Outcome, trails: [Trail], view: View, film: Film) -> Html {
-  marks = marks_in(outcome, view)
-  spots = scene.runners.map(runner => view.pixel(runner.start)) + marks.map(mark => mark.pixel)
-  var sheet = Sheet { taken: spots.map(spot => box_around(spot, 12.0)) }, parts = List<Html>()
-  for trail in trails {
+pub fn draw(scene: Scene, outcome: Outcome, shot: Shot, film: Film) -> Html {
+  marks = marks_in(shot.spots, if shot.is_close_up { close_mark_radius } else { mark_radius })
+  entries = shot.visits.map(visits => visits.first().map(visit => visit.waypoints[0].place))
+  spots = entries.filter_map(entry => entry) + marks.map(mark => mark.pixel)
+  taken = spots.map(spot => box_around(spot, 12.0))
+  var sheet = Sheet { taken, has_spots_on_edge: shot.is_close_up }, parts = List<Html>()
+  for trail in shot.visits.flat_map(visits => visits) {
     for at in 1..trail.waypoints.size {
       sheet.ink(trail.waypoints[at - 1].place, trail.waypoints[at].place)
     }
   }
 
   for id, runner in scene.runners {
-    center = sheet.find_room(spots[id], svg.text_width(runner.name) + 4.0, 10.0)
+    entry = entries[id] else continue
+    center = sheet.find_room(entry, svg.text_width(runner.name) + 4.0, 10.0)
     parts.push("""
       <g fill="{svg.color(id)}">{svg.text(center + point(0.0, 4.5), runner.name)}</g>
 
@@ -43,8 +46,9 @@ pub fn draw(scene: Scene, outcome: Outcome, trails: [Trail], view: View, film: F
     width = svg.text_width(words) + 9.0
     center = sheet.find_room(mark.pixel, width, 20.0)
     corner = box_around(center, width).low
+    time = outcome.catches[mark.numbers[0] - 1].time
     parts.push("""
-      <g class="mark">{film.appear(mark.time)}<g stroke="{svg.ink}" stroke-width="1">{svg.line(mark.pixel, center)}</g>
+      <g class="mark">{film.appear(time)}<g stroke="{svg.ink}" stroke-width="1">{svg.line(mark.pixel, center)}</g>
       <rect x="{px(corner.x)}" y="{px(corner.y)}" width="{px(width)}" height="{px(label_height)}" rx="8"/>
       <g fill="#fff" font-size="11">{svg.text(center + point(0.0, 4.0), words)}</g></g>
 
@@ -56,14 +60,14 @@ pub fn draw(scene: Scene, outcome: Outcome, trails: [Trail], view: View, film: F
     """
 }
 
-fn marks_in(outcome: Outcome, view: View) -> List<Mark> {
+fn marks_in(spots: [Point?], radius: F64) -> List<Mark> {
   var marks = List<Mark>()
-  for index, one in outcome.catches {
-    pixel = view.pixel(one.place)
-    if marks.find_where(mark => distance(mark.pixel, pixel) <= mark_radius) is some(at) {
+  for index, spot in spots {
+    pixel = spot else continue
+    if marks.find_where(mark => distance(mark.pixel, pixel) <= radius) is some(at) {
       marks[at].numbers.push(index + 1)
     } else {
-      marks.push(Mark { pixel, time: one.time, numbers: [index + 1] })
+      marks.push(Mark { pixel, numbers: [index + 1] })
     }
   }
 
@@ -86,7 +90,7 @@ fn number_ranges(numbers: [Int]) -> Text {
 }
 
 // What labels keep clear of: each other, and the small cells that a trail runs through.
-type Sheet { taken: List<Bounds>, inked: Set<(Int, Int)> = Set() }
+type Sheet { taken: List<Bounds>, inked: Set<(Int, Int)> = Set(), has_spots_on_edge: Bool = false }
 
 fn cell_of(pixel: Point) -> (Int, Int) {
   ((pixel.x / cell_size).to_int_clamped(), (pixel.y / cell_size).to_int_clamped())
@@ -112,13 +116,16 @@ fn Sheet.ink_under(self, box: Bounds) -> Int {
 // Returns the center for a label near `spot`, and takes that room.
 fn Sheet.find_room(edit self, spot: Point, width: F64, clearance: F64) -> Point {
   choices = centers_near(spot, width, clearance)
-  free = choices.filter(center => {
+  framed = choices.filter(center => {
     box = box_around(center, width)
-    frame.has(box.low) and frame.has(box.high) and not @taken.any(other => other.meets(box))
+    frame.has(box.low) and frame.has(box.high)
   })
 
-  // In a crowd, labels have to overlap.
-  center = free.min_by(choice => @ink_under(box_around(choice, width))) else choices[0]
+  free = framed.filter(center => not @taken.any(other => other.meets(box_around(center, width))))
+
+  // In a crowd, labels have to overlap. From the edge, the first choice would be off the plot.
+  crowded = if @has_spots_on_edge and not framed.is_empty() { framed[0] } else { choices[0] }
+  center = free.min_by(choice => @ink_under(box_around(choice, width))) else crowded
   @taken.push(box_around(center, width))
   center
 }
@@ -161,4 +168,11 @@ test "a label steps aside from a trail" {
   var sheet = Sheet { taken: [] }
   sheet.ink(spot, spot + point(200.0, 0.0))
   expect (sheet.find_room(spot, 30.0, 10.0).y - spot.y).abs() > label_height / 2.0
+}
+
+test "a crowd of labels at the edge stays in the frame" {
+  spot = each(frame.low, point(frame.high.x, frame.center().y))
+  var sheet = Sheet { taken: [], has_spots_on_edge: true }
+  for _ in 0..30 { _ = sheet.find_room(spot, 50.0, 10.0) }
+  expect sheet.taken.all(box => frame.has(box.low) and frame.has(box.high))
 }

@@ -6,7 +6,7 @@ import ./picture
 import ./plane { Point, distance, point }
 import ./report
 import ./scene { Id, Scene }
-import ./viewer { Element, Paper, Track, number }
+import ./viewer { Element, Paper, Track, along, number, numbers_in, without_animations }
 
 // In pixels. Thinning a trail may move it by a tenth along each axis, and the rest is rounding.
 const tolerance = 0.2
@@ -92,18 +92,6 @@ test "no dot is hidden under another of its pack" {
   }
 }
 
-// Returns the point that's `length` along a line with these corners.
-fn along(corners: [Point], length: F64) -> Point {
-  var left = length
-  for at in 1..corners.size {
-    side = distance(corners[at - 1], corners[at])
-    if left < side { return corners[at - 1].mix(corners[at], left / side) }
-    left -= side
-  }
-
-  corners[corners.size - 1]
-}
-
 test "each trail grows from its runner's start, and always ends where its runner was" {
   set_time_limit(120s)
   showing = each_showing()
@@ -114,10 +102,7 @@ test "each trail grows from its runner's start, and always ends where its runner
     expect curve.attribute("stroke") == showing.color(id)
     showing.expect_runner_at(id, 0.0, ring.point("cx", "cy"))
 
-    corners = line.attribute("points").words().map(pair => {
-      (x, y) = pair.cut(',')
-      point(number(x), number(y else ""))
-    })
+    corners = line.corners()
 
     // Only the first dash shows, less its offset. A browser scales both to the stated length.
     length = List.filled_by(corners.size - 1, at => distance(corners[at], corners[at + 1])).sum()
@@ -264,14 +249,6 @@ test "the text table has the same rows as the picture's" {
   expect lines[1..lines.size - 1] == shown.map(row => columns(row.all("text")).join(" "))
 }
 
-// Reads numbers such as "1–3, 7".
-fn numbers_in(words: Str) -> List<Int> {
-  words.split(',').list().flat_map(range => {
-    ends = range.trim().split_text("–").map(end => end.to_int() else panic("not a number"))
-    List.filled_by(ends[ends.size - 1] - ends[0] + 1, offset => ends[0] + offset)
-  })
-}
-
 test "each catch's number is on the plot once, and points at where it happened" {
   set_time_limit(120s)
   showing = each_showing()
@@ -293,11 +270,6 @@ test "each catch's number is on the plot once, and points at where it happened" 
   }
 
   expect marked.sorted() == List.filled_by(catches.size, at => at + 1)
-}
-
-fn without_animations(element: Element) -> Element {
-  children = element.children.filter(child => child.tag.name != "animate")
-  Element { ..element, children: children.map(child => without_animations(child)) }
 }
 
 test "a still picture is the moving one without its animations" {

@@ -6,6 +6,7 @@ import ./film { Film }
 import ./plane { Point, point }
 import ./report
 import ./scene { Scene }
+import ./shot { Shot }
 import ./svg { px, text_width }
 
 const line_height = 18.0
@@ -23,7 +24,7 @@ pub type Panel {
   pub readonly parts: List<Html> = [],
 }
 
-pub fn draw(scene: Scene, outcome: Outcome, corner: Point, film: Film) -> Panel {
+pub fn draw(scene: Scene, outcome: Outcome, shot: Shot, corner: Point, film: Film) -> Panel {
   rows = report.rows(scene, outcome)
   var table: List<List<Text>> = [["#", "Time", "Place", "Caught", "By"]]
   for index, row in rows { table.push(row.cells(index + 1)) }
@@ -50,6 +51,7 @@ pub fn draw(scene: Scene, outcome: Outcome, corner: Point, film: Film) -> Panel 
   }
 
   panel.note(report.ending(outcome))
+  for line in report.omissions(scene, shot) { panel.note(line) }
   panel
 }
 

@@ -7,6 +7,7 @@ import ./panel
 import ./plane { point }
 import ./plot
 import ./scene { Scene }
+import ./shot { Shot }
 import ./svg { px }
 import ./view { frame }
 
@@ -14,10 +15,11 @@ const margin = 36.0
 
 // The chase plays for `seconds`. If that's none, the picture just shows how it ended.
 pub fn draw(scene: Scene, outcome: Outcome, seconds: F64?) -> Text {
-  film = Film.new(outcome.end_time, seconds)
+  shot = Shot(scene, outcome)
+  film = Film(shot.stretch, seconds, shot.is_close_up)
   title = scene.title else "Curves of the chase"
   panel_left = frame.high.x + margin
-  words = panel.draw(scene, outcome, point(panel_left, frame.low.y), film)
+  words = panel.draw(scene, outcome, shot, point(panel_left, frame.low.y), film)
   title_right = frame.low.x + 2.0 * svg.text_width(title)
   width = px(max(panel_left + words.width, title_right) + margin)
   height = px(max(clock.bottom, words.bottom) + margin)
@@ -25,12 +27,17 @@ pub fn draw(scene: Scene, outcome: Outcome, seconds: F64?) -> Text {
     <svg xmlns="http://www.w3.org/2000/svg" viewBox="0 0 {width} {height}" font-family="Helvetica, Arial, sans-serif" font-size="13" fill="{svg.ink}">
     <title>{title}</title>
     <rect width="{width}" height="{height}" fill="#faf8f3"/>
-    <text x="{px(frame.low.x)}" y="46" font-size="24" font-weight="bold">{title}</text>
-    {plot.draw(scene, outcome, film)}
-    {clock.draw(outcome, film)}
+    <text x="{px(frame.low.x)}" y="46" font-size="24" font-weight="bold">{title}</text>{viewpoint(scene)}
+    {plot.draw(scene, outcome, shot, film)}
+    {clock.draw(outcome, shot, film)}
     {words.parts}
     </svg>
 
     """
   page.xml()
+}
+
+fn viewpoint(scene: Scene) -> Html {
+  some(:runner(id)) = scene.view?.center else return ""
+  svg.text(frame.low - point(0.0, 5.0), "As seen from {scene.runners[id].name}")
 }

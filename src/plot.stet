@@ -3,14 +3,11 @@ import markup
 import ./chase { Outcome }
 import ./film { Attribute, Film, Key }
 import ./labels
-import ./plane { Bounds, Point, point }
-import ./scene { Id, Scene }
+import ./plane
+import ./scene { Id, Scene, Stretch }
+import ./shot { Shot }
 import ./svg { px }
 import ./trail { Trail, Waypoint }
-import ./view { View }
-
-// How far a drawn trail may stray from the recorded one, in pixels.
-const trail_tolerance = 0.1
 
 const dot_radius = 5.5
 const largest_pack_radius = 15.0
@@ -23,38 +20,29 @@ const sight_line_budget = 150
 // A stretch of time in which one pack watches another.
 type Watch { watcher: Id, target: Id, start: F64, end: F64 }
 
-pub fn draw(scene: Scene, outcome: Outcome, film: Film) -> Html {
-  places = outcome.trails.flat_map(trail => trail.waypoints.map(waypoint => waypoint.place))
-  view = View.of(Bounds.around(places), scene.span() / 2.0)
-  trails = outcome.trails.map(trail => in_pixels(trail, view))
+pub fn draw(scene: Scene, outcome: Outcome, shot: Shot, film: Film) -> Html {
   radii = dot_radii(outcome)
   var curves = List<Html>(), dots = List<Html>()
-  for id, trail in trails {
-    curves.push(curve(id, trail, film))
-    dots.push(dot(id, trail, radii[id], film))
+  for id, visits in shot.visits {
+    if visits.is_empty() { continue }
+    curves.push(curve(id, outcome, shot, film))
+    dots.push(dot(id, shot, keys_in(shot, radii[id]), film))
   }
 
   watches = watches_in(outcome)
   sightings = (sight_line_budget / scene.runners.size).clamp(fewest_sightings, most_sightings)
-  times = List.filled_by(sightings, count => outcome.end_time * F64(count) / F64(sightings))
-  past_lines = watches.map(watch => past_sight_lines(watch, trails, times, film))
-  live_lines = watches.map(watch => live_sight_line(watch, trails, film))
+  Stretch { start, end } = shot.stretch
+  times = List.filled_by(sightings, count => start + (end - start) * F64(count) / F64(sightings))
+  past_lines = watches.map(watch => past_sight_lines(watch, outcome, shot, times, film))
+  live_lines = watches.map(watch => live_sight_line(watch, outcome, shot, film))
   """
-    {view.paper()}
+    {shot.view.paper()}
     <g id="sight-lines" stroke-width="0.8" stroke-opacity="0.35">{past_lines}</g>
     <g id="trails" fill="none" stroke-width="2.2" stroke-linejoin="round">{curves}</g>
     <g id="live-sight-lines" stroke-width="1.4" stroke-dasharray="6 4">{live_lines}</g>
-    {labels.draw(scene, outcome, trails, view, film)}
+    {labels.draw(scene, outcome, shot, film)}
     <g id="runners">{dots}</g>
     """
-}
-
-fn in_pixels(trail: Trail, view: View) -> Trail {
-  waypoints =
-    trail.waypoints.map(waypoint => Waypoint { ..waypoint, place: view.pixel(waypoint.place) })
-  var thinned = Trail.new(waypoints[0], trail_tolerance)
-  for waypoint in waypoints[1..] { thinned.add(waypoint) }
-  thinned
 }
 
 fn watches_in(outcome: Outcome) -> List<Watch> {
@@ -75,15 +63,13 @@ fn watches_in(outcome: Outcome) -> List<Watch> {
   watches
 }
 
-fn past_sight_lines(watch: Watch, trails: [Trail], times: [F64], film: Film) -> Html {
-  lines = times.filter(time => watch.start <= time < watch.end).map(time => {
-    svg.line(
-      trails[watch.watcher].place_at(time),
-      trails[watch.target].place_at(time),
-      film.appear(time),
-    )
+fn past_sight_lines(watch: Watch, outcome: Outcome, shot: Shot, times: [F64], film: Film) -> Html {
+  lines = times.filter(time => watch.start <= time < watch.end).filter_map(time => {
+    line = try shot.line_at(outcome, watch.watcher, watch.target, time)
+    svg.line(line.from, line.to, film.appear(time))
   })
 
+  if shot.is_close_up and lines.is_empty() { return "" }
   """
     <g stroke="{svg.color(watch.watcher)}">{lines}</g>
 
@@ -91,24 +77,43 @@ fn past_sight_lines(watch: Watch, trails: [Trail], times: [F64], film: Film) -> 
 }
 
 // Draws the dashed line that joins a watcher to its target as they move.
-fn live_sight_line(watch: Watch, trails: [Trail], film: Film) -> Html {
-  from = trails[watch.watcher].between(watch.start, watch.end)
-  to = trails[watch.target].between(watch.start, watch.end)
-  shown = film.jump(:opacity, [
-    Key { time: 0.0, value: 0.0 },
-    Key { time: watch.start, value: 1.0 },
-    Key { time: watch.end, value: 0.0 },
-  ])
+fn live_sight_line(watch: Watch, outcome: Outcome, shot: Shot, film: Film) -> Html {
+  during = Stretch { start: watch.start, end: watch.end }
+  var from = List<Waypoint>(), to = List<Waypoint>(), spells = List<Stretch>()
+  for (near_end, far_end) in shot.moving_line(outcome, watch.watcher, watch.target, during) {
+    spells.push(Stretch { start: near_end[0].time, end: near_end[near_end.size - 1].time })
+    from.extend(near_end)
+    to.extend(far_end)
+  }
 
+  if spells.is_empty() { return "" }
+  shown = film.reveal_during(spells, stays: false)
   """
     <line stroke="{svg.color(watch.watcher)}" opacity="0">{shown}{follow(from, :x1, :y1, film)}{follow(to, :x2, :y2, film)}</line>
 
     """
 }
 
-// Draws a trail, with a small ring at its start. The trail is one long dash, which slides out along
-// it as far as the runner has got.
-fn curve(id: Id, trail: Trail, film: Film) -> Html {
+// Draws a runner's trail, with a small ring at its start if that's in view.
+fn curve(id: Id, outcome: Outcome, shot: Shot, film: Film) -> Html {
+  var parts = shot.pieces(outcome, id).map(piece => growing_line(piece, film))
+  first = shot.visits[id][0].waypoints[0]
+  if first.time == shot.stretch.start {
+    parts.push("""
+      <circle cx="{px(first.place.x)}" cy="{px(first.place.y)}" r="3.5" fill="#fff" stroke-width="1.5"/>
+
+      """)
+  }
+
+  """
+    <g stroke="{svg.color(id)}">
+    {parts}</g>
+
+    """
+}
+
+// The line is one long dash, which slides out along it as far as the runner has got.
+fn growing_line(trail: Trail, film: Film) -> Html {
   start = trail.waypoints[0].place
   points =
     trail.waypoints.map(waypoint => "{px(waypoint.place.x)},{px(waypoint.place.y)}").join(" ")
@@ -121,21 +126,28 @@ fn curve(id: Id, trail: Trail, film: Film) -> Html {
 
   growth = film.glide(:dash_offset, covered.map(key => Key { ..key, value: length - key.value }))
   """
-    <g stroke="{svg.color(id)}">
     <polyline points="{points}" pathLength="{px(length)}" stroke-dasharray="{px(length)} {px(length + 1.0)}">{growth}</polyline>
-    <circle cx="{px(start.x)}" cy="{px(start.y)}" r="3.5" fill="#fff" stroke-width="1.5"/>
-    </g>
 
     """
 }
 
-fn dot(id: Id, trail: Trail, radii: [Key], film: Film) -> Html {
-  (end, last_radius) = (trail.latest().place, radii[radii.size - 1].value)
-  animation: Html = "{follow(trail.waypoints, :cx, :cy, film)}{film.jump(:radius, radii)}"
+fn dot(id: Id, shot: Shot, radii: [Key], film: Film) -> Html {
+  waypoints = shot.visits[id].flat_map(visit => visit.waypoints)
+  (end, last_radius) = (waypoints[waypoints.size - 1], radii[radii.size - 1].value)
+  var animations: List<Html> = [follow(waypoints, :cx, :cy, film), film.jump(:radius, radii)]
+  (spells, stays) = (shot.visits[id].map(visit => visit.stretch()), end.time == shot.stretch.end)
+  if spells != [shot.stretch] { animations.push(film.reveal_during(spells, stays)) }
+  opacity: Text? = if stays { none } else { "0" }
   """
-    <circle cx="{px(end.x)}" cy="{px(end.y)}" r="{px(last_radius)}" fill="{svg.color(id)}">{animation}</circle>
+    <circle cx="{px(end.place.x)}" cy="{px(end.place.y)}" r="{px(last_radius)}" fill="{svg.color(id)}" opacity="{opacity}">{animations}</circle>
 
     """
+}
+
+// Of a value's sudden changes, returns the last before the stretch and those within it.
+fn keys_in(shot: Shot, keys: [Key]) -> List<Key> {
+  earlier = keys.partition_point(key => key.time < shot.stretch.start)
+  keys[max(earlier - 1, 0)..].filter(key => key.time < shot.stretch.start or shot.covers(key.time))
 }
 
 // Returns how each runner's dot changes size. A pack's members share a spot, so each dot is made

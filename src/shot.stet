@@ -13,6 +13,9 @@ const trail_tolerance = 0.1
 // The edge counts as inside, up to half a pixel beyond it.
 const field_of_view = frame.grown(0.5)
 
+// Lines are cut off at the edge itself, but rounding mustn't take away one that runs along it.
+const canvas = frame.grown(0.004)
+
 // The moment of a catch is only known to about this fraction of the time so far.
 const timing_fraction = 1e-6
 
@@ -98,6 +101,38 @@ fn in_pixels(trail: Trail, view: View) -> Trail {
   var thinned = Trail.new(waypoints[0], trail_tolerance)
   for waypoint in waypoints[1..] { thinned.add(waypoint) }
   thinned
+}
+
+// Returns the pieces of a runner's trail that are drawn, in pixels.
+pub fn Shot.pieces(self, outcome: Outcome, id: Id) -> List<Trail> {
+  if not @is_close_up { return @visits[id] }
+  @visits[id].flat_map(visit => {
+    @trace(outcome, id, id, visit.stretch(), canvas).map(piece => piece.to)
+  })
+}
+
+// Returns what's drawn of the line from one runner to another, at a time in the stretch.
+pub fn Shot.line_at(self, outcome: Outcome, from: Id, to: Id, time: F64) -> Segment? {
+  if @is_close_up { return @segment(outcome, from, to, time).clip(canvas) }
+  Segment { from: @visits[from][0].place_at(time), to: @visits[to][0].place_at(time) }
+}
+
+// Returns how the two ends of that line move, each time that any of it is in view.
+pub fn Shot.moving_line(
+  self,
+  outcome: Outcome,
+  from: Id,
+  to: Id,
+  during: Stretch,
+) -> List<(List<Waypoint>, List<Waypoint>)> {
+  if not @is_close_up {
+    Stretch { start, end } = during
+    return [(@visits[from][0].between(start, end), @visits[to][0].between(start, end))]
+  }
+
+  shared = Stretch { start: max(during.start, @stretch.start), end: min(during.end, @stretch.end) }
+  if shared.start >= shared.end { return [] }
+  @trace(outcome, from, to, shared, canvas).map(visit => (visit.from.waypoints, visit.to.waypoints))
 }
 
 // Follows the line from one runner to another through a box.

@@ -2,6 +2,7 @@
 // from each to the next strays no further than a tolerance, along either axis, from any step.
 // For a close-up, it also keeps how the runner curves between its steps.
 import ./plane { Bounds, Point, point }
+import ./scene { Stretch }
 
 pub data Waypoint { time: F64, place: Point }
 
@@ -30,6 +31,8 @@ pub fn Trail.new(start: Waypoint, tolerance: F64) -> Trail {
 }
 
 pub fn Trail.latest(self) -> Waypoint { @waypoints[@waypoints.size - 1] }
+
+pub fn Trail.stretch(self) -> Stretch { Stretch { start: @waypoints[0].time, end: @latest().time } }
 
 pub fn Trail.add(edit self, step: Waypoint) {
   require step.time > @latest().time

@@ -1,6 +1,6 @@
 // Reads a picture back and plays it, as a browser would. It shares no code with the drawing.
 import html
-import ./plane { Point, point }
+import ./plane { Point, distance, point }
 
 // The tokenizer gives the names of attributes in lower case.
 pub data Element { tag: html.Tag, words: Text = "", children: List<Element> = [] }
@@ -42,6 +42,16 @@ pub fn Element.attribute(self, name: Str) -> Text {
 pub fn Element.number(self, name: Str) -> F64 { number(@attribute(name)) }
 
 pub fn Element.point(self, x: Str, y: Str) -> Point { point(@number(x), @number(y)) }
+
+// Returns the corners of a polyline.
+pub fn Element.corners(self) -> List<Point> { points_in(@attribute("points")) }
+
+fn points_in(text: Str) -> List<Point> {
+  text.words().map(pair => {
+    (x, y) = pair.cut(',')
+    point(number(x), number(y else ""))
+  })
+}
 
 pub fn number(text: Str) -> F64 { text.to_float() else panic("not a number") }
 
@@ -109,4 +119,29 @@ pub fn Paper.of(picture: Element) -> Paper {
 
 pub fn Paper.pixel(self, place: Point) -> Point {
   @origin + point(place.x, -place.y) * @pixels_per_unit
+}
+
+// Returns the point that's `length` along a line with these corners.
+pub fn along(corners: [Point], length: F64) -> Point {
+  var left = length
+  for at in 1..corners.size {
+    side = distance(corners[at - 1], corners[at])
+    if left < side { return corners[at - 1].mix(corners[at], left / side) }
+    left -= side
+  }
+
+  corners[corners.size - 1]
+}
+
+// Reads numbers such as "1–3, 7".
+pub fn numbers_in(words: Str) -> List<Int> {
+  words.split(',').list().flat_map(range => {
+    ends = range.trim().split_text("–").map(end => end.to_int() else panic("not a number"))
+    List.filled_by(ends[ends.size - 1] - ends[0] + 1, offset => ends[0] + offset)
+  })
+}
+
+pub fn without_animations(element: Element) -> Element {
+  children = element.children.filter(child => child.tag.name != "animate")
+  Element { ..element, children: children.map(child => without_animations(child)) }
 }

@@ -1,0 +1,376 @@
+// Rules 12 and 13 in NOTES.md: close-ups are read back and played, and compared with the chase.
+// curves.tests compares the chase with the mathematics.
+import random
+import ./chase { Outcome }
+import ./drawn { Shape }
+import ./parse
+import ./picture
+import ./plane { Point, distance, point }
+import ./report
+import ./scene { Id, Scene, Stretch, Window }
+import ./viewer { Element, Paper, Track }
+
+const seconds = 12.0
+
+type CloseUp {
+  scene: Scene,
+  outcome: Outcome,
+  start: F64,
+  end: F64,
+  picture: Element,
+  paper: Paper,
+}
+
+fn CloseUp.new(scene: Scene) -> CloseUp {
+  outcome = chase.run(scene, 20_000)
+  var start = 0.0, end = outcome.end_time
+  if scene.show is some(asked) and asked.start < end {
+    (start, end) = (asked.start, min(asked.end, end))
+  }
+
+  svg = viewer.open(picture.draw(scene, outcome, seconds))
+  CloseUp { scene, outcome, start, end, picture: svg, paper: Paper.of(svg) }
+}
+
+// Tries 96 drawn scenes, with each mix of the settings. Each looks at a runner at some moment,
+// which is often that of a catch, and a quarter of them do so at the greatest zoom.
+fn each_close_up() -> CloseUp {
+  (shape, seed) = (each(Shape.all), each(0..24))
+  var scene = drawn.scene(shape, seed), rng = random.stream(seed, 10 + Int(shape))
+  outcome = chase.run(scene, 20_000)
+  var id = rng.below(6), time = outcome.end_time * rng.float()
+  if rng.choice(outcome.catches) is some(one) and rng.chance(0.6) {
+    (id, time) = (one.prey, one.time)
+  }
+
+  across = scene.span() / 1000.0 * if rng.chance(0.25) { 1.0 } else { 1000.0.pow(rng.float()) }
+  near = outcome.trails[id].place_at(time) + point(rng.float(), -rng.float()) * (across / 2.0)
+  if seed % 3 == 0 { scene.view = Window { center: :place(near), across } }
+  if seed % 3 == 1 { scene.view = Window { center: :runner(id), across } }
+  if scene.view is none or rng.chance(0.5) {
+    scene.show = Stretch { start: max(time - across * rng.float(), 0.0), end: time + across }
+  }
+
+  CloseUp(scene)
+}
+
+fn CloseUp.time_at(self, second: F64) -> F64 {
+  min(@start + (@end - @start) * second / seconds, @end)
+}
+
+fn CloseUp.pixel(self, place: Point, time: F64) -> Point {
+  some(:runner(eye)) = @scene.view?.center else return @paper.pixel(place)
+  @paper.pixel(place - @outcome.trails[eye].place_at(time))
+}
+
+fn CloseUp.runner_at(self, id: Id, second: F64) -> Point {
+  @pixel(@outcome.trails[id].place_at(@time_at(second)), @time_at(second))
+}
+
+fn CloseUp.middle(self) -> Point { (@paper.low + @paper.high) / 2.0 }
+
+// Returns how many pixels beyond the edge a point is, which is negative if it's inside.
+fn CloseUp.beyond(self, pixel: Point) -> F64 { (pixel - @middle()).max_abs_component() - 340.0 }
+
+// Returns the parts of a group that have this runner's color, as their `fill` or `stroke`.
+fn CloseUp.parts_of(self, id: Id, group: Str, paint: Str) -> List<Element> {
+  parts = @picture.children
+  at = parts.find_where(part => part.children.first()?.words == @scene.runners[id].name)
+    else panic("a runner isn't listed")
+  @picture.group(group).children
+    .filter(part => part.tag.get(paint) == parts[at - 1].attribute("fill"))
+}
+
+// Returns the seconds halfway between these keys, where a line strays furthest from a curve.
+fn between_keys(times: [F64]) -> List<F64> {
+  var middles = List<F64>()
+  for at in 1..times.size {
+    is_apart = times[at] - times[at - 1] > 1e-6
+    if is_apart and times[at] <= seconds { middles.push((times[at - 1] + times[at]) / 2.0) }
+  }
+
+  middles
+}
+
+fn even_seconds() -> List<F64> {
+  List.filled_by(100, count => seconds * (F64(count) + 0.5) / 100.0)
+}
+
+test "the square is the one that was asked for, or else holds the whole stretch" {
+  set_time_limit(120s)
+  close = each_close_up()
+  window = close.scene.view else {
+    for id in 0..close.scene.runners.size {
+      expect even_seconds().all(second => close.beyond(close.runner_at(id, second)) < 0.0)
+    }
+
+    return
+  }
+
+  center = if window.center is :place(place) { place } else { Point.zero() }
+  corner = center + point(-window.across, window.across) / 2.0
+  expect distance(close.paper.pixel(center), close.middle()) < 0.05
+  expect distance(close.paper.pixel(corner), close.paper.low) < 0.05
+  captions =
+    close.picture.children.map(part => part.words).filter(words => words.starts_with("As "))
+  if window.center is :runner(id) {
+    expect captions == ["As seen from r{id}"]
+  } else {
+    expect captions.is_empty()
+  }
+}
+
+test "a dot is where its runner is while that's in view, and is hidden otherwise" {
+  set_time_limit(120s)
+  close = each_close_up()
+  for id in 0..close.scene.runners.size {
+    [dot] = close.parts_of(id, "runners", "fill") else {
+      expect even_seconds().all(second => close.beyond(close.runner_at(id, second)) > 0.4)
+      continue
+    }
+
+    (x, y, opacity) = (dot.track("cx"), dot.track("cy"), dot.track("opacity"))
+    for second in even_seconds() + between_keys(x.times) + [seconds + 1.0] {
+      runner = close.runner_at(id, second)
+      if opacity.at(second) == 0.0 {
+        expect close.beyond(runner) > 0.4
+      } else {
+        expect distance(point(x.at(second), y.at(second)), runner) <= 0.3
+        expect close.beyond(runner) < 0.6
+      }
+    }
+
+    expect dot.point("cx", "cy") == point(x.at(seconds + 1.0), y.at(seconds + 1.0))
+    expect (dot.tag.get("opacity") == "0") == (opacity.at(seconds + 1.0) == 0.0)
+  }
+}
+
+// Returns the end of the part of a trail's piece that shows at this second.
+fn head_of(corners: [Point], length: F64, offset: F64) -> Point {
+  if length == 0.0 { return corners[0] }
+  sides = List.filled_by(corners.size - 1, at => distance(corners[at], corners[at + 1]))
+  viewer.along(corners, (length - offset) / length * sides.sum())
+}
+
+test "a trail is drawn just where its runner has been in the square" {
+  set_time_limit(120s)
+  close = each_close_up()
+  for id in 0..close.scene.runners.size {
+    var unexplained =
+      even_seconds().filter(second => close.beyond(close.runner_at(id, second)) < -0.1)
+    for line in close.parts_of(id, "trails", "stroke").flat_map(curve => curve.all("polyline")) {
+      (corners, length) = (line.corners(), line.number("pathlength"))
+      offset = line.track("stroke-dashoffset")
+      expect corners.all(corner => close.beyond(corner) <= 0.0)
+      expect offset.values.first() == length and offset.values.last() == 0.0
+
+      // The first key only holds the piece back, unless the piece begins with the film.
+      keys = offset.times[offset.times.size - 1 - corners.size..offset.times.size - 1]
+      for second in between_keys(keys) {
+        head = head_of(corners, length, offset.at(second))
+        expect distance(head, close.runner_at(id, second)) <= 0.3
+      }
+
+      unexplained.retain(second => not (keys[0] <= second <= keys[keys.size - 1]))
+    }
+
+    expect unexplained.is_empty()
+  }
+}
+
+test "packs stand as they did, from the start of the stretch to its end" {
+  set_time_limit(120s)
+  close = each_close_up()
+  for second in [0.0, 0.1, 6.0, seconds + 1.0] {
+    phase = close.outcome.phases.last_where(phase => phase.start <= close.time_at(second))
+      else panic("there's no phase")
+    for id, guide in phase.lineup.packs.guides {
+      [dot] = close.parts_of(id, "runners", "fill") else continue
+      rings = phase.lineup.packs.members(guide).count(member => member >= id)
+      if phase.lineup.packs.members(guide).size > 7 { continue }  // Those are scaled down.
+      expect dot.track("r").at(second).is_near(5.5 * F64(rings).sqrt(), 0.01)
+    }
+  }
+}
+
+// Returns where a runner's pack and the one that it watches are, if the runner guides a pack.
+fn CloseUp.sight(self, id: Id, second: F64) -> (Point, Point)? {
+  phase = try @outcome.phases.last_where(phase => phase.start <= @time_at(second))
+  guides = phase.lineup.packs.guides
+  :watch(target, _) = @scene.runners[id].habit else return none
+  if guides[id] != id or guides[target] == id { return none }
+  (@runner_at(id, second), @runner_at(guides[target], second))
+}
+
+// Returns how far beyond the edge a line is where it comes nearest the middle, by a search.
+fn CloseUp.line_beyond(self, from: Point, to: Point) -> F64 {
+  var low = 0.0, high = 1.0
+  for _ in 0..50 {
+    (left, right) = ((2.0 * low + high) / 3.0, (low + 2.0 * high) / 3.0)
+    if @beyond(from.mix(to, left)) < @beyond(from.mix(to, right)) {
+      high = right
+    } else {
+      low = left
+    }
+  }
+
+  @beyond(from.mix(to, low))
+}
+
+// Expects just the part of this runner's line of sight that's in the square.
+fn CloseUp.expect_sight_line(self, id: Id, second: F64, lines: [(Point, Point)]) {
+  (from, to) = @sight(id, second) else {
+    expect lines.is_empty()
+    return
+  }
+
+  if lines.is_empty() {
+    expect @line_beyond(from, to) > -0.1
+    return
+  }
+
+  [(near, far)] = lines else panic("a runner has two sight lines")
+  sight = plane.toward(from, to)
+  for (end, runner) in [(near, from), (far, to)] {
+    expect @beyond(end) <= 0.0 and sight.cross(end - from).abs() <= 0.3
+    expect distance(end, runner) <= 0.3 or (@beyond(runner) > 0.0 and @beyond(end) >= -0.3)
+  }
+
+  expect sight.dot(far - near) >= -0.3 and @line_beyond(near, far) <= @line_beyond(from, to) + 0.3
+}
+
+test "a moving sight line is the part in the square of the line between its runners" {
+  set_time_limit(120s)
+  close = each_close_up()
+  for id in 0..close.scene.runners.size {
+    lines = close.parts_of(id, "live-sight-lines", "stroke")
+      .map(line => ["opacity", "x1", "y1", "x2", "y2"].map(name => line.track(name)))
+    for second in even_seconds() + lines.flat_map(tracks => between_keys(tracks[3].times)) {
+      close.expect_sight_line(id, second, lines.filter_map(tracks => {
+        values = tracks.map(track => track.at(second))
+        if values[0] == 0.0 { return none }
+        (point(values[1], values[2]), point(values[3], values[4]))
+      }))
+    }
+  }
+}
+
+test "the faint sight lines are those of evenly spaced times in the stretch" {
+  set_time_limit(120s)
+  close = each_close_up()
+  times = 150 / close.scene.runners.size
+  for id in 0..close.scene.runners.size {
+    var lines = close.parts_of(id, "sight-lines", "stroke").flat_map(group => group.children)
+    for count in 0..times {
+      second = seconds * F64(count) / F64(times)
+      due = lines.filter(line => line.track("opacity").at(second + 1e-6) == 1.0)
+      close.expect_sight_line(
+        id,
+        second,
+        due.map(line => (line.point("x1", "y1"), line.point("x2", "y2"))),
+      )
+      lines.remove_range(0, due.size)
+    }
+
+    expect lines.is_empty()
+  }
+}
+
+// Returns the words beside the plot that aren't in a row or a heading.
+fn CloseUp.notes(self) -> Text { @picture.children.map(part => part.words).join(" ") }
+
+// Returns the items of a list such as "Never in view: Elm, Oak."
+fn CloseUp.listed(self, heading: Str) -> List<Text> {
+  (_, some(rest)) = @notes().cut_text("{heading}: ") else return []
+  rest.cut('.').0.split(',').map(item => "{item.trim()}")
+}
+
+test "each catch is either marked where and when it happened, or listed as not shown" {
+  set_time_limit(120s)
+  close = each_close_up()
+  marks = close.picture.group("labels").children.filter(part => part.tag.get("class") == "mark")
+  var not_shown = List<Text>()
+  for index, one in close.outcome.catches {
+    pixel = close.pixel(one.place, one.time)
+    own = marks.filter(mark => viewer.numbers_in(mark.all("text")[0].words).has(index + 1))
+    if close.start <= one.time <= close.end and close.beyond(pixel) <= 0.5 {
+      [mark] = own else panic("a catch should have one mark")
+      expect distance(mark.all("line")[0].point("x1", "y1"), pixel) <= 0.5
+      second = seconds * (one.time - close.start) / (close.end - close.start)
+      expect mark.track("opacity").at(second + 1e-6) == 1.0
+    } else {
+      expect own.is_empty()
+      not_shown.push("{index + 1}")
+    }
+  }
+
+  expect close.listed("Catches not shown") == not_shown
+  expect close.picture.children.count(part => part.tag.get("class") == "catch")
+    == close.outcome.catches.size
+}
+
+test "a runner is either named where it's first in view, or listed as never in view" {
+  set_time_limit(120s)
+  close = each_close_up()
+  var unseen = List<Text>()
+  for id, runner in close.scene.runners {
+    names = close.parts_of(id, "labels", "fill").flat_map(label => label.children)
+    [dot] = close.parts_of(id, "runners", "fill") else {
+      expect names.is_empty()
+      unseen.push(runner.name)
+      continue
+    }
+
+    [name] = names else panic("a runner should be named once")
+    first = point(dot.track("cx").values[0], dot.track("cy").values[0])
+    expect name.words == runner.name and close.beyond(name.point("x", "y")) < 0.0
+    expect distance(name.point("x", "y"), first) < 55.0
+  }
+
+  expect close.listed("Never in view") == unseen
+}
+
+test "the picture ends with the same lines as the text table" {
+  set_time_limit(120s)
+  close = each_close_up()
+  lines = report.text(close.scene, close.outcome).lines()[close.outcome.catches.size + 1..]
+  expect close.notes().words().list().join(" ").ends_with(lines.join(" "))
+}
+
+test "a still close-up is the moving one without its animations" {
+  set_time_limit(120s)
+  close = each_close_up()
+  expect viewer.open(picture.draw(close.scene, close.outcome, none))
+    == viewer.without_animations(close.picture)
+}
+
+test "a duck's circle of radius 5, seen across 0.02, lies on the true circle" {
+  (degrees, passes) = each((45, 5), (90, 5), (201, 4))
+  close = CloseUp(parse.scene("Duck: at 5,0 speed 1 circles 0,0\nview 5@{degrees} across 0.02"))
+  radius = 5.0 * 680.0 / 0.02
+  center = close.middle() - plane.direction(F64(-degrees)) * radius
+  laps = close.picture.group("trails").all("polyline").map(line => line.corners())
+  expect laps.size == passes
+  for corners in laps {
+    expect close.beyond(corners[0]) > -0.1 and close.beyond(corners[corners.size - 1]) > -0.1
+    for pixel in corners
+        + List.filled_by(corners.size - 1, at => corners[at].mix(corners[at + 1], 0.5)) {
+      expect distance(pixel, center).is_near(radius, 0.3)
+    }
+  }
+}
+
+test "the time line covers just the stretch, and so do its diamonds" {
+  close = CloseUp(parse.scene("""
+    A: at -20,0 speed 3 chases C
+    B: at 0,0 speed 3 chases C
+    C: at 2,0 speed 1 heads 0
+    until 20
+    show 10 to 12
+    """))
+  clock = close.picture.group("clock")
+  labels = clock.all("text")
+  expect labels[1].words == "10" and labels[1].number("x") == close.paper.low.x
+  expect labels.last()?.words == "12"
+  expect clock.all("path").map(diamond => "{diamond.attribute("d").cut(' ').0}") == ["M412"]
+}
