@@ -374,3 +374,65 @@ test "the time line covers just the stretch, and so do its diamonds" {
   expect labels.last()?.words == "12"
   expect clock.all("path").map(diamond => "{diamond.attribute("d").cut(' ').0}") == ["M412"]
 }
+
+fn CloseUp.expect_arrow(self, corners: [Point], runner: Point) {
+  [tip, left, right] = corners else panic("an arrow is a triangle")
+  base = (left + right) / 2.0
+  expect -3.0 <= @beyond(tip) <= 0.0 and 10.0 < distance(base, tip) < 20.0
+
+  // That's about a degree.
+  expect distance(plane.toward(base, tip), plane.toward(@middle(), runner)) < 0.02
+  expect distance(plane.toward(@middle(), tip), plane.toward(@middle(), runner)) < 0.02
+}
+
+fn CloseUp.expect_arrows(self, id: Id, times: [F64]) {
+  [arrow] = @parts_of(id, "arrows", "fill") else {
+    expect times.all(second => @beyond(@runner_at(id, second)) < 0.6)
+    return
+  }
+
+  (tracks, opacity) = ([0, 1, 2].map(corner => arrow.corner_tracks(corner)), arrow.track("opacity"))
+  for second in times + [seconds + 1.0] {
+    runner = @runner_at(id, second)
+    if opacity.at(second) == 0.0 {
+      expect @beyond(runner) < 0.6
+    } else {
+      expect @beyond(runner) > 0.4
+      @expect_arrow(tracks.map(((x, y)) => point(x.at(second), y.at(second))), runner)
+    }
+  }
+
+  expect (arrow.tag.get("opacity") == "0") == (opacity.at(seconds + 1.0) == 0.0)
+  if arrow.tag.get("opacity") is none { @expect_arrow(arrow.corners(), @runner_at(id, seconds)) }
+}
+
+test "while a runner is out of view, an arrow on the edge points toward it" {
+  set_time_limit(120s)
+  close = each_close_up()
+  for id in 0..close.scene.runners.size { close.expect_arrows(id, even_seconds()) }
+}
+
+test "an arrow shows in a still chase, and each arrow of a pack does" {
+  scene = parse.scene("A: at 9,0 speed 1 chases B\nB: at 9,0 waits\nview 0,0 across 1")
+  arrows = CloseUp(scene).picture.group("arrows").children
+  expect arrows.map(arrow => arrow.corners()[0]) == [point(752.0, 408.0), point(752.0, 408.0)]
+  expect arrows.all(arrow => arrow.tag.get("opacity") is none)
+  expect arrows[0].number("stroke-width") > arrows[1].number("stroke-width") + 2.0
+}
+
+test "runners who go round and round out of view don't bloat the file" {
+  set_time_limit(120s)
+  scene = parse.scene("""
+    Dog: at 3,0 speed 0.9 chases Duck
+    Duck: at 5,0 speed 1 circles 0,0
+    until {each(300, 2500)}
+    view 0,0 across 1
+    """)
+  expect picture.draw(scene, chase.run(scene, 20_000), seconds).size < 60_000
+
+  // Even a whirling arrow is right as each of its frames begins.
+  close = CloseUp(scene)
+  for id in 0..2 {
+    close.expect_arrows(id, List.filled_by(360, frame => F64(frame) / 30.0 + 1e-7))
+  }
+}

@@ -4,13 +4,15 @@
 // shows the finished picture.
 import markup
 import ./numbers
+import ./plane { Point }
 import ./scene { Stretch }
+import ./svg
 
 // The finished picture stays for this many seconds before the film starts again.
 const hold_seconds = 3.0
 
 // `places` is how many decimal places a key's time is written with, as a fraction of the loop.
-pub type Film { stretch: Stretch, seconds: F64?, places: Int }
+pub type Film { stretch: Stretch, pub readonly seconds: F64?, places: Int }
 
 pub table Attribute | text: Str {
   cx                | "cx"
@@ -22,10 +24,15 @@ pub table Attribute | text: Str {
   radius            | "r"
   opacity           | "opacity"
   dash_offset       | "stroke-dashoffset"
+  stroke_width      | "stroke-width"
+  points            | "points"
 }
 
 // An attribute's value at one time in the chase.
 pub data Key { time: F64, value: F64 }
+
+// A polygon's corners at one time in the chase.
+pub data Outline { time: F64, corners: List<Point> }
 
 // The stretch plays for `seconds`, or not at all if that's none. Runners cross a close-up up to a
 // thousand times as fast, so its keys are timed that much more finely.
@@ -64,19 +71,40 @@ pub fn Film.reveal_during(self, spells: [Stretch], stays: Bool) -> Html {
   @jump(:opacity, keys)
 }
 
-// A key from before the stretch takes effect at its start, and one from after it at its end.
+// Changes a polygon from each outline to the next.
+pub fn Film.morph(self, outlines: [Outline], is_sudden: Bool) -> Html {
+  values = outlines.map(outline => svg.points(outline.corners))
+  @animation(
+    :points,
+    outlines.map(outline => outline.time),
+    values,
+    if is_sudden { "discrete" } else { "linear" },
+  )
+}
+
 fn Film.animate(self, attribute: Attribute, keys: [Key], mode: Literal) -> Html {
-  require not keys.is_empty()
+  if @seconds is none { return "" }
+  values = keys.map(key => numbers.rounded(key.value, 2))
+  @animation(attribute, keys.map(key => key.time), values, mode)
+}
+
+// A key from before the stretch takes effect at its start, and one from after it at its end.
+fn Film.animation(
+  self,
+  attribute: Attribute,
+  key_times: [F64],
+  take values: List<Text>,
+  mode: Literal,
+) -> Html {
+  require not key_times.is_empty(), values.size == key_times.size
 
   seconds = @seconds else return ""
   loop_seconds = seconds + hold_seconds
   Stretch { start, end } = @stretch
-  var times = keys.map(key => {
-    share = (key.time.clamp(start, end) - start) / (end - start)
+  var times = key_times.map(time => {
+    share = (time.clamp(start, end) - start) / (end - start)
     numbers.rounded(share * seconds / loop_seconds, @places)
   })
-
-  var values = keys.map(key => numbers.rounded(key.value, 2))
 
   // SVG wants keys from the very start of the loop to its very end.
   if times[0] != "0" {

@@ -1,5 +1,6 @@
 // Draws the chase itself: trails, sight lines and runners.
 import markup
+import ./arrows
 import ./chase { Outcome }
 import ./film { Attribute, Film, Key }
 import ./labels
@@ -41,8 +42,20 @@ pub fn draw(scene: Scene, outcome: Outcome, shot: Shot, film: Film) -> Html {
     <g id="trails" fill="none" stroke-width="2.2" stroke-linejoin="round">{curves}</g>
     <g id="live-sight-lines" stroke-width="1.4" stroke-dasharray="6 4">{live_lines}</g>
     {labels.draw(scene, outcome, shot, film)}
-    <g id="runners">{dots}</g>
+    <g id="runners">{dots}</g>{edge_arrows(outcome, shot, radii, film)}
     """
+}
+
+// A pack's arrows share a spot as its dots do, so one whose dot is larger has a wider outline.
+fn edge_arrows(outcome: Outcome, shot: Shot, radii: [List<Key>], film: Film) -> Html {
+  if not shot.is_close_up { return "" }
+  parts = List.filled_by(radii.size, id => {
+    outlines = keys_in(shot, radii[id])
+      .map(key => Key { ..key, value: 1.5 * max(key.value - dot_radius, 0.0) })
+    arrows.draw(id, outcome, shot, outlines, film)
+  })
+
+  "<g id=\"arrows\" stroke-linejoin=\"round\">{parts}</g>"
 }
 
 fn watches_in(outcome: Outcome) -> List<Watch> {
@@ -115,8 +128,7 @@ fn curve(id: Id, outcome: Outcome, shot: Shot, film: Film) -> Html {
 // The line is one long dash, which slides out along it as far as the runner has got.
 fn growing_line(trail: Trail, film: Film) -> Html {
   start = trail.waypoints[0].place
-  points =
-    trail.waypoints.map(waypoint => "{px(waypoint.place.x)},{px(waypoint.place.y)}").join(" ")
+  points = svg.points(trail.waypoints.map(waypoint => waypoint.place))
   var covered = List<Key>(), length = 0.0, previous = start
   for waypoint in trail.waypoints {
     length += plane.distance(previous, waypoint.place)

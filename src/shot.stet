@@ -10,6 +10,9 @@ import ./view { View, frame }
 // How far a drawn trail may stray from the recorded one, in pixels.
 const trail_tolerance = 0.1
 
+// The same for an arrow, along the edge.
+const arrow_tolerance = 2.0
+
 // The edge counts as inside, up to half a pixel beyond it.
 const field_of_view = frame.grown(0.5)
 
@@ -133,6 +136,38 @@ pub fn Shot.moving_line(
   shared = Stretch { start: max(during.start, @stretch.start), end: min(during.end, @stretch.end) }
   if shared.start >= shared.end { return [] }
   @trace(outcome, from, to, shared, canvas).map(visit => (visit.from.waypoints, visit.to.waypoints))
+}
+
+// Returns the spells in which a runner is out of view.
+pub fn Shot.absences(self, id: Id) -> List<Stretch> {
+  if @visits[id].is_empty() { return [@stretch] }
+  var absences = List<Stretch>(), since = @stretch.start
+  for visit in @visits[id] {
+    Stretch { start, end } = visit.stretch()
+    if since < start { absences.push(Stretch { start: since, end: start }) }
+    since = end
+  }
+
+  if since < @stretch.end { absences.push(Stretch { start: since, end: @stretch.end }) }
+  absences
+}
+
+// Returns the point on the edge that's toward a runner from the middle.
+pub fn Shot.bearing_at(self, outcome: Outcome, id: Id, time: F64) -> Point {
+  outward = @segment(outcome, id, id, time).to - frame.center()
+
+  // A runner in the very middle has no bearing, and no arrow.
+  if outward == Point.zero() { return frame.low }
+  frame.center() + outward * (view.side / 2.0 / outward.max_abs_component())
+}
+
+// Returns how that point moves during an absence.
+pub fn Shot.bearings(self, outcome: Outcome, id: Id, absence: Stretch) -> List<Waypoint> {
+  visits = tracing.visits(frame, @turns(outcome, [id], absence), arrow_tolerance, time => {
+    Segment { ..@segment(outcome, id, id, time), from: frame.center() }
+  })
+
+  visits.flat_map(visit => visit.to.waypoints)
 }
 
 // Follows the line from one runner to another through a box.

@@ -19,6 +19,11 @@ pub fn color(id: Id) -> Text { palette[id % palette.size] }
 // Writes a length in pixels.
 pub fn px(length: F64) -> Text { numbers.rounded(length, 2) }
 
+// Writes the corners of a polyline or a polygon.
+pub fn points(corners: [Point]) -> Text {
+  corners.map(corner => "{px(corner.x)},{px(corner.y)}").join(" ")
+}
+
 // Estimates the width of text in the picture's 13-pixel font, whichever one the viewer has.
 pub fn text_width(text: Str) -> F64 { 7.4 * F64(unicode.display_width(text)) }
 

@@ -68,15 +68,29 @@ pub fn Element.track(self, attribute: Str) -> Track {
     }
   }
 
-  loop_seconds = number(animation.attribute("dur").trim_suffix("s"))
-  times = animation.attribute("keytimes").split(';').map(key => number(key) * loop_seconds)
-  values = animation.attribute("values").split(';').map(value => number(value))
+  animation.played(value => number(value))
+}
+
+// Returns how the x and the y of one of a polygon's corners change.
+pub fn Element.corner_tracks(self, corner: Int) -> (Track, Track) {
+  animation = @children.last_where(child => child.tag.get("attributename") == "points")
+    else panic("the polygon doesn't move")
+  (
+    animation.played(value => points_in(value)[corner].x),
+    animation.played(value => points_in(value)[corner].y),
+  )
+}
+
+fn Element.played(self, convert: fn(Str) -> F64) -> Track {
+  loop_seconds = number(@attribute("dur").trim_suffix("s"))
+  times = @attribute("keytimes").split(';').map(key => number(key) * loop_seconds)
+  values = @attribute("values").split(';').map(value => convert(value))
 
   // A browser ignores an animation that breaks these rules.
   expect times.size == values.size and times[0] == 0.0 and times.last() == loop_seconds
   for at in 1..times.size { expect times[at - 1] <= times[at] }
 
-  Track { times, values, is_sudden: animation.attribute("calcmode") == "discrete" }
+  Track { times, values, is_sudden: @attribute("calcmode") == "discrete" }
 }
 
 pub fn Track.at(self, second: F64) -> F64 {
