@@ -436,3 +436,14 @@ test "runners who go round and round out of view don't bloat the file" {
     close.expect_arrows(id, List.filled_by(360, frame => F64(frame) / 30.0 + 1e-7))
   }
 }
+
+test "a sight line to a runner 1e22 pixels away doesn't take for ever" {
+  scene = parse.scene("""
+    A: at -9e-9,-6e-9 waits
+    B: at 4e-9,4e-9 speed 3 flees C
+    C: at 9e-9,-6e-9 speed 5e8 heads 45
+    until 25
+    view -9e-9,-6e-9 across 1e-9
+    """)
+  expect picture.draw(scene, chase.run(scene, 10_000), seconds).size < 60_000
+}

@@ -98,11 +98,12 @@ type Leg { first: Sample, early: Sample, late: Sample, last: Sample }
 // Whether the first and last samples tell all that there is to see.
 fn Leg.is_simple(self, box: Bounds, tolerance: F64) -> Bool {
   (first, last) = (@first.whole, @last.whole)
-  leeway = max(tolerance, max(first.blur, last.blur))
+  blur = min(first.blur, last.blur)
+  leeway = max(tolerance, blur)
 
   // A cubic strays less than 1.7 times as far from its chord as it does at its thirds.
   bow = 1.7 * unsteadiness(first, @early.whole, @late.whole, last)
-  if is_clear(box, first, last, bow) { return true }
+  if is_clear(box, first, last, bow - blur) { return true }
   if max(separation(first, last), bow) <= leeway { return true }
 
   (some(a), some(b), some(c), some(d)) =
@@ -127,6 +128,7 @@ fn separation(one: Segment, other: Segment) -> F64 {
 fn is_clear(box: Bounds, one: Segment, other: Segment, margin: F64) -> Bool {
   ends = [one.from, one.to, other.from, other.to]
   [point(1.0, 0.0), point(0.0, 1.0), one.normal(), other.normal()].any(direction => {
+    if direction == Point.zero() { return false }  // A line with no length has no normal.
     reach = (box.high - box.center()).dot(direction.abs()) + margin
     ends.all(end => (end - box.center()).dot(direction) > reach)
       or ends.all(end => (end - box.center()).dot(direction) < -reach)
