@@ -33,4 +33,15 @@ awk 'BEGIN {
 check_picture crowd
 grep -q 'pack of 100 rests' catches
 
+# Seen from one of its dogs, it has the same table.
+(cat crowd; echo 'view from d7 across 5') > close-crowd
+mv catches whole-catches
+check_picture close-crowd
+head -n "$(wc -l < whole-catches)" catches | cmp - whole-catches
+
+# Ten thousand laps out of view make a small picture.
+printf 'Duck: at 5,0 speed 1 circles 0,0\nuntil 314159\nview 0,0 across 1\n' > laps
+check_picture laps
+test "$(wc -c < picture.svg)" -lt 30000
+
 "$PROGRAM" --help | grep -q usage
