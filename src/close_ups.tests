@@ -447,3 +447,36 @@ test "a sight line to a runner 1e22 pixels away doesn't take for ever" {
     """)
   expect picture.draw(scene, chase.run(scene, 10_000), seconds).size < 60_000
 }
+
+test "rows outside the stretch are lit from its start, or only with the finished picture" {
+  close = CloseUp(parse.scene("""
+    A: at -20,0 speed 3 chases C
+    B: at 0,0 speed 3 chases C
+    C: at 2,0 speed 1 heads 0
+    show 2 to 10
+    """))
+  rows = close.picture.children.filter(part => part.tag.get("class") == "catch")
+  expect rows.map(row => [0.0, 11.99, 12.01].map(second => row.track("opacity").at(second)))
+    == [[1.0, 1.0, 1.0], [0.25, 0.25, 1.0]]
+}
+
+test "a trail along the edge is drawn, and has a ring only if it starts in view" {
+  (x, rings) = each((0, 1), (-5, 0))
+  close = CloseUp(parse.scene("A: at {x},0.3 speed 1 heads 0\nuntil 9\nview 0,0.2 across 0.2"))
+  trails = close.picture.group("trails")
+  [line] = trails.all("polyline") else panic("the trail should be in one piece")
+  expect line.corners().all(corner => corner.y == close.paper.low.y)
+  expect line.number("pathlength").is_near(680.0 - 340.0 * F64(rings), 0.1)
+  expect trails.all("circle").size == rings
+}
+
+test "catches a pixel apart have a mark each" {
+  close = CloseUp(parse.scene("""
+    A: at 0,1 speed 1 chases B
+    B: at 0,0 waits
+    C: at 0.01,2 speed 1 chases D
+    D: at 0.01,0 waits
+    view 0,0 across 6.8
+    """))
+  expect close.picture.group("labels").all("line").map(line => line.number("x1")) == [412.0, 413.0]
+}
