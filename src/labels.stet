@@ -61,8 +61,16 @@ pub fn draw(scene: Scene, outcome: Outcome, shot: Shot, film: Film) -> Html {
 }
 
 fn marks_in(spots: [Point?], radius: F64) -> List<Mark> {
+  claim every number: Int {
+    times_marked(result, number) == if has_spot(spots, number) { 1 } else { 0 }
+  }
+
   var marks = List<Mark>()
   for index, spot in spots {
+    invariant every number: Int {
+      times_marked(marks, number) == if number <= index and has_spot(spots, number) { 1 } else { 0 }
+    }
+
     pixel = spot else continue
     if marks.find_where(mark => distance(mark.pixel, pixel) <= radius) is some(at) {
       marks[at].numbers.push(index + 1)
@@ -72,6 +80,22 @@ fn marks_in(spots: [Point?], radius: F64) -> List<Mark> {
   }
 
   marks
+}
+
+spec fn times_marked(marks: [Mark], number: Int) -> Int {
+  marks.sum(mark => mark.numbers.count_of(number))
+}
+
+spec fn has_spot(spots: [Point?], number: Int) -> Bool {
+  1 <= number <= spots.size and spots[number - 1] is not none
+}
+
+// Every catch is either marked or listed as not shown, just once, and no other number is. A shot
+// has an entry in `spots` for each catch.
+pub proof fn each_catch_is_marked_or_listed(shot: Shot, radius: F64, number: Int) {
+  claim times_marked(marks_in(shot.spots, radius), number)
+      + shot.catches_not_shown().count_of(number)
+    == if 1 <= number <= shot.spots.size { 1 } else { 0 }
 }
 
 // Writes rising numbers briefly, as in "1–3, 7".

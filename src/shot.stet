@@ -213,6 +213,11 @@ fn Shot.segment(self, outcome: Outcome, from: Id, to: Id, time: F64) -> Segment 
 
 // Returns the numbers, from 1, of the catches that have no mark on the plot.
 pub fn Shot.catches_not_shown(self) -> List<Int> {
+  claim every number: Int {
+    is_hidden = 1 <= number <= @spots.size and @spots[number - 1] is none
+    result.count_of(number) == if is_hidden { 1 } else { 0 }
+  }
+
   var numbers = List<Int>()
   for index, spot in @spots {
     if spot is none { numbers.push(index + 1) }
