@@ -1,7 +1,7 @@
 # Notes
 
 ## Open questions about the spec
-None.
+- Does rule 12 mean the curves of the chase that was worked out, or those of the exact mathematics? Today it's the first, since rules 6 and 11 don't let a close-up take finer steps. At the greatest zoom the two can differ by more than half a pixel. In scenes/sheepdog.txt the pup is 3 pixels off just after it begins to ease off. A circling duck stays on its circle, but is 2 pixels out along it after 30 laps, and 200 after 300. Mending that takes finer steps for every scene, which would change today's output.
 
 ## Rules that must always hold
 1. Nobody is caught twice.
@@ -37,7 +37,7 @@ None.
 - The output is never saved over the scene's file, whether that's named or redirected by `<`. A scene that comes through a pipe has no file to protect.
 - In a close-up, a runner counts as in view up to half a pixel beyond the edge, as a catch does. Its trail still stops at the edge itself.
 - A trail's small ring is where its runner was at the start of the stretch, so one that comes in from outside has none.
-- An arrow is where the line from the square's center to its runner crosses the edge. One that would take more than 60 turns a second to animate jumps 30 times a second instead.
+- An arrow is where the line from the square's center to its runner crosses the edge. To keep the file small, one that changes its pace more than 60 times for each second of the film jumps 30 times a second instead. A sight line that's partly in view is always followed in full.
 - Catches within 8 pixels of each other share a mark, but in a close-up only those within 0.4 of a pixel do.
 - The row of a catch before the stretch is lit from the start, and that of one after it lights up with the finished picture. The time line has a diamond for each instant with catches in the stretch, in view or not.
 - A chase that ends within a millionth of the time after T1 has ended by T1, unless `until` ended it.

@@ -39,8 +39,29 @@ A runner that keeps a distance D only moves straight toward its target or straig
 | `title WORDS` | the picture's heading | "Curves of the chase" |
 | `reach D` | how near counts as a catch | at most a ten-millionth of the span, except for [the larger reach](#the-larger-reach) |
 | `until T` | when the chase ends, unless everyone is at rest sooner. One that's keeping a distance isn't at rest, even while it stands still | at the last possible catch, or when the slowest runner could have crossed the span ten times |
+| `view PLACE across D` | the plot is the square of side D centered there | the plot fits the trails |
+| `view from NAME across D` | the square stays centered on that runner | the plot stands still |
+| `show T1 to T2` | the film covers only that stretch | the whole chase |
 
 The *span* is the diagonal of a box around the starting places and any circles.
+
+## Close-ups
+
+A scene may have one `view` and one `show`. Neither changes the chase, its catches or its ending. D has to be at least a thousandth of the span. T1 may be 0, and T2 has to be after it. scenes/four-dogs-last-moments.txt and scenes/pirates-from-the-ship.txt are samples.
+
+`view from` keeps north up, and stays on that very runner even after it joins a pack. Everything is drawn at its offset from that runner at its own moment, so a waiting oak leaves a trail, and the grid shows offsets.
+
+With `show`, the stretch takes the whole playing time. Trails begin at T1, and the finished picture shows T2, or the chase's end if that's sooner. If the chase ends by T1, all of it is shown. With no `view`, the plot fits the stretch's trails, down to a thousandth of the span.
+
+Trails and sight lines are cut off at the edge. While a runner is out of view, an arrow of its color points toward it, and its name is written where it's first in view.
+
+Every catch keeps its row, its number and its true place, but one outside the square or the stretch has no mark. Half a pixel beyond the edge counts as inside, and so does the same instant as T1 or T2. The table then ends with those of these lines that apply:
+
+    Shown from time 9 to 11.667.
+    Catches not shown: 1, 3.
+    Never in view: Elm, Oak.
+
+At every zoom, trails and marks are within half a pixel of the chase that was worked out, between its steps too. The greatest zooms can show that chase's own small errors: a few pixels where a runner begins to ease off or swerves, and more along a circle after dozens of laps.
 
 ## The larger reach
 
@@ -80,6 +101,8 @@ The catcher and its prey become a pack. The pack takes its name and its habit fr
 
 **Proved of the reach that a chaser is given:** with no `reach` set, it's at most a ten-millionth of the span if the chaser's pack has the higher top speed, or if the target is running more than a thousandth faster.
 
+**Proved of the marks:** each catch's number is either in exactly one of the plot's marks or in the list of catches not shown, and never in both. Choosing which, and writing those numbers out, are only tested.
+
 None of that says that a catch is found when it should be, that a pack moves as its habit says, or that a ring of catches gets the right guide and takes in no outsider.
 
 **Checked at every step:** nobody covers more ground than their own stated speed allows. The program would stop rather than take such a step.
@@ -90,4 +113,5 @@ None of that says that a catch is found when it should be, that a pack moves as 
 - Whole chases against a slow model, on 400 random scenes with every habit, rings, ties, and both large and default reaches. The two have to agree on who catches whom and who switches to whom, on the catches to a ten-thousandth of the time and of the span, and on the trails. A chase that's very sensitive to its start can do worse than that, and rounding may then split a tie. A regular ring of eight or more who cut off or aim ahead is such a chase, and there's no warning.
 - That the order of the lines changes nothing, and that new names change no catch until a ring of catches gets another guide by them.
 - That the picture shows the chase. The SVGs of 120 random scenes are read back and played. Their dots, trails and sight lines have to be within a fifth of a pixel of where the runners were, and each catch has to have its row and its number. No test uses a real browser.
+- That a close-up is true, and changes nothing. The curves between steps are compared with the duck's circle, the four dogs' spirals and Bouguer's curve, to a tenth of a pixel at the greatest zoom. The close-ups of 96 random scenes are read back and played, for their dots, trails, sight lines, arrows, names, marks and lists. 80 scenes have to give the very same catches and ending with `view` or `show` as without.
 - Reading scenes, and the wording of the table.
