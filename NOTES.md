@@ -1,13 +1,13 @@
 # Notes
 
 ## Open questions about the spec
-- Does rule 12 mean the curves of the chase that was worked out, or those of the exact mathematics? Today it's the first, since rules 6 and 11 don't let a close-up take finer steps. At the greatest zoom the two can differ by more than half a pixel. In scenes/sheepdog.txt the pup is 3 pixels off just after it begins to ease off. A circling duck stays on its circle, but is 2 pixels out along it after 30 laps, and 200 after 300. Mending that takes finer steps for every scene, which would change today's output.
+None.
 
 ## Rules that must always hold
 1. Nobody is caught twice.
 2. Catches in the same instant are settled together, and the order of the lines in a scene changes nothing.
 3. Anyone chasing a caught runner switches to its pack, and a pack never splits.
-4. Nobody runs faster than their stated speed, alone or in a pack, and nobody jumps at a catch.
+4. Nobody runs faster than their stated speed for that time, alone or in a pack, and nobody jumps at a catch.
 5. Catches happen when and where the mathematics says, and no chaser steps through its target. A pack is reached only at its guide.
 6. The picture shows the chase that was worked out, with every catch in its table.
 7. A runner that aims T ahead always runs at a point on its target's present course, no more than time T ahead, and short of that only where they could meet. In a ring where all steer by each other's motion, that means the course that it supposes its target has.
@@ -15,8 +15,11 @@
 9. With no `reach` set, a target that's running clearly faster than its chaser is never caught by a miss wider than the ordinary default reach.
 10. A chase at equal speeds that settles just behind its target, within the larger reach, ends in a catch. Settles means that the gap levels off above zero.
 11. `view` and `show` never change the chase, its catches or its ending. A scene with neither is drawn and listed exactly as if those settings didn't exist.
-12. A close-up, which is a scene with `view` or `show`, is true. At every allowed zoom, trails and marks are within half a pixel of the runners' curves, between steps too.
+12. A close-up, which is a scene with `view` or `show`, is true. At every allowed zoom, trails and marks are within half a pixel of the chase that was worked out, between its steps too.
 13. Every catch is either marked on the plot or listed as not shown, never both.
+14. A valid scene with no change of speed is worked out, drawn and listed exactly as if `then` didn't exist.
+15. Before the time of a change, everyone runs and catches as they would without it, given the same `until`. Nobody foresees a change, not even their own.
+16. A speed changes at the very time that's written, and not a little before or after.
 
 ## Other rules
 - A pack's *guide* is the runner that was caught, whose habit it follows.
@@ -25,6 +28,9 @@
 - A pack is where its guide is, and the other members keep the offsets that they had when they joined. This only shows with a large `reach`.
 - A chaser's ordinary default reach shrinks to what it gains in a millionth of the time so far, as far as the arithmetic allows. For one that's faster than its target, that's no more than it would gain from straight behind.
 - With no `reach` set, a chaser that's faster than its target, or not at its pace, only shares the instant of another catch if it really comes within reach in that instant. Finding that out has its own allowance of `--max-steps` steps. For any other chaser, it's enough that it would at its present rate of gain.
+- A runner's speed still changes after it joins a pack, which runs at its slowest member's present speed. Wherever a rule speaks of a top speed, it means the present one.
+- A row of the table gives a pack's speed at the catch, and no change that's still to come. A catch that's due at the very time of a change comes just before it, by the reach.
+- One who waits is listed as "rests", whatever its speeds, and they don't count toward the default `until`.
 - When packs catch each other in a ring, the new guide is the last of their guides by name.
 - If switching puts a pursuer within reach of its new pack, it catches that pack at the same time, just after the catch that made it switch.
 - For a runner that aims ahead, to meet is to be at the same point, whatever the `reach`. Falling short by a billionth of the span or less is put down to rounding, so one that's only just fast enough still goes to meet its target.
