@@ -1,7 +1,9 @@
 // Reads a scene, which has a runner or a setting on each line. README.md describes the lines.
 import ./numbers
 import ./plane { Point, point }
-import ./scene { Center, Habit, Id, Runner, Scene, Stretch, Tactic, Window, largest, smallest }
+import ./scene {
+  Center, Change, Habit, Id, Runner, Scene, Stretch, Tactic, Window, largest, smallest,
+}
 
 // line_number is none if the fault is in the scene as a whole.
 pub data Mistake { line_number: Int?, message: Text }
@@ -150,7 +152,16 @@ fn Line.runner(edit self, name: Str, ids: Map<Text, Id>) -> Runner {
 
   if not @accept("speed") { fail @expected("'speed' or 'waits'") }
   speed = @positive("a speed")
-  Runner { name, start, speed, habit: @habit(ids) }
+  change: Change? = if @accept("then") { @change() } else { none }
+  Runner { name, start, speed, change, habit: @habit(ids) }
+}
+
+fn Line.change(edit self) -> Change {
+  speed = @positive("a speed")
+  @keyword("after")
+  time = @positive("a time")
+  if @accept("then") { fail @mistake("a speed can only change once") }
+  Change { speed, time }
 }
 
 fn Line.habit(edit self, ids: Map<Text, Id>) -> Habit {

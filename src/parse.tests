@@ -139,3 +139,30 @@ test "the least width that's advised is allowed" (x: i16, y: i16) {
   advised = mistake_in("{text} 0").words().get(9) else panic("no width is advised")
   expect mistake_in("{text} {advised}") == "no mistake"
 }
+
+test "reads a change of speed before any habit" {
+  habit = each("chases B", "cuts off B", "flees B keeping 1", "circles 1,1", "heads 0", "waits")
+  (speed, time) = (each(1e-9, 4.0, 1e9), each(1e-9, 2.5, 1e9))
+  steady = scene("A: at 0,0 speed 4 {habit}\nB: at 1,0 waits")
+  changing = scene("A: at 0,0 speed 4 then {speed} after {time} {habit}\nB: at 1,0 waits")
+  expect changing.runners[0] == Runner { ..steady.runners[0], change: Change { speed, time } }
+}
+
+test "refuses a second speed or a time that's out of range" {
+  word = each("0", "-1", "1e-10", "2e9", "1e999", "nan", "inf", "soon")
+  expect mistake_in("A: at 0,0 speed 1 then {word} after 1 heads 0")
+    == "1: expected a speed from 1e-9 to 1e9, but found '{word}'"
+  expect mistake_in("A: at 0,0 speed 1 then 2 after {word} heads 0")
+    == "1: expected a time from 1e-9 to 1e9, but found '{word}'"
+}
+
+test "refuses half a change, a second one, or one that doesn't follow a speed" {
+  (words, mistake) = each(
+    ("speed 3 then 1 heads 0", "expected 'after', but found 'heads'"),
+    ("speed 3 then 1 after", "expected a time from 1e-9 to 1e9, but the line ends"),
+    ("speed 3 then 1 after 2 then 3 after 4 heads 0", "a speed can only change once"),
+    ("speed 3 heads 0 then 1 after 2", "expected the end of the line, but found 'then'"),
+    ("then 1 after 2 waits", "expected 'speed' or 'waits', but found 'then'"),
+  )
+  expect mistake_in("{gate}\nA: at 1,1 {words}") == "3: {mistake}"
+}

@@ -23,7 +23,11 @@ pub type Tactic =
   | follow(gap: F64)      // Close in or back off, to stay this far from it.
   | avoid(gap: F64)       // Back off to stay this far from it, but never close in.
 
-pub data Runner { name: Text, start: Point, speed: F64, habit: Habit }
+// A runner's speed from this time on.
+pub data Change { speed: F64, time: F64 }
+
+// `speed` is the one that it starts with.
+pub data Runner { name: Text, start: Point, speed: F64, change: Change? = none, habit: Habit }
 
 // The square that the plot shows, whose side is `across`.
 pub data Window { center: Center, across: F64 }
