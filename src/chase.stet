@@ -59,7 +59,7 @@ pub data Catch {
   caught: List<Id>,    // its members that hadn't been caught before
 }
 
-// A stretch of time with no catches in it.
+// A stretch of time with no catches in it. Its lineup has the speeds that it began with.
 pub data Phase { start: F64, lineup: Lineup }
 
 pub type Ending = all_resting | last_catch | time_up | out_of_steps | too_fine
@@ -152,6 +152,7 @@ type Chase {
   records_curves: Bool,  // which only the trails depend on
   field: Field,
   trails: List<Trail>,
+  lineup: Lineup,  // the phase's packs, at their present speeds
   phase: Phase,
   past_phases: List<Phase> = [],
   catches: List<Catch> = [],
@@ -161,10 +162,10 @@ type Chase {
   claim caught_were_in_the_prey(@catches, @past_phases + [@phase])
   claim catchers_join_their_prey(@catches, @past_phases + [@phase])
   claim no_pack_splits(@past_phases + [@phase])
-  claim every phase in @past_phases + [@phase] { phase.lineup.suits(@runners) }
+  claim every phase in @past_phases + [@phase] { phase.lineup.suits(@runners, phase.start) }
 
 pub fn run(scene: Scene, max_steps: Int) -> Outcome {
-  claim every phase in result.phases { phase.lineup.suits(scene.runners) }
+  claim every phase in result.phases { phase.lineup.suits(scene.runners, phase.start) }
 
   var chase = Chase.new(scene)
   loop {
@@ -182,6 +183,7 @@ fn Chase.new(scene: Scene) -> Chase {
     trail_fraction * span
   }
 
+  lineup = Lineup.new(scene.runners, Packs.new(scene.runners.size), 0.0)
   Chase {
     runners: scene.runners,
     span,
@@ -195,19 +197,20 @@ fn Chase.new(scene: Scene) -> Chase {
     trails: scene.runners.map(
       runner => Trail.new(Waypoint { time: 0.0, place: runner.start }, tolerance)
     ),
-    phase: Phase { start: 0.0, lineup: Lineup.new(scene.runners, Packs.new(scene.runners.size)) },
+    lineup,
+    phase: Phase { start: 0.0, lineup },
   }
 }
 
 fn default_time_limit(scene: Scene) -> F64 {
   movers = scene.runners.filter(runner => runner.habit is not :wait)
-  slowest = movers.min_by(runner => runner.speed) else return 0.0
-  default_crossings * scene.span() / slowest.speed
+  slowest = movers.map(runner => runner.lower_speed()).min() else return 0.0
+  default_crossings * scene.span() / slowest
 }
 
 // Settles one instant's catches, or else takes one step. Returns the ending if there's no going on.
 fn Chase.proceed(edit self, max_steps: Int) -> Ending? {
-  velocities = @phase.lineup.velocities(@field.places, @rounding)
+  velocities = @lineup.velocities(@field.places, @rounding)
   pursuits = @pursuits(velocities)
   if pursuits.any(pursuit => pursuit.gap <= pursuit.reach) {
     reached = @reached_this_instant(pursuits, max_steps) else return :out_of_steps
@@ -215,7 +218,7 @@ fn Chase.proceed(edit self, max_steps: Int) -> Ending? {
     return none
   }
 
-  if @phase.lineup.courses.all(course => course.habit is :wait) { return :all_resting }
+  if @lineup.courses.all(course => course.habit is :wait) { return :all_resting }
   if @ends_at_last_catch and not @catches.is_empty() and pursuits.is_empty() { return :last_catch }
 
   if @field.time >= @time_limit { return :time_up }
@@ -229,6 +232,7 @@ fn Chase.proceed(edit self, max_steps: Int) -> Ending? {
   @field.advance(@runners, step.velocities, until)
   @record_step(velocities)
   @step_count += 1
+  if until >= @lineup.next_change { @lineup = Lineup.new(@runners, copy @lineup.packs, until) }
   none
 }
 
@@ -236,7 +240,7 @@ fn Chase.proceed(edit self, max_steps: Int) -> Ending? {
 fn Chase.record_step(edit self, leaving: [Point]) {
   time = @field.time
   if @records_curves {
-    arriving = @phase.lineup.velocities(@field.places, @rounding)
+    arriving = @lineup.velocities(@field.places, @rounding)
     for id, place in @field.places {
       @trails[id].add_curve(Waypoint { time, place }, leaving[id], arriving[id])
     }
@@ -249,14 +253,14 @@ fn Chase.record_step(edit self, leaving: [Point]) {
 fn Chase.pursuits(self, velocities: [Point]) -> List<Pursuit> {
   // By default, one that's faster than its prey, or clearly slower, has only the ordinary reach.
   claim every one in result {
-    speed = @phase.lineup.courses[one.hunter].speed
-    is_faster = speed > @phase.lineup.courses[one.prey].speed
+    speed = @lineup.courses[one.hunter].speed
+    is_faster = speed > @lineup.courses[one.prey].speed
     is_outrun = velocities[one.prey].length() - speed > 1e-3 * speed
     if @reach is none and (is_faster or is_outrun) { not (one.reach > 1e-7 * @span) }
   }
 
-  courses = @phase.lineup.courses
-  @phase.lineup.guides.filter_map(hunter => {
+  courses = @lineup.courses
+  @lineup.guides.filter_map(hunter => {
     prey = try courses[hunter].prey()
     (from, to) = (@field.places[hunter], @field.places[prey])
     gap = distance(from, to)
@@ -320,22 +324,22 @@ fn Chase.misses(
   deadline: F64,
   max_steps: Int,
 ) -> List<Pursuit>? {
-  lineup = @phase.lineup
-  var field = copy @field
+  var field = copy @field, lineup = copy @lineup
   for _ in 0..=max_steps {
     pursuits.retain(one => distance(field.places[one.hunter], field.places[one.prey]) > one.reach)
     if pursuits.is_empty() or field.time >= deadline { return pursuits }
 
     // Only these gaps shorten the step, since one that has closed would bring time to a stop.
     velocities = lineup.velocities(field.places, @rounding)
-    var until = deadline
+    var until = min(deadline, lineup.next_change)
     for one in pursuits {
       length = lineup.longest_step(one.hunter, field.places, velocities, @slack)
       until = min(until, field.time + length)
     }
 
-    step = @step(field, velocities, until)
+    step = @step(field, lineup, velocities, until)
     field.advance(@runners, step.velocities, until)
+    if until >= lineup.next_change { lineup = Lineup.new(@runners, copy lineup.packs, until) }
   }
 
   none
@@ -346,7 +350,8 @@ fn Chase.settle(edit self, reached: [Id?]) {
   caught = packs.settle(reached)
   @catches.append(@catches_now(reached, caught))
 
-  next = Phase { start: @field.time, lineup: Lineup.new(@runners, packs) }
+  @lineup = Lineup.new(@runners, packs, @field.time)
+  next = Phase { start: @field.time, lineup: @lineup }
   @past_phases.push(replace(edit @phase, next))
 }
 
@@ -396,19 +401,21 @@ fn Chase.catches_now(self, reached: [Id?], caught: [Id]) -> List<Catch> {
 // that moment would put it off its curve.
 fn Chase.next_step(self, velocities: [Point], pursuits: [Pursuit]) -> Step {
   until = min(@field.time + @step_length(velocities, pursuits), @time_limit)
-  var step = @step(@field, velocities, until)
+  var step = @step(@field, @lineup, velocities, until)
   for _ in 0..max_halvings {
     if not step.has_swerve { break }
-    step = @step(@field, velocities, (@field.time + step.until) / 2.0)
+    step = @step(@field, @lineup, velocities, (@field.time + step.until) / 2.0)
   }
 
-  step
+  // This comes last, so that the steps before a change are just those of a chase without it.
+  if step.until <= @lineup.next_change { return step }
+  @step(@field, @lineup, velocities, @lineup.next_change)
 }
 
 fn Chase.step_length(self, velocities: [Point], pursuits: [Pursuit]) -> F64 {
   var length = F64.infinity()
-  for guide in @phase.lineup.guides {
-    length = min(length, @phase.lineup.longest_step(guide, @field.places, velocities, @slack))
+  for guide in @lineup.guides {
+    length = min(length, @lineup.longest_step(guide, @field.places, velocities, @slack))
   }
 
   // A chaser only goes most of the way to its reach. A few such steps end just inside the reach,
@@ -424,17 +431,17 @@ fn Chase.step_length(self, velocities: [Point], pursuits: [Pursuit]) -> F64 {
 
 // The classical Runge-Kutta method. Its result is a weighted mean of velocities that each keep to
 // the runner's speed, so it does too.
-fn Chase.step(self, field: Field, first: [Point], until: F64) -> Step {
+fn Chase.step(self, field: Field, lineup: Lineup, first: [Point], until: F64) -> Step {
   duration = until - field.time
-  second = @velocities_after(field, first, duration / 2.0)
-  third = @velocities_after(field, second, duration / 2.0)
-  fourth = @velocities_after(field, third, duration)
+  second = @velocities_after(field, lineup, first, duration / 2.0)
+  third = @velocities_after(field, lineup, second, duration / 2.0)
+  fourth = @velocities_after(field, lineup, third, duration)
   velocities = List.filled_by(first.size, id => {
     (first[id] + 2.0 * (second[id] + third[id]) + fourth[id]) / 6.0
   })
 
-  has_swerve = @phase.lineup.guides.any(id => {
-    course = @phase.lineup.courses[id]
+  has_swerve = lineup.guides.any(id => {
+    course = lineup.courses[id]
     course.habit is :watch(_, tactic)
       and tactic.anticipates()
       and distance(first[id] + fourth[id], second[id] + third[id]) / 2.0
@@ -444,9 +451,15 @@ fn Chase.step(self, field: Field, first: [Point], until: F64) -> Step {
   Step { until, velocities, has_swerve }
 }
 
-fn Chase.velocities_after(self, field: Field, velocities: [Point], duration: F64) -> List<Point> {
+fn Chase.velocities_after(
+  self,
+  field: Field,
+  lineup: Lineup,
+  velocities: [Point],
+  duration: F64,
+) -> List<Point> {
   places = List.filled_by(velocities.size, id => field.places[id] + velocities[id] * duration)
-  @phase.lineup.velocities(places, @rounding)
+  lineup.velocities(places, @rounding)
 }
 
 fn Chase.outcome(self, ending: Ending) -> Outcome {

@@ -8,20 +8,21 @@ pub fn Field.new(runners: [Runner]) -> Field {
   Field { time: 0.0, places: runners.map(runner => runner.start) }
 }
 
-// Moves each runner at its velocity until the given time.
+// Moves each runner at its velocity until the given time, which can't be past a change of speed.
 pub fn Field.advance(edit self, runners: [Runner], velocities: [Point], until: F64) {
   require runners.size == @places.size, velocities.size == @places.size
+  require every runner in runners { until <= runner.steady_until(@time) }
 
   claim identical(@time, until) and @places.size == runners.size
 
   // Nobody covers more ground than their own stated speed allows, not even by a rounding error.
   claim every id, runner in runners {
-    ground_between(old @places[id], @places[id]) <= runner.speed * (until - old @time)
+    ground_between(old @places[id], @places[id]) <= runner.speed_at(old @time) * (until - old @time)
   }
 
   duration = until - @time
   for id, runner in runners {
-    @places[id] = stride(@places[id], velocities[id] * duration, runner.speed * duration)
+    @places[id] = stride(@places[id], velocities[id] * duration, runner.speed_at(@time) * duration)
   }
 
   @time = until

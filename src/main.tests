@@ -511,3 +511,121 @@ test "a view from a stranger, or one that's too narrow, is a mistake" with scena
       == refusal(1, "line 3: this scene's view has to be at least 0.01 across")
   })
 }
+
+test "a cheetah that starts too far off tires before it gets there" with scenarios {
+  expect_table(
+    """
+      Gazelle: at 10,0 speed 2 heads 0
+      Cheetah: at 0,0 speed 4 then 1 after 4 chases Gazelle
+      until 20
+      """,
+    """
+      Nobody is caught.
+      The chase is still on at time 20. Set a later 'until' to see more.
+
+      """,
+  )
+}
+
+test "a hound runs down a hare that tires" with scenarios {
+  expect_table(
+    """
+      Hare: at 5,0 speed 3 then 1 after 2 flees Hound
+      Hound: at 0,0 speed 2 chases Hare
+      """,
+    """
+      #  Time  Place    Caught  By     Then
+      1  9     (18, 0)  Hare    Hound  Hare's pack of 2 rests
+      Everyone is at rest at time 9.
+
+      """,
+  )
+}
+
+test "a pirate with a second wind catches a ship that it couldn't before" with scenarios {
+  expect_table(
+    """
+      Ship: at 8,0 speed 1 heads 90
+      Pirate: at 0,0 speed 1 then 2 after 4 chases Ship
+      """,
+    """
+      #  Time    Place       Caught  By      Then
+      1  8.3713  (8, 8.371)  Ship    Pirate  Ship's pack of 2 heads 90° at speed 1
+      Nobody is left to catch at time 8.3713.
+
+      """,
+  )
+}
+
+test "a cutter doesn't foresee that its ship will speed up" with scenarios {
+  expect_table(
+    """
+      Ship: at 0,0 speed 3 then 4 after 2 heads 0
+      Cutter: at 0,-20 speed 5 cuts off Ship
+      """,
+    """
+      #  Time  Place    Caught  By      Then
+      1  6     (22, 0)  Ship    Cutter  Ship's pack of 2 heads 0° at speed 4
+      Nobody is left to catch at time 6.
+
+      """,
+  )
+}
+
+test "four dogs who speed up together still meet in one instant" with scenarios {
+  expect_table(
+    """
+      Ada: at -5,-5 speed 1 then 2 after 4 chases Bo
+      Bo: at 5,-5 speed 1 then 2 after 4 chases Cy
+      Cy: at 5,5 speed 1 then 2 after 4 chases Dot
+      Dot: at -5,5 speed 1 then 2 after 4 chases Ada
+      """,
+    """
+      #  Time  Place   Caught  By   Then
+      1  7     (0, 0)  Ada     Dot
+      2  7     (0, 0)  Bo      Ada
+      3  7     (0, 0)  Cy      Bo
+      4  7     (0, 0)  Dot     Cy   Dot's pack of 4 rests
+      Everyone is at rest at time 7.
+
+      """,
+  )
+}
+
+test "the default time counts the lower of two speeds" with scenarios {
+  expect_table(
+    """
+      Deer: at 3,4 speed 2 flees Wolf
+      Wolf: at 0,0 speed 1 then 0.5 after 2 chases Deer
+      """,
+    """
+      Nobody is caught.
+      The chase is still on at time 100. Set a later 'until' to see more.
+
+      """,
+  )
+}
+
+test "a change that's due after the end doesn't keep the chase going" with scenarios {
+  expect_table(
+    """
+      Dog: at 0,0 speed 3 then 1 after 4 chases Bone
+      Bone: at 6,0 waits
+      """,
+    """
+      #  Time  Place   Caught  By   Then
+      1  2     (6, 0)  Bone    Dog  Bone's pack of 2 rests
+      Everyone is at rest at time 2.
+
+      """,
+  )
+}
+
+test "a then without its after is a mistake" with scenarios {
+  with_tool(() => {
+    expect run_command(
+      "--table",
+      input: "Bone: at 6,0 waits\nDog: at 0,0 speed 3 then 1 chases Bone",
+    ) == refusal(1, "line 2: expected 'after', but found 'chases'")
+  })
+}

@@ -45,6 +45,18 @@ pub data Scene {
   show: Stretch? = none,
 }
 
+pub fn Runner.speed_at(self, time: F64) -> F64 {
+  if @change is some(change) and time >= change.time { change.speed } else { @speed }
+}
+
+pub fn Runner.lower_speed(self) -> F64 { min(@speed, @change?.speed else @speed) }
+
+// Returns when the speed that it has at this time gives way to another, or infinity.
+pub fn Runner.steady_until(self, time: F64) -> F64 {
+  change = @change else return F64.infinity()
+  if time >= change.time or change.speed == @speed { F64.infinity() } else { change.time }
+}
+
 // Whether the picture shows a chosen place or time, and not simply the whole chase.
 pub fn Scene.is_close_up(self) -> Bool { @view is not none or @show is not none }
 

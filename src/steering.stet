@@ -10,11 +10,12 @@ const step_fraction = 0.04
 // What a pack is doing. If it watches another pack, the habit's target is that pack's guide.
 pub data Course { speed: F64, habit: Habit }
 
-// Who runs with whom, and what they're doing. It stays the same from one catch to the next.
+// Who runs with whom, and what they're doing. It stays the same until a catch or a change of speed.
 pub type Lineup {
   pub readonly packs: Packs,
   pub readonly courses: List<Course>,  // for each runner, the course of its pack
   pub readonly guides: List<Id>,       // one for each pack
+  pub readonly next_change: F64,       // the time of the next change of speed, or infinity
 
   // The guides again, in the order that they're steered. The first are in rings where each
   // anticipates the next. Each of the others comes after the one that it anticipates.
@@ -25,13 +26,13 @@ pub type Lineup {
   claim every id: Id { @guides.has(id) == (@packs.guides.get(id) == id) }
   claim every i in 1..@guides.size { @guides[i - 1] < @guides[i] }
 
-// Everyone has the habit and the speed of the pack that they're in.
-pub spec fn Lineup.suits(self, runners: [Runner]) -> Bool {
+// Everyone has the habit and the speed of the pack that they're in, at this time.
+pub spec fn Lineup.suits(self, runners: [Runner], time: F64) -> Bool {
   @courses.size == runners.size
     and @packs.guides.size == runners.size
     and every id, course in @courses {
       is_pack_habit(course.habit, runners, @packs, id)
-        and is_pack_speed(course.speed, runners, @packs, id)
+        and is_pack_speed(course.speed, runners, @packs, id, time)
     }
 }
 
@@ -49,36 +50,39 @@ spec fn is_pack_habit(habit: Habit, runners: [Runner], packs: Packs, id: Id) -> 
   }
 }
 
-// A pack runs at its slowest member's speed, if the speeds are all numbers.
-spec fn is_pack_speed(speed: F64, runners: [Runner], packs: Packs, id: Id) -> Bool {
-  if any runner in runners { runner.speed.is_nan() } { return true }
+// A pack runs at its slowest member's present speed, if the speeds are all numbers.
+spec fn is_pack_speed(speed: F64, runners: [Runner], packs: Packs, id: Id, time: F64) -> Bool {
+  if any runner in runners { runner.speed_at(time).is_nan() } { return true }
   guide = packs.guides[id]
   (every other, runner in runners {
-    if packs.guides[other] == guide { speed <= runner.speed }
-  }) and any other, runner in runners { packs.guides[other] == guide and speed == runner.speed }
+    if packs.guides[other] == guide { speed <= runner.speed_at(time) }
+  })
+    and any other, runner in runners {
+      packs.guides[other] == guide and speed == runner.speed_at(time)
+    }
 }
 
-pub fn Lineup.new(runners: [Runner], packs: Packs) -> Lineup {
+pub fn Lineup.new(runners: [Runner], packs: Packs, time: F64) -> Lineup {
   require runners.size == packs.guides.size
 
-  claim identical(result.packs, packs) and result.suits(runners)
+  claim identical(result.packs, packs) and result.suits(runners, time)
 
-  var speeds = runners.map(runner => runner.speed), guides = List<Id>()
-  spec are_numbers = every runner in runners { not runner.speed.is_nan() }
+  var speeds = runners.map(runner => runner.speed_at(time)), guides = List<Id>()
+  spec are_numbers = every runner in runners { not runner.speed_at(time).is_nan() }
   for id, guide in packs.guides {
     invariant if are_numbers {
-      every done in 0..id { speeds[packs.guides[done]] <= runners[done].speed }
+      every done in 0..id { speeds[packs.guides[done]] <= runners[done].speed_at(time) }
     }
 
     invariant if are_numbers {
       every pack in packs.guides {
         any other, runner in runners {
-          packs.guides[other] == pack and speeds[pack] == runner.speed
+          packs.guides[other] == pack and speeds[pack] == runner.speed_at(time)
         }
       }
     }
 
-    speeds[guide] = min(speeds[guide], runners[id].speed)
+    speeds[guide] = min(speeds[guide], runners[id].speed_at(time))
     if id == guide { guides.push(id) }
   }
 
@@ -87,7 +91,14 @@ pub fn Lineup.new(runners: [Runner], packs: Packs) -> Lineup {
   })
 
   (ring_guides, other_guides) = steering_order(guides, courses)
-  Lineup { packs, courses, guides, ring_guides, other_guides }
+  next_change = next_change_after(runners, time)
+  Lineup { packs, courses, guides, next_change, ring_guides, other_guides }
+}
+
+fn next_change_after(runners: [Runner], time: F64) -> F64 {
+  var earliest = F64.infinity()
+  for runner in runners { earliest = min(earliest, runner.steady_until(time)) }
+  earliest
 }
 
 // Peels off the packs that nobody anticipates, until only rings are left.

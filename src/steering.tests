@@ -13,7 +13,7 @@ fn velocities_after(text: Str, reached: [Id?]) -> List<Point> {
   runners = parse.scene(text).runners
   var packs = Packs.new(runners.size)
   _ = packs.settle(reached)
-  Lineup.new(runners, packs).velocities(runners.map(runner => runner.start), 0.0)
+  Lineup.new(runners, packs, 0.0).velocities(runners.map(runner => runner.start), 0.0)
 }
 
 test "a chaser runs straight at its target" {
@@ -33,7 +33,7 @@ test "a pack that holds its own target rests" {
 
 test "steps shrink with the gap" {
   runners = parse.scene(file).runners
-  lineup = Lineup.new(runners, Packs.new(4))
+  lineup = Lineup.new(runners, Packs.new(4), 0.0)
   far = runners.map(runner => runner.start)
   near = far.map(place => place / 1024.0)
   expect lineup.longest_step(0, near, lineup.velocities(near, 0.0), 1e-9)

@@ -1,0 +1,63 @@
+// Changes of speed, and rules 15 and 16 in NOTES.md.
+import ./chase { Outcome }
+import ./parse
+
+fn outcome_of(text: Str) -> Outcome { chase.run(parse.scene(text), 100_000) }
+
+test "a speed changes at the very time that's written" {
+  (first, second) = (each(1e-9, 3.0, 1e9), each(1e-9, 3.0, 1e9))
+  time = each(1e-8, 0.1, 7.0, 1e8)
+  end = time * each(0.5, 1.0 - 1e-12, 1.0, 1.0 + 1e-12, 2.0)
+  outcome = outcome_of("A: at 0,0 speed {first} then {second} after {time} heads 0\nuntil {end}")
+  ground = first * min(end, time) + second * max(end - time, 0.0)
+  expect outcome.trails[0].latest().place.x.is_near(ground, 1e-13 * ground)
+}
+
+test "a cheetah has to start no further off than it gains before it tires" {
+  (lead, catch_count) = each((7.0, 1), (7.99999, 1), (8.0, 1), (8.00001, 0), (9.0, 0))
+  outcome = outcome_of("""
+    Gazelle: at {lead},0 speed 2 heads 0
+    Cheetah: at 0,0 speed 4 then 1 after 4 chases Gazelle
+    """)
+  expect outcome.catches.size == catch_count
+  expect outcome.catches.all(one => one.time.is_near(lead / 2.0, 1e-6))
+}
+
+test "a pack runs at the speed of whoever is its slowest member at the time" {
+  // The pack runs at 2 until time 1, at the dog's 3 until time 2, and then at the dog's 0.5.
+  outcome = outcome_of("""
+    Cart: at 0,0 speed 2 then 9 after 1 heads 0
+    Dog: at 0,0 speed 3 then 0.5 after 2 chases Cart
+    until 4
+    """)
+  expect outcome.trails.all(trail => trail.latest().place.x.is_near(6.0, 1e-12))
+}
+
+test "a change that's still to come doesn't put off any ending" {
+  (habit, ending) = each(("heads 0", chase.Ending.last_catch), ("flees Dog", :all_resting))
+  outcome = outcome_of("""
+    Cart: at 1,0 speed 1 then 9 after 5 {habit}
+    Dog: at 0,0 speed 2 chases Cart
+    """)
+  expect outcome.ending == ending and outcome.end_time.is_near(1.0, 1e-6)
+}
+
+test "the default time counts a lower speed that comes first, second or never, but no waiter's" {
+  speeds = each("2 then 5 after 1", "5 then 2 after 1", "5 then 2 after 1000")
+  text = "A: at 0,0 speed {speeds} heads 0\nB: at 3,0 speed 1 then 0.1 after 1 waits"
+  expect outcome_of(text).end_time == 15.0
+}
+
+test "the larger reach goes by the speeds of the moment" {
+  // B is just within the larger reach, which A has only while it's no faster.
+  others = "B: at 0.9,0 speed 1 heads 0\nPost: at 10000,0 waits\nuntil 30"
+  (speeds, time) = each(
+    ("1 then 2 after 3", 0.0),
+    ("1.1 then 1 after 3", 3.0),
+    ("1.1 then 1 after 10", 9.0),
+    ("0.99 then 1.1 after 10", 20.0),
+  )
+  [one] = outcome_of("A: at 0,0 speed {speeds} chases B\n{others}").catches
+    else panic("there should be one catch")
+  expect one.time.is_near(time, 2e-6 * time)
+}
