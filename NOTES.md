@@ -1,7 +1,7 @@
 # Notes
 
 ## Open questions about the spec
-None.
+- Should a change of speed in the very instant of a catch count toward a dead heat? Rule 15 could be read as no, since the instant's catches are all listed at its start, before the change. Today it counts, as rules 2, 5 and 8 ask, so nobody is listed as catching what got away. But a chaser that dashes in from afar in that instant gets a catch of its own. There rule 2 gives way to rules 5 and 15, since it would otherwise join the pack from where it stood.
 
 ## Rules that must always hold
 1. Nobody is caught twice.
@@ -30,6 +30,7 @@ None.
 - With no `reach` set, a chaser that's faster than its target, or not at its pace, only shares the instant of another catch if it really comes within reach in that instant. Finding that out has its own allowance of `--max-steps` steps. For any other chaser, it's enough that it would at its present rate of gain.
 - A runner's speed still changes after it joins a pack, which runs at its slowest member's present speed. Wherever a rule speaks of a top speed, it means the present one.
 - A row of the table gives a pack's speed at the catch, and no change that's still to come. A catch that's due at the very time of a change comes just before it, by the reach.
+- If a change of speed in the instant of a catch alters another pursuit before it's due, that chaser only shares the instant if it really comes within reach in it, even with a `reach` set. If it wouldn't have without the change, it also has to be within a ten-thousandth of the span of its reach when the instant begins.
 - One who waits is listed as "rests", whatever its speeds, and they don't count toward the default `until`.
 - When packs catch each other in a ring, the new guide is the last of their guides by name.
 - If switching puts a pursuer within reach of its new pack, it catches that pack at the same time, just after the catch that made it switch.

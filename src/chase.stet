@@ -30,6 +30,10 @@ const patience_fraction = 0.1
 // Otherwise rounding, or the reach, would put in order catches that are really a tie.
 const instant_fraction = 1e-5
 
+// A change of speed only brings a chaser into an instant from within this fraction of the span. One
+// that's further off would join the pack from there, and its catch would be in the wrong place.
+const spurt_fraction = 1e-4
+
 // How far rounding may move a runner over a whole chase, as a fraction of the span.
 const rounding_fraction = 1e-9
 
@@ -139,6 +143,11 @@ type Pursuit {
   slack: F64,
 }
 
+// Whether the hunter would come within reach in this time, at its present rate of gain.
+fn Pursuit.is_due_in(self, duration: F64) -> Bool {
+  @gap <= @reach + max(@slack, @closing_speed * duration)
+}
+
 type Step { until: F64, velocities: List<Point>, has_swerve: Bool }
 
 type Chase {
@@ -211,7 +220,7 @@ fn default_time_limit(scene: Scene) -> F64 {
 // Settles one instant's catches, or else takes one step. Returns the ending if there's no going on.
 fn Chase.proceed(edit self, max_steps: Int) -> Ending? {
   velocities = @lineup.velocities(@field.places, @rounding)
-  pursuits = @pursuits(velocities)
+  pursuits = @pursuits(@field, @lineup, velocities)
   if pursuits.any(pursuit => pursuit.gap <= pursuit.reach) {
     reached = @reached_this_instant(pursuits, max_steps) else return :out_of_steps
     @settle(reached)
@@ -226,7 +235,7 @@ fn Chase.proceed(edit self, max_steps: Int) -> Ending? {
 
   step = @next_step(velocities, pursuits)
   until = step.until
-  is_unresolvable = pursuits.any(pursuit => pursuit.gap < @resolution(pursuit.hunter))
+  is_unresolvable = pursuits.any(pursuit => pursuit.gap < resolution(@field, pursuit.hunter))
   if until <= @field.time or is_unresolvable { return :too_fine }
 
   @field.advance(@runners, step.velocities, until)
@@ -250,19 +259,19 @@ fn Chase.record_step(edit self, leaving: [Point]) {
 }
 
 // Returns how each pack that's out to catch another is getting on.
-fn Chase.pursuits(self, velocities: [Point]) -> List<Pursuit> {
+fn Chase.pursuits(self, field: Field, lineup: Lineup, velocities: [Point]) -> List<Pursuit> {
   // By default, one that's faster than its prey, or clearly slower, has only the ordinary reach.
   claim every one in result {
-    speed = @lineup.courses[one.hunter].speed
-    is_faster = speed > @lineup.courses[one.prey].speed
+    speed = lineup.courses[one.hunter].speed
+    is_faster = speed > lineup.courses[one.prey].speed
     is_outrun = velocities[one.prey].length() - speed > 1e-3 * speed
     if @reach is none and (is_faster or is_outrun) { not (one.reach > 1e-7 * @span) }
   }
 
-  courses = @lineup.courses
-  @lineup.guides.filter_map(hunter => {
+  courses = lineup.courses
+  lineup.guides.filter_map(hunter => {
     prey = try courses[hunter].prey()
-    (from, to) = (@field.places[hunter], @field.places[prey])
+    (from, to) = (field.places[hunter], field.places[prey])
     gap = distance(from, to)
     closing_speed = (velocities[hunter] - velocities[prey]).dot(plane.toward(from, to))
     speeds = Speeds {
@@ -271,49 +280,77 @@ fn Chase.pursuits(self, velocities: [Point]) -> List<Pursuit> {
       prey_now: velocities[prey].length(),
     }
 
-    reach = @reach else @default_reach(hunter, speeds, gap, closing_speed)
+    reach = @reach else @default_reach(field, hunter, speeds, gap, closing_speed)
     slack = min(@slack, reach)
     Pursuit { hunter, prey, speeds, gap, closing_speed, reach, slack }
   })
 }
 
-fn Chase.default_reach(self, hunter: Id, speeds: Speeds, gap: F64, closing_speed: F64) -> F64 {
+fn Chase.default_reach(
+  self,
+  field: Field,
+  hunter: Id,
+  speeds: Speeds,
+  gap: F64,
+  closing_speed: F64,
+) -> F64 {
   is_stuck = speeds.are_even()
     and closing_speed < stall_fraction * (speeds.hunter + speeds.prey_top)
-    and closing_speed * patience_fraction * @field.time < gap
+    and closing_speed * patience_fraction * field.time < gap
   if is_stuck { return heel_fraction * @span }
 
   // A faster hunter that's closing head-on may yet miss, and have to make up the rest from behind.
   var gain_rate = closing_speed
   if speeds.hunter > speeds.prey_top { gain_rate = min(gain_rate, speeds.hunter - speeds.prey_now) }
-  last_gain = gain_rate * early_fraction * @field.time
-  min(fine_fraction * @span, max(last_gain, 10.0 * @resolution(hunter)))
+  last_gain = gain_rate * early_fraction * field.time
+  min(fine_fraction * @span, max(last_gain, 10.0 * resolution(field, hunter)))
 }
 
 // Returns the gap below which a chaser's steps would be lost in the rounding of its coordinates.
-fn Chase.resolution(self, hunter: Id) -> F64 {
-  1000.0 * F64.epsilon() * @field.places[hunter].max_abs_component()
+fn resolution(field: Field, hunter: Id) -> F64 {
+  1000.0 * F64.epsilon() * field.places[hunter].max_abs_component()
 }
 
 // Returns, for each guide, the pack that it has reached or will within this instant. Returns none
 // if it takes too many steps to tell.
 fn Chase.reached_this_instant(self, pursuits: [Pursuit], max_steps: Int) -> List<Id?>? {
   instant = instant_fraction * @field.time
+  upset = @upset_by_changes(pursuits, @field.time + instant)
   due = pursuits.filter(pursuit => {
-    pursuit.gap <= pursuit.reach + max(pursuit.slack, pursuit.closing_speed * instant)
+    pursuit.is_due_in(instant)
+      or (upset.has(pursuit.hunter) and pursuit.gap <= pursuit.reach + spurt_fraction * @span)
   })
 
   var reached: List<Id?> = List.filled(@runners.size, none)
   for pursuit in due { reached[pursuit.hunter] = pursuit.prey }
-  if @reach is not none { return reached }
 
   // A gap closes just as fast before a near miss. At even speeds that ends in a catch anyway.
-  doubtful = due.filter(pursuit => not pursuit.speeds.are_even())
-  for miss in try @misses(doubtful, @field.time + instant, max_steps) {
+  doubtful = due.filter(pursuit => {
+    upset.has(pursuit.hunter) or (@reach is none and not pursuit.speeds.are_even())
+  })
+
+  for miss in try @misses(doubtful, upset, @field.time + instant, max_steps) {
     reached[miss.hunter] = none
   }
 
   reached
+}
+
+// Returns the hunters whose pursuit is altered by a change of speed before `deadline`, unless they
+// are due to arrive first.
+fn Chase.upset_by_changes(self, pursuits: [Pursuit], deadline: F64) -> Set<Id> {
+  var upset = Set<Id>(), time = @lineup.next_change
+  while time < deadline and time <= @time_limit {
+    lineup = Lineup.new(@runners, @lineup.packs, time)
+    altered = @pursuits(@field, lineup, lineup.velocities(@field.places, @rounding))
+    for at, one in pursuits {
+      if altered[at] != one and not one.is_due_in(time - @field.time) { upset.add(one.hunter) }
+    }
+
+    time = lineup.next_change
+  }
+
+  upset
 }
 
 // Plays the chase on with nobody caught, and returns those of these pursuits that haven't come
@@ -321,10 +358,12 @@ fn Chase.reached_this_instant(self, pursuits: [Pursuit], max_steps: Int) -> List
 fn Chase.misses(
   self,
   take pursuits: List<Pursuit>,
+  upset: Set<Id>,
   deadline: F64,
   max_steps: Int,
 ) -> List<Pursuit>? {
-  var field = copy @field, lineup = copy @lineup
+  runners = @runners.map(runner => runner.without_change_after(@time_limit))
+  var field = copy @field, lineup = Lineup.new(runners, @lineup.packs, @field.time)
   for _ in 0..=max_steps {
     pursuits.retain(one => distance(field.places[one.hunter], field.places[one.prey]) > one.reach)
     if pursuits.is_empty() or field.time >= deadline { return pursuits }
@@ -338,11 +377,27 @@ fn Chase.misses(
     }
 
     step = @step(field, lineup, velocities, until)
-    field.advance(@runners, step.velocities, until)
-    if until >= lineup.next_change { lineup = Lineup.new(@runners, copy lineup.packs, until) }
+    field.advance(runners, step.velocities, until)
+    if until >= lineup.next_change { lineup = Lineup.new(runners, @lineup.packs, until) }
+    if not upset.is_empty() { @resize_reaches(edit pursuits, upset, field, lineup) }
   }
 
   none
+}
+
+// A reach that was sized for the old speeds could bring a catch forward by more than an instant.
+fn Chase.resize_reaches(
+  self,
+  edit pursuits: List<Pursuit>,
+  upset: Set<Id>,
+  field: Field,
+  lineup: Lineup,
+) {
+  present = @pursuits(field, lineup, lineup.velocities(field.places, @rounding))
+  reaches = Map.of(present, one => (one.hunter, one.reach))
+  for edit one in pursuits {
+    if upset.has(one.hunter) { one.reach = reaches[one.hunter] }
+  }
 }
 
 fn Chase.settle(edit self, reached: [Id?]) {

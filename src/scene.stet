@@ -57,6 +57,14 @@ pub fn Runner.steady_until(self, time: F64) -> F64 {
   if time >= change.time or change.speed == @speed { F64.infinity() } else { change.time }
 }
 
+pub fn Runner.without_change_after(self, time: F64) -> Runner {
+  if @change is some(change) and change.time > time {
+    Runner { ..self, change: none }
+  } else {
+    self
+  }
+}
+
 // Whether the picture shows a chosen place or time, and not simply the whole chase.
 pub fn Scene.is_close_up(self) -> Bool { @view is not none or @show is not none }
 
