@@ -38,12 +38,24 @@ A runner that keeps a distance D only moves straight toward its target or straig
 |-|-|-|
 | `title WORDS` | the picture's heading | "Curves of the chase" |
 | `reach D` | how near counts as a catch | at most a ten-millionth of the span, except for [the larger reach](#the-larger-reach) |
-| `until T` | when the chase ends, unless everyone is at rest sooner. One that's keeping a distance isn't at rest, even while it stands still | at the last possible catch, or when the slowest runner could have crossed the span ten times |
+| `until T` | when the chase ends, unless everyone is at rest sooner. One that's keeping a distance isn't at rest, even while it stands still | at the last possible catch, or when the slowest runner, at the lower of its speeds, could have crossed the span ten times |
 | `view PLACE across D` | the plot is the square of side D centered there | the plot fits the trails |
 | `view from NAME across D` | the square stays centered on that runner | the plot stands still |
 | `show T1 to T2` | the film covers only that stretch | the whole chase |
 
 The *span* is the diagonal of a box around the starting places and any circles.
+
+## A change of speed
+
+A speed may be followed by one change, whatever the habit:
+
+    Cheetah: at 0,0 speed 4 then 1 after 4 chases Gazelle
+
+The cheetah's speed is 4 until time 4, counted from the start of the chase, and 1 from then on. The change is sudden, and the second speed may be lower, higher or the same. That speed and the time each go from 1e-9 to 1e9. scenes/cheetah.txt is a sample.
+
+Nobody foresees a change, not even their own, so those who aim ahead or cut off go by the present speeds. So does every rule here about a top speed. A change that's due after the chase has ended never happens, and doesn't keep it going.
+
+The picture's list of runners says "chases Gazelle at speed 4 (1 after time 4)". A change has no mark on the plot, and no row in the table.
 
 ## Close-ups
 
@@ -81,7 +93,7 @@ There are two limits:
 
 ## After a catch
 
-The catcher and its prey become a pack. The pack takes its name and its habit from the prey, runs at its slowest member's speed, and rests if its target is one of its own. Anyone who was after a member is now after the pack. A pack is reached only at its guide, the member whose habit it follows, so with a large `reach` a pursuer can pass other members without a catch. Catching a pack catches those of its members who were still free. Catches are in the same instant, and are settled together, if they're apart by less than a hundred-thousandth of the time so far.
+The catcher and its prey become a pack. The pack takes its name and its habit from the prey, runs at its slowest member's present speed, and rests if its target is one of its own. Anyone who was after a member is now after the pack. A pack is reached only at its guide, the member whose habit it follows, so with a large `reach` a pursuer can pass other members without a catch. Catching a pack catches those of its members who were still free. Catches are in the same instant, and are settled together, if they're apart by less than a hundred-thousandth of the time so far.
 
 ## Exit codes
 

@@ -79,8 +79,8 @@ fn Panel.runners(edit self, scene: Scene, outcome: Outcome, name_width: F64) {
       <circle cx="{px(@left + 6.0)}" cy="{px(@bottom + 8.5)}" r="5.5" fill="{svg.color(id)}"/><g font-weight="bold">{name}</g>
 
       """)
-    habit =
-      @paragraph(report.activity(scene, outcome.phases[0].lineup, id), indent, @width - indent)
+    activity = report.activity(scene, outcome.phases[0].lineup, id, runner.change)
+    habit = @paragraph(activity, indent, @width - indent)
     @parts.push(habit)
   }
 }

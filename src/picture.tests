@@ -79,3 +79,28 @@ test "a runner's dot slows down at the moment that its row lights up" {
     and numbers_in(first_row, "keyTimes")[1].is_near(0.8 / 11.0, 1e-5)
   expect ((xs[1] - xs[0]) / (xs[xs.size - 1] - xs[0])).is_near(3.0 / 13.0, 1e-3)
 }
+
+test "the list of runners gives a change right after the speed" {
+  (habit, listed) = each(
+    ("chases Gazelle", "chases Gazelle at speed 4 (1 after time 4)"),
+    ("flees Gazelle keeping 2", "flees Gazelle at speed 4 (1 after time 4), keeping 2 away"),
+    ("heads 90", "heads 90° at speed 4 (1 after time 4)"),
+    ("waits", "rests"),
+  )
+  picture = picture_of("""
+    Cheetah: at 0,0 speed 4 then 1 after 4 {habit}
+    Gazelle: at 10,0 speed 2 heads 0
+    until {each(1, 20)}
+    """)
+  expect words_in(picture).contains("Runners Cheetah {listed} Gazelle heads 0° at speed 2 Catches")
+}
+
+test "a change gets no mark, no diamond and no row" {
+  picture = picture_of("""
+    Cart: at 4,0 speed 1 then 0.5 after 6 heads 0
+    Dog: at 0,0 speed 1 then 3 after 2 chases Cart
+    until 10
+    """)
+  expect ["class=\"mark\"", "<path", "class=\"catch\""].all(part => picture.count(part) == 1)
+  expect words_in(picture).ends_with("pack of 2 heads 0° at speed 1 Time is up at 10.")
+}

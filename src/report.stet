@@ -3,7 +3,7 @@ import unicode
 import ./chase { Catch, Outcome }
 import ./numbers { short }
 import ./plane { Point }
-import ./scene { Id, Scene, Stretch }
+import ./scene { Change, Id, Scene, Stretch }
 import ./shot { Shot }
 import ./steering { Lineup }
 
@@ -137,10 +137,14 @@ pub fn ending(outcome: Outcome) -> Text {
   }
 }
 
-// Says what a runner's pack is doing, as in "chases Bo at speed 2".
-pub fn activity(scene: Scene, lineup: Lineup, id: Id) -> Text {
+// Says what a runner's pack is doing, as in "chases Bo at speed 2", with any `change` to come.
+pub fn activity(scene: Scene, lineup: Lineup, id: Id, change: Change? = none) -> Text {
   course = lineup.courses[id]
-  at_speed = "at speed {short(course.speed)}"
+  var at_speed = "at speed {short(course.speed)}"
+  if change is some(later) {
+    at_speed.add(" ({short(later.speed)} after time {short(later.time)})")
+  }
+
   match course.habit {
     :wait => "rests"
     :head(degrees) => "heads {short(degrees)}° {at_speed}"
