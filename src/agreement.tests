@@ -16,8 +16,8 @@ const tolerance = 1e-4
 // A trail may also cut corners, by up to a ten-thousandth of the span along each axis.
 const trail_tolerance = tolerance + 1.5e-4
 
-fn expect_agreement(scene: Scene) {
-  (outcome, story) = (chase.run(scene, 2_000_000), model.run(scene, model_step))
+fn expect_agreement(scene: Scene, step: F64 = model_step) {
+  (outcome, story) = (chase.run(scene, 2_000_000), model.run(scene, step))
   expect story.is_finished
   expect outcome.phases.size == story.instants.size + 1
 
@@ -163,6 +163,13 @@ test "a slow runner that aims ahead agrees with the model" {
 test "drawn scenes with every habit agree with the model" {
   set_time_limit(300s)
   expect_agreement(drawn.scene(each(Shape.all), each(0..100)))
+}
+
+test "drawn scenes with changes of speed agree with the model" {
+  set_time_limit(300s)
+
+  // At its usual step, the model's own error in grid scene 25 is over the tolerance.
+  expect_agreement(drawn.scene_with_changes(each(Shape.all), each(0..40)), model_step / 3.0)
 }
 
 test "a runner that cuts off one who's easing to a halt agrees with the model" {

@@ -1,8 +1,9 @@
 // Changes of speed, and rules 15 and 16 in NOTES.md.
 import math { pi }
 import ./chase { Outcome }
+import ./drawn { Shape }
 import ./parse
-import ./scene { Id }
+import ./scene { Change, Id }
 
 fn outcome_of(text: Str) -> Outcome { chase.run(parse.scene(text), 100_000) }
 
@@ -13,6 +14,52 @@ test "a speed changes at the very time that's written" {
   outcome = outcome_of("A: at 0,0 speed {first} then {second} after {time} heads 0\nuntil {end}")
   ground = first * min(end, time) + second * max(end - time, 0.0)
   expect outcome.trails[0].latest().place.x.is_near(ground, 1e-13 * ground)
+}
+
+test "until a change, the catches and trails are exactly those of the chase without it" {
+  set_time_limit(120s)
+  seed = each(0..60)
+  var scene = drawn.scene_with_changes(each(Shape.all), seed)
+  changed = chase.run(scene, 20_000)
+  change = scene.runners[seed % 6].change.take() else return
+  steady = chase.run(scene, 20_000)
+  expect changed.catches.filter(one => one.time < change.time)
+    == steady.catches.filter(one => one.time < change.time)
+
+  // The last step before the change is only kept as a waypoint if the trail turns after it.
+  for id, trail in steady.trails {
+    earlier = trail.waypoints.count(waypoint => waypoint.time < change.time) - 1
+    expect changed.trails[id].waypoints[..earlier] == trail.waypoints[..earlier]
+  }
+}
+
+test "a change to the same speed, or after the end, changes nothing" {
+  set_time_limit(120s)
+  var scene = drawn.scene(each(Shape.all), each(0..20))
+  steady = chase.run(scene, 20_000)
+  for id, edit runner in scene.runners {
+    runner.change = if id % 2 == 0 {
+      Change { speed: runner.speed, time: 0.7 }
+    } else {
+      Change { speed: 9.0, time: steady.end_time + 1e-3 }
+    }
+  }
+
+  expect chase.run(scene, 20_000).trails == steady.trails
+}
+
+test "nobody ever runs faster than their speed for that time" {
+  set_time_limit(120s)
+  scene = drawn.scene_with_changes(each(Shape.all), each(0..40))
+  for id, trail in chase.run(scene, 20_000).trails {
+    change = scene.runners[id].change else continue
+    for at in 1..trail.waypoints.size {
+      (from, to) = (trail.waypoints[at - 1], trail.waypoints[at])
+      turn = change.time.clamp(from.time, to.time)
+      allowed = scene.runners[id].speed * (turn - from.time) + change.speed * (to.time - turn)
+      expect (to.place - from.place).length() <= allowed * (1.0 + 1e-12)
+    }
+  }
 }
 
 test "a cheetah has to start no further off than it gains before it tires" {

@@ -32,11 +32,18 @@ fn CloseUp.new(scene: Scene) -> CloseUp {
   CloseUp { scene, outcome, start, end, picture: svg, paper: Paper.of(svg) }
 }
 
-// Tries 96 drawn scenes, with each mix of the settings. Each looks at a runner at some moment,
-// which is often that of a catch, and a quarter of them do so at the greatest zoom.
+// Tries 120 drawn scenes, with each mix of the settings. Each looks at a runner at some moment,
+// which is often that of a catch, and a quarter of them do so at the greatest zoom. A fifth have
+// changes of speed.
 fn each_close_up() -> CloseUp {
-  (shape, seed) = (each(Shape.all), each(0..24))
-  var scene = drawn.scene(shape, seed), rng = random.stream(seed, 10 + Int(shape))
+  (shape, seed) = (each(Shape.all), each(0..30))
+  var scene = if seed < 24 {
+    drawn.scene(shape, seed)
+  } else {
+    drawn.scene_with_changes(shape, seed)
+  }
+
+  var rng = random.stream(seed, 10 + Int(shape))
   outcome = chase.run(scene, 20_000)
   var id = rng.below(6), time = outcome.end_time * rng.float()
   if rng.choice(outcome.catches) is some(one) and rng.chance(0.6) {

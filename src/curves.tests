@@ -6,8 +6,8 @@ import ./plane { Point, distance, point }
 
 test "view and show change no catch, no ending and nobody's last place" {
   set_time_limit(120s)
-  seed = each(0..20)
-  plain = drawn.scene(each(Shape.all), seed)
+  (shape, seed) = (each(Shape.all), each(0..30))
+  plain = if seed < 20 { drawn.scene(shape, seed) } else { drawn.scene_with_changes(shape, seed) }
   setting = ["view 1,2 across 0.5", "view from r1 across 3", "show 1 to 2"][seed % 3]
   max_steps = each(50, 20_000)
   before = chase.run(plain, max_steps)
@@ -37,6 +37,17 @@ test "a duck keeps time between steps" {
   expect_curve("Duck: at 5,0 speed 1 circles 0,0\nuntil 32", (time, place) => {
     distance(place, point((time / 5.0).cos(), (time / 5.0).sin()) * 5.0)
   })
+}
+
+test "a duck keeps time in the steps on either side of a change of speed" {
+  speed = each(0.2, 3.0)
+  expect_curve(
+    "Duck: at 5,0 speed 1 then {speed} after 3.3 circles 0,0\nuntil 8",
+    (time, place) => {
+      angle = (min(time, 3.3) + speed * max(time - 3.3, 0.0)) / 5.0
+      distance(place, point(angle.cos(), angle.sin()) * 5.0)
+    },
+  )
 }
 
 test "four dogs stay on their spirals between steps" {

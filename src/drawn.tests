@@ -3,7 +3,7 @@ import random { Rng }
 import ./chase
 import ./parse
 import ./plane { Point, point }
-import ./scene { Habit, Id, Runner, Scene }
+import ./scene { Change, Habit, Id, Runner, Scene }
 
 pub type Shape =
   | scattered  // Any places and speeds, so that nothing ties.
@@ -23,6 +23,22 @@ pub fn scene(shape: Shape, seed: Int) -> Scene {
   }
 
   Scene { title: none, runners, reach, until: 8.0 }
+}
+
+// The same scene, in which most of those who move change their speed. It keeps its shape.
+pub fn scene_with_changes(shape: Shape, seed: Int) -> Scene {
+  var changing = scene(shape, seed), rng = random.stream(seed, 20 + Int(shape))
+  for id in 0..changing.runners.size {
+    if shape == :pinwheel and id >= 2 {
+      changing.runners[id].change = changing.runners[id - 2].change
+    } else if changing.runners[id].habit is not :wait and rng.chance(0.7) {
+      var speed = 0.5 + 2.5 * rng.float(), time = 0.1 + 5.0 * rng.float()
+      if shape == :grid { (speed, time) = (speed.ceil(), time.ceil()) }
+      changing.runners[id].change = Change { speed, time }
+    }
+  }
+
+  changing
 }
 
 fn scattered_runners(edit rng: Rng, ring_size: Int) -> List<Runner> {
@@ -109,7 +125,8 @@ fn any_place(edit rng: Rng) -> Point { point(10.0 * rng.float() - 5.0, 10.0 * rn
 // Writes a scene as the teacher would.
 pub fn text(scene: Scene) -> Text {
   var lines = scene.runners.map(runner => {
-    speed = if runner.speed == 0.0 { "" } else { " speed {runner.speed}" }
+    var speed = if runner.speed == 0.0 { "" } else { " speed {runner.speed}" }
+    if runner.change is some(change) { speed.add(" then {change.speed} after {change.time}") }
     "{runner.name}: at {runner.start.x},{runner.start.y}{speed} {habit_text(scene, runner.habit)}"
   })
 
@@ -139,7 +156,7 @@ fn habit_text(scene: Scene, habit: Habit) -> Text {
 }
 
 test "a scene reads back as it was written" (shape: Shape, seed: u32) {
-  written = scene(shape, seed)
+  written = each(scene(shape, seed), scene_with_changes(shape, seed))
   expect parse.scene(text(written)) == written
 }
 

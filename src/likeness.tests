@@ -27,11 +27,17 @@ const odd_scenes: List<Text> = [
   "A: at 1e5,-1e5 speed 2 chases B\nB: at 100003,-1e5 speed 1 heads 90",
 ]
 
-// Tries those, and 120 drawn scenes, of which a third have no time limit of their own.
+// Tries those, and 160 drawn scenes, of which a third have no time limit of their own, and a
+// quarter have changes of speed.
 fn each_showing() -> Showing {
   if each(true, false) { return Showing(parse.scene(each(odd_scenes)), 12.0) }
-  seed = each(0..30)
-  var scene = drawn.scene(each(Shape.all), seed)
+  (shape, seed) = (each(Shape.all), each(0..40))
+  var scene = if seed < 30 {
+    drawn.scene(shape, seed)
+  } else {
+    drawn.scene_with_changes(shape, seed)
+  }
+
   if seed % 3 == 0 { scene.until = none }
   Showing(scene, if seed % 5 == 0 { 2.5 } else { 12.0 })
 }

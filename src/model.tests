@@ -24,7 +24,7 @@ pub data Story { instants: List<Instant>, snapshots: List<Snapshot>, is_finished
 
 type World { scene: Scene, span: F64, packs: List<Pack>, time: F64 = 0.0 }
 
-const max_steps = 300_000
+const max_steps = 900_000
 
 // No step is longer than `longest_step`, and steps are shorter still where a gap is small.
 pub fn run(scene: Scene, longest_step: F64) -> Story {
@@ -51,7 +51,11 @@ pub fn run(scene: Scene, longest_step: F64) -> Story {
 
     // The midpoint method.
     step = longest_step * world.step_share(places, velocities)
-    next = min(time + step, min(time.floor() + 1.0, until))
+    var next = min(time + step, min(time.floor() + 1.0, until))
+    for runner in scene.runners {
+      if runner.change is some(change) and time < change.time < next { next = change.time }
+    }
+
     halfway = moved(places, velocities, (next - time) / 2.0)
     places = moved(places, world.velocities(halfway), next - time)
     world.time = next
@@ -84,7 +88,12 @@ fn World.pack_of(self, id: Id) -> read Pack {
 
 fn World.speed(self, pack: Pack) -> F64 {
   var slowest = F64.infinity()
-  for id in pack.members { slowest = min(slowest, @scene.runners[id].speed) }
+  for id in pack.members {
+    var speed = @scene.runners[id].speed
+    if @scene.runners[id].change is some(change) and change.time <= @time { speed = change.speed }
+    slowest = min(slowest, speed)
+  }
+
   slowest
 }
 
