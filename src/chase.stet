@@ -173,6 +173,11 @@ type Chase {
   claim no_pack_splits(@past_phases + [@phase])
   claim every phase in @past_phases + [@phase] { phase.lineup.suits(@runners, phase.start) }
 
+  // Every step is taken with the packs and the speeds of its own time.
+  claim identical(@lineup.packs, @phase.lineup.packs)
+  claim @lineup.suits(@runners, @field.time)
+  claim steering.are_steady(@runners, @field.time, @lineup.next_change)
+
 pub fn run(scene: Scene, max_steps: Int) -> Outcome {
   claim every phase in result.phases { phase.lineup.suits(scene.runners, phase.start) }
 
@@ -239,22 +244,26 @@ fn Chase.proceed(edit self, max_steps: Int) -> Ending? {
   if until <= @field.time or is_unresolvable { return :too_fine }
 
   @field.advance(@runners, step.velocities, until)
-  @record_step(velocities)
+  if @records_curves {
+    record_curves(edit @trails, @field, velocities, @lineup.velocities(@field.places, @rounding))
+  } else {
+    record_places(edit @trails, @field)
+  }
+
+  @lineup.update_speeds(@runners, until)
   @step_count += 1
-  if until >= @lineup.next_change { @lineup = Lineup.new(@runners, copy @lineup.packs, until) }
   none
 }
 
-// Extends the trails by the step that was just taken, which began at these velocities.
-fn Chase.record_step(edit self, leaving: [Point]) {
-  time = @field.time
-  if @records_curves {
-    arriving = @lineup.velocities(@field.places, @rounding)
-    for id, place in @field.places {
-      @trails[id].add_curve(Waypoint { time, place }, leaving[id], arriving[id])
-    }
-  } else {
-    for id, place in @field.places { @trails[id].add(Waypoint { time, place }) }
+// Extends the trails by the step that was just taken.
+fn record_places(edit trails: List<Trail>, field: Field) {
+  for id, place in field.places { trails[id].add(Waypoint { time: field.time, place }) }
+}
+
+// The same, with the velocities at which that step began and ended.
+fn record_curves(edit trails: List<Trail>, field: Field, leaving: [Point], arriving: [Point]) {
+  for id, place in field.places {
+    trails[id].add_curve(Waypoint { time: field.time, place }, leaving[id], arriving[id])
   }
 }
 
@@ -378,7 +387,7 @@ fn Chase.misses(
 
     step = @step(field, lineup, velocities, until)
     field.advance(runners, step.velocities, until)
-    if until >= lineup.next_change { lineup = Lineup.new(runners, @lineup.packs, until) }
+    lineup.update_speeds(runners, until)
     if not upset.is_empty() { @resize_reaches(edit pursuits, upset, field, lineup) }
   }
 

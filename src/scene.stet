@@ -46,6 +46,10 @@ pub data Scene {
 }
 
 pub fn Runner.speed_at(self, time: F64) -> F64 {
+  claim if @change is none { identical(result, @speed) }
+  claim if @change is some(change) and time < change.time { identical(result, @speed) }
+  claim if @change is some(change) and change.time <= time { identical(result, change.speed) }
+
   if @change is some(change) and time >= change.time { change.speed } else { @speed }
 }
 

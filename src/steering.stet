@@ -36,6 +36,15 @@ pub spec fn Lineup.suits(self, runners: [Runner], time: F64) -> Bool {
     }
 }
 
+// No speed changes between this time and `end`.
+pub spec fn are_steady(runners: [Runner], time: F64, end: F64) -> Bool {
+  every runner in runners {
+    if runner.change is some(change) and not (time >= change.time) and change.time < end {
+      change.speed == runner.speed
+    }
+  }
+}
+
 // Whoever is after a runner is after that runner's pack, in the same way, unless they're in it.
 spec fn is_pack_habit(habit: Habit, runners: [Runner], packs: Packs, id: Id) -> Bool {
   if runners[packs.guides[id]].habit is :watch(target, tactic) {
@@ -66,6 +75,7 @@ pub fn Lineup.new(runners: [Runner], packs: Packs, time: F64) -> Lineup {
   require runners.size == packs.guides.size
 
   claim identical(result.packs, packs) and result.suits(runners, time)
+  claim are_steady(runners, time, result.next_change)
 
   var speeds = runners.map(runner => runner.speed_at(time)), guides = List<Id>()
   spec are_numbers = every runner in runners { not runner.speed_at(time).is_nan() }
@@ -95,7 +105,38 @@ pub fn Lineup.new(runners: [Runner], packs: Packs, time: F64) -> Lineup {
   Lineup { packs, courses, guides, next_change, ring_guides, other_guides }
 }
 
+// Brings the speeds up to a later time.
+pub fn Lineup.update_speeds(edit self, runners: [Runner], time: F64) {
+  require runners.size == @packs.guides.size
+
+  claim identical(@packs, old @packs)
+  claim every earlier: F64 {
+    was_current =
+      (old self).suits(runners, earlier) and are_steady(runners, earlier, old @next_change)
+    if was_current and not (time < earlier) {
+      @suits(runners, time) and are_steady(runners, time, @next_change)
+    }
+  }
+
+  if time < @next_change {
+    prove every earlier: F64 {
+      if are_steady(runners, earlier, @next_change) and not (time < earlier) {
+        every runner in runners {
+          identical(runner.speed_at(time), runner.speed_at(earlier))
+            or runner.speed_at(time) == runner.speed_at(earlier)
+        }
+      }
+    }
+
+    return
+  }
+
+  self = Lineup.new(runners, copy @packs, time)
+}
+
 fn next_change_after(runners: [Runner], time: F64) -> F64 {
+  claim are_steady(runners, time, result)
+
   var earliest = F64.infinity()
   for runner in runners { earliest = min(earliest, runner.steady_until(time)) }
   earliest
