@@ -72,6 +72,18 @@ test "a cheetah has to start no further off than it gains before it tires" {
   expect outcome.catches.all(one => one.time.is_near(lead / 2.0, 1e-6))
 }
 
+test "a cheetah that comes to the scene's reach just as it tires has made its catch" {
+  (reach, time) = (each(0.1, 0.5, 2.0), each(0.25, 1.5, 4.0))
+  (shortfall, catch_count) = each((0.0, 1), (1e-7, 0))
+  outcome = outcome_of("""
+    Gazelle: at {2.0 * time + reach + shortfall},0 speed 2 heads 0
+    Cheetah: at 0,0 speed 4 then 1 after {time} chases Gazelle
+    reach {reach}
+    until 5
+    """)
+  expect outcome.catches.map(one => one.time) == List.filled(catch_count, time)
+}
+
 test "a pack runs at the speed of whoever is its slowest member at the time" {
   // The pack runs at 2 until time 1, at the dog's 3 until time 2, and then at the dog's 0.5.
   outcome = outcome_of("""

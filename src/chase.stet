@@ -226,7 +226,7 @@ fn default_time_limit(scene: Scene) -> F64 {
 fn Chase.proceed(edit self, max_steps: Int) -> Ending? {
   velocities = @lineup.velocities(@field.places, @rounding)
   pursuits = @pursuits(@field, @lineup, velocities)
-  if pursuits.any(pursuit => pursuit.gap <= pursuit.reach) {
+  if pursuits.any(pursuit => @has_arrived(pursuit)) {
     reached = @reached_this_instant(pursuits, max_steps) else return :out_of_steps
     @settle(reached)
     return none
@@ -253,6 +253,15 @@ fn Chase.proceed(edit self, max_steps: Int) -> Ending? {
   @lineup.update_speeds(@runners, until)
   @step_count += 1
   none
+}
+
+// One that's due at the scene's reach just as a speed changes may get no nearer, so rounding
+// mustn't count against it.
+fn Chase.has_arrived(self, pursuit: Pursuit) -> Bool {
+  if pursuit.gap <= pursuit.reach { return true }
+  @reach is not none
+    and pursuit.gap <= pursuit.reach + min(pursuit.slack, @rounding)
+    and @runners.any(runner => runner.steady_until(0.0) == @field.time)
 }
 
 // Extends the trails by the step that was just taken.
