@@ -29,7 +29,7 @@
 - A chaser's ordinary default reach shrinks to what it gains in a millionth of the time so far, as far as the arithmetic allows. For one that's faster than its target, that's no more than it would gain from straight behind.
 - With no `reach` set, a chaser that's faster than its target, or not at its pace, only shares the instant of another catch if it really comes within reach in that instant. Finding that out has its own allowance of `--max-steps` steps. For any other chaser, it's enough that it would at its present rate of gain.
 - A runner's speed still changes after it joins a pack, which runs at its slowest member's present speed. Wherever a rule speaks of a top speed, it means the present one.
-- A row of the table gives a pack's speed at the catch, and no change that's still to come.
+- A row of the table gives a pack's speed at the catch, and no change that's still to come. One within a millionth of the time after the catch counts as made, since a catch can be found that much early.
 - A catch that's due at the very time of a change is made. Falling short of a `reach` then, by a billionth of the span or less, is put down to rounding.
 - If a change of speed in the instant of a catch alters another pursuit before it's due, that chaser only shares the instant if it really comes within reach in it, even with a `reach` set. If it wouldn't have without the change, it also has to be within a ten-thousandth of the span of its reach when the instant begins.
 - One who waits is listed as "rests", whatever its speeds, and they don't count toward the default `until`.

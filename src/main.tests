@@ -629,3 +629,21 @@ test "a then without its after is a mistake" with scenarios {
     ) == refusal(1, "line 2: expected 'after', but found 'chases'")
   })
 }
+
+test "a catch at the very time of a change gives the pack's new speed" with scenarios {
+  (time, speed) = each((4.0, 1), (4.00001, 2))
+  (x, setting) = each((0, ""), (-1, "reach 1"))
+  expect_table(
+    """
+      Cart: at 8,0 speed 2 heads 0
+      Dog: at {x},0 speed 4 then 1 after {time} chases Cart
+      {setting}
+      """,
+    """
+      #  Time  Place    Caught  By   Then
+      1  4     (16, 0)  Cart    Dog  Cart's pack of 2 heads 0° at speed {speed}
+      Nobody is left to catch at time 4.
+
+      """,
+  )
+}

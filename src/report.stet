@@ -4,7 +4,7 @@ import ./chase { Catch, Outcome }
 import ./numbers { short }
 import ./plane { Point }
 import ./scene { Change, Id, Scene, Stretch }
-import ./shot { Shot }
+import ./shot { Shot, timing_fraction }
 import ./steering { Lineup }
 
 // A row of the table of catches.
@@ -52,7 +52,11 @@ pub fn rows(scene: Scene, outcome: Outcome) -> List<Row> {
       caught: names_of(scene, this_catch.caught),
       pack: if was_alone { none } else { pack_name(scene, before, this_catch.prey) },
       catchers: this_catch.catchers.map(catcher => pack_name(scene, before, catcher)).join(", "),
-      then: if is_last_for_pack { aftermath(scene, before, after, guide) } else { "" },
+      then: if is_last_for_pack {
+        aftermath(scene, before, after, guide, this_catch.time)
+      } else {
+        ""
+      },
     })
   }
 
@@ -165,9 +169,11 @@ pub fn activity(scene: Scene, lineup: Lineup, id: Id, change: Change? = none) ->
 }
 
 // Says what a new pack does, and who has switched to it.
-fn aftermath(scene: Scene, before: Lineup, after: Lineup, guide: Id) -> Text {
+fn aftermath(scene: Scene, before: Lineup, after: Lineup, guide: Id, time: F64) -> Text {
+  // A catch that's at the very time of a change on paper may be found just before it.
+  onward = Lineup.new(scene.runners, after.packs, time + timing_fraction * time)
   size = after.packs.members(guide).size
-  var text = "{pack_name(scene, after, guide)} of {size} {activity(scene, after, guide)}"
+  var text = "{pack_name(scene, after, guide)} of {size} {activity(scene, onward, guide)}"
   var switchers = List<Text>()
   for other in after.guides {
     if after.courses[other].target() != guide { continue }

@@ -20,7 +20,7 @@ const field_of_view = frame.grown(0.5)
 const canvas = frame.grown(0.004)
 
 // The moment of a catch is only known to about this fraction of the time so far.
-const timing_fraction = 1e-6
+pub const timing_fraction = 1e-6
 
 pub type Shot {
   pub readonly is_close_up: Bool,
