@@ -193,3 +193,10 @@ test "a ring of dogs who change speed just as they meet still meet in one instan
   outcome = outcome_of(text)
   expect outcome.phases.size == 2 and outcome.catches.size == count
 }
+
+test "a dash that's too quick for the clock ends as unfinished, unless the reach is larger" {
+  speeds = each("1 then 1e9 after 4", "1e-9 then 1 after 1e9")
+  text = "Dog: at 0,0 speed {speeds} chases Bone\nBone: at 6,0 waits"
+  expect outcome_of(text).ending == :too_fine
+  expect outcome_of("{text}\nreach 0.001").catches.size == 1
+}

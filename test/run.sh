@@ -39,6 +39,11 @@ mv catches whole-catches
 check_picture close-crowd
 head -n "$(wc -l < whole-catches)" catches | cmp - whole-catches
 
+# It still ends as one pack if each dog changes speed, at a time of its own.
+awk '{ sub("speed 1", "speed 1 then " (NR % 4 + 1) / 2 " after " NR / 3); print }' crowd > tiring
+check_picture tiring
+grep -q 'pack of 100 rests' catches
+
 # Ten thousand laps out of view make a small picture.
 printf 'Duck: at 5,0 speed 1 circles 0,0\nuntil 314159\nview 0,0 across 1\n' > laps
 check_picture laps
