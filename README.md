@@ -57,6 +57,8 @@ Nobody foresees a change, not even their own, so those who aim ahead or cut off 
 
 The picture's list of runners says "chases Gazelle at speed 4 (1 after time 4)". A change has no mark on the plot, and no row in the table.
 
+A huge rise in speed can be too quick for the arithmetic. If a chaser's new speed times the time so far is over about ten million spans, as with `speed 1 then 1e9 after 4` in a span of 6, the chase may end as unfinished. A larger `reach` mends that.
+
 ## Close-ups
 
 A scene may have one `view` and one `show`. Neither changes the chase, its catches or its ending. D has to be at least a thousandth of the span. T1 may be 0, and T2 has to be after it. scenes/four-dogs-last-moments.txt and scenes/pirates-from-the-ship.txt are samples.
@@ -105,7 +107,7 @@ The catcher and its prey become a pack. The pack takes its name and its habit fr
 - Nobody is caught twice.
 - The table has one row for each catch, which lists those who were caught in it, all from the pack that was reached. No name is listed as caught twice, given that no two runners share a name. Refusing a shared name, and setting the rows as text or in the picture, are only tested.
 - After each catch, the catchers are in one pack with their prey. No pack ever splits.
-- A pack's habit is always aimed at whichever pack now holds its target, and it rests if that's itself. Its speed is its slowest member's.
+- A pack's habit is always aimed at whichever pack now holds its target, and it rests if that's itself. At the start of every step, its speed is that of its slowest member at that time, with a second speed counted from the very time of its change.
 
 **Proved of one instant,** given which packs reached which:
 - Those caught are exactly the members of the reached packs who were still free.
@@ -117,13 +119,14 @@ The catcher and its prey become a pack. The pack takes its name and its habit fr
 
 None of that says that a catch is found when it should be, that a pack moves as its habit says, or that a ring of catches gets the right guide and takes in no outsider.
 
-**Checked at every step:** nobody covers more ground than their own stated speed allows. The program would stop rather than take such a step.
+**Checked at every step:** nobody covers more ground than their own stated speed for that time allows, and no step runs past a change of speed. The program would stop rather than take such a step.
 
 **Only tested:**
 - Finding who reached whom, when and where, and steering by a habit. These are compared with known curves (polygons of dogs, Bouguer's pirate, the tractrix, the dog and duck), and aiming ahead and dead heats with the algebra of a meeting.
 - That a faster chaser catches on time, that a slower one doesn't catch what it misses, and that one at equal speed catches if it settles within the larger reach. Drawn chases are compared with the exact curve of pursuit. [The larger reach](#the-larger-reach) gives their two limits.
-- Whole chases against a slow model, on 400 random scenes with every habit, rings, ties, and both large and default reaches. The two have to agree on who catches whom and who switches to whom, on the catches to a ten-thousandth of the time and of the span, and on the trails. A chase that's very sensitive to its start can do worse than that, and rounding may then split a tie. A regular ring of eight or more who cut off or aim ahead is such a chase, and there's no warning.
+- Whole chases against a slow model, on 560 random scenes with every habit, rings, ties, and both large and default reaches. 160 of them are drawn with changes of speed. The two have to agree on who catches whom and who switches to whom, on the catches to a ten-thousandth of the time and of the span, and on the trails. A chase that's very sensitive to its start can do worse than that, and rounding may then split a tie. A regular ring of eight or more who cut off or aim ahead is such a chase, and there's no warning.
+- That the catches and trails before a change of speed are exactly those of the chase without it, and that a change in the instant of a catch makes or breaks a dead heat as the algebra says.
 - That the order of the lines changes nothing, and that new names change no catch until a ring of catches gets another guide by them.
-- That the picture shows the chase. The SVGs of 120 random scenes are read back and played. Their dots, trails and sight lines have to be within a fifth of a pixel of where the runners were, and each catch has to have its row and its number. No test uses a real browser.
-- That a close-up is true, and changes nothing. The curves between steps are compared with the duck's circle, the four dogs' spirals and Bouguer's curve, to a tenth of a pixel at the greatest zoom. The close-ups of 96 random scenes are read back and played, for their dots, trails, sight lines, arrows, names, marks and lists. 80 scenes have to give the very same catches and ending with `view` or `show` as without.
+- That the picture shows the chase. The SVGs of 160 random scenes are read back and played. Their dots, trails and sight lines have to be within a fifth of a pixel of where the runners were, and each catch has to have its row and its number. No test uses a real browser.
+- That a close-up is true, and changes nothing. The curves between steps are compared with the duck's circle, the four dogs' spirals and Bouguer's curve, to a tenth of a pixel at the greatest zoom. The close-ups of 120 random scenes are read back and played, for their dots, trails, sight lines, arrows, names, marks and lists. 120 scenes have to give the very same catches and ending with `view` or `show` as without.
 - Reading scenes, and the wording of the table.
