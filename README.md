@@ -105,19 +105,23 @@ The catcher and its prey become a pack. The pack takes its name and its habit fr
 
 **Proved of every whole chase:**
 - Nobody is caught twice.
-- The table has one row for each catch, which lists those who were caught in it, all from the pack that was reached. No name is listed as caught twice, given that no two runners share a name. Refusing a shared name, and setting the rows as text or in the picture, are only tested.
 - After each catch, the catchers are in one pack with their prey. No pack ever splits.
-- A pack's habit is always aimed at whichever pack now holds its target, and it rests if that's itself. At the start of every step, its speed is that of its slowest member at that time, with a second speed counted from the very time of its change.
+- A pack's habit is always aimed at whichever pack now holds its target. If the target is one of its own members, it rests.
+- At the start of every step, a pack's top speed is that of its slowest member at that time. A second speed counts from the very time of its change.
 
 **Proved of one instant,** given which packs reached which:
 - Those caught are exactly the members of the reached packs who were still free.
-- Every catcher ends up in one pack with its prey, even if it's caught in that instant too. A pack that caught nobody still follows the same runner's habit.
+- Every catcher ends up in one pack with its prey, even if it's caught in that instant too.
+- A pack that caught nobody still follows the same runner's habit.
 
-**Proved of the reach that a chaser is given:** with no `reach` set, it's at most a ten-millionth of the span if the chaser's pack has the higher top speed, or if the target is running more than a thousandth faster.
+**Proved of the table and the plot:**
+- The table has one row for each catch. It names those who were caught in it, all from the pack that was reached.
+- No name is listed as caught twice, given that no two runners share a name.
+- Each catch is either marked once on the plot or listed as not shown, never both.
 
-**Proved of the marks:** each catch's number is either in exactly one of the plot's marks or in the list of catches not shown, and never in both. Choosing which, and writing those numbers out, are only tested.
+**Proved of the default reach:** it's at most a ten-millionth of the span if the chaser's pack has the higher top speed, or if the target is running more than a thousandth faster. That doesn't prove that a catcher really came so near. One that shares a dead heat joins the pack from wherever it is when the instant begins, which can be far away.
 
-None of that says that a catch is found when it should be, that a pack moves as its habit says, or that a ring of catches gets the right guide and takes in no outsider.
+None of that says that a catch is found when it should be and only then, that a pack moves as its habit says, or that a ring of catches gets the right guide and takes in no outsider.
 
 **Checked at every step:** nobody covers more ground than their own stated speed for that time allows, and no step runs past a change of speed. The program would stop rather than take such a step.
 
@@ -129,4 +133,6 @@ None of that says that a catch is found when it should be, that a pack moves as 
 - That the order of the lines changes nothing, and that new names change no catch until a ring of catches gets another guide by them.
 - That the picture shows the chase. The SVGs of 160 random scenes are read back and played. Their dots, trails and sight lines have to be within a fifth of a pixel of where the runners were, and each catch has to have its row and its number. No test uses a real browser.
 - That a close-up is true, and changes nothing. The curves between steps are compared with the duck's circle, the four dogs' spirals and Bouguer's curve, to a tenth of a pixel at the greatest zoom. The close-ups of 120 random scenes are read back and played, for their dots, trails, sight lines, arrows, names, marks and lists. 120 scenes have to give the very same catches and ending with `view` or `show` as without.
-- Reading scenes, and the wording of the table.
+- The rest of each row: its time, its place, its catchers and who follows whom afterward.
+- Choosing which catches are marked, and writing out the rows and the marks.
+- Reading scenes, and refusing a name that two runners share.
