@@ -68,3 +68,69 @@ These aren't named anywhere.
       B: at 1000.000000004,-3e-9 speed 1000 flees A
       until 1e6
       view 1000.000000004,-3e-9 across 1e-9
+
+## 2027-01-08, a second review, of 6c9c5e2
+The code hasn't changed since the review above, so its four bugs are still open. The numbers here carry on from them.
+
+### What I tried
+- 5,000 rings of 3 to 6 dogs, with uneven places or speeds, reading their times to about nine digits (bug 5). I worked seven rings out with an integrator of my own.
+- 6,600 dead heats built from a known answer: chains of cutters due at one point, triangles whose speeds keep their shape, and a pirate due just as its ship reaches port. None was split or mistimed.
+- 1,440 runners only just fast enough to cut off a ship, 1,000 circlers that just graze or miss a `reach`, and 172 curved catches due exactly at `until`, with the default reach. All were right.
+- 12,000 scenes on a grid with every habit, run again turned by 90° and with another unit of time. None panicked. Two ran out of steps, and one differed, but that one also changes if a start moves by 1e-9.
+- 108 films played in Chromium, most of them close-ups, at 33 moments each. The tips of the trails and the ends of the sight lines stayed within half a pixel of their dots.
+- How names and marks are laid out (bugs 6 and 8), crowds of up to 1,000, close-ups of hundreds of laps, odd ways to write a number, and the ends of the options' ranges.
+
+### Bugs, worst first
+
+**5. Catches in the same instant are settled in two rounds, when a ring of dogs is a little uneven.** With `--table`:
+
+    Ada: at -5,-5 speed 1.1 chases Bo
+    Bo:  at 5,-5  speed 1.1 chases Cy
+    Cy:  at 5,5   speed 1   chases Dot
+    Dot: at -5,5  speed 1   chases Ada
+
+- Right: each dog is caught by the one behind it, and "Dot's pack of 4 rests". Catches are settled together if they're under a hundred-thousandth of the time apart (rule 2, and README.md's "After a catch"), which is 0.000095 here. By my integrator, no gap is over about 0.000011 when the first one closes. The program gives this answer with `reach 0.00001`.
+- Seen: four rows at time 9.5238, in two rounds. Dot catches Ada and Bo catches Cy, and the two new packs switch to each other. Then Dot is caught by "Cy's pack" and Bo by "Ada's pack", and it's "Cy's pack of 4" that rests.
+- To see the times, multiply each speed by 1e-8. The rounds are then at 952375101 and 952375606, a twentieth of an instant apart.
+- The same happens with Ada alone at speed 1.01. Of the 5,000 rings, some of them repeats, 193 had two rounds less than an instant apart.
+
+**6. A mark with many numbers runs off the picture, or over the table.** A class of 30 runs to two posts:
+
+    { echo "East: at 10,0 waits"
+      echo "West: at -10,0 waits"
+      for i in $(seq 1 2 29); do echo "P$i: at 0,$i speed 1 chases West"; done
+      for i in $(seq 2 2 30); do echo "P$i: at 0,$i speed 1 chases East"; done
+    } | tmp/main --still -o tmp/class.svg
+
+- Right: every catch's number is on the plot, or is listed as not shown (rule 13), and the table can be read.
+- Seen: West's mark starts 106 pixels beyond the picture's left edge, so catches 1 and 3 can't be seen there, and aren't listed as not shown. East's mark hides East's name, and runs 184 pixels past the plot, where it blacks out the table's headings "#", "Time" and "Place". It leaves the plot with 26 runners too, but not with 24.
+
+**7. Time all but stops when a runner switches to a pack that it's standing on.** This is like bug 4, but here nobody is moving. With `--table`:
+
+    Egg: at 0,0 waits
+    Hen: at 0,0 speed 2 flees Fox keeping 0.5
+    Fox: at 5,0 speed 1 chases Egg
+    reach 1
+    until 10
+
+- Right: Fox catches Egg at time 4, and then "Time is up at 10.", whether Hen stays or runs. With Hen at 0,0.001, that answer comes at once.
+- Seen: exit 3 at time 4.02, with the advice to raise `--max-steps`. With 100,000,000 steps it took 27 s to get to time 5, so the whole would take nearly three minutes.
+
+**8. A long name in capitals runs into its habit, in the picture's list of runners.**
+
+    GREYHOUND: at 0,5 speed 2 chases HARE
+    HARE:      at 0,0 speed 1 heads 0
+
+- Right: there's a space between the name and "chases HARE at speed 2".
+- Seen: the D is printed over the c. That's in Chromium with Liberation Sans, which has Arial's widths.
+
+### For the owner to decide
+README.md or NOTES.md allows each of these, and the review above doesn't list them. The first four exit 0 with no warning.
+- **The larger reach changes a textbook answer.** Three dogs at speed 1 start at 0,0, 4,0 and 0,3, each chasing the next. As true points, none meets another until 2.8066. The table has a catch at 2.7432, with no bystander to widen the span. Should such a row say that the larger reach made it?
+- **A chase that's turned or mirrored can end differently.** Take `Cart: at 0,0 speed 1.2 heads 0`, `Hen: at 5,0 speed 1 flees Cart` and `Fox: at 0,0 speed 0.5 chases Hen`. Fox catches Hen at 36.667. With `heads 180` and Hen at -5,0, or `heads 90` and Hen at 0,5, nobody is caught. It's a sensitive chase, but everyone starts exactly on an axis and has no reason to leave it.
+- **With a tiny `reach`, another's catch turns a miss into a catch.** Take `Ship: at 0,0 speed 1.1 heads 0`, `Pirate: at 21,0.02 speed 1 chases Ship`, `until 20` and `reach 0.000001`. Pirate misses by over ten times its reach. Add `Dog: at 0,5 speed 1 chases Bone` and `Bone: at 10,5 waits`, and it catches Ship.
+- **A runner named `#1` is dropped,** since its line is a comment.
+- **Keeping a distance from a slow runner uses up the steps.** `Dog: at 0,0 speed 10 chases Snail keeping 0.5` and `Snail: at 10,0 speed 0.01 heads 90` end unfinished at 3996.8 of 10,000.
+
+This one isn't named anywhere.
+- **Should a shared mark give away a later catch?** If two dogs reach one post at times 1 and 10, the film shows "1–2" there from time 1.
