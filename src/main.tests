@@ -647,3 +647,62 @@ test "a catch at the very time of a change gives the pack's new speed" with scen
       """,
   )
 }
+
+test "a slightly uneven ring of dogs is settled in one round" with scenarios {
+  expect_table(
+    """
+      Ada: at -5,-5 speed 1.01 chases Bo
+      Bo: at 5,-5 speed 1 chases Cy
+      Cy: at 5,5 speed 1 chases Dot
+      Dot: at -5,5 speed 1 chases Ada
+      """,
+    """
+      #  Time   Place         Caught  By   Then
+      1  9.975  (0.01, 0.02)  Ada     Dot
+      2  9.975  (0.01, 0.02)  Bo      Ada
+      3  9.975  (0.01, 0.02)  Cy      Bo
+      4  9.975  (0.01, 0.02)  Dot     Cy   Dot's pack of 4 rests
+      Everyone is at rest at time 9.975.
+
+      """,
+  )
+  expect_table(
+    """
+      Ada: at 5@0 speed 1.05 chases Bo
+      Bo: at 5@72 speed 1.05 chases Cy
+      Cy: at 5@144 speed 1.01 chases Dot
+      Dot: at 5@216 speed 1.05 chases Ed
+      Ed: at 5@288 speed 1 chases Ada
+      """,
+    """
+      #  Time    Place           Caught  By   Then
+      1  8.2314  (-0.01, -0.03)  Ada     Ed
+      2  8.2314  (-0.01, -0.03)  Bo      Ada
+      3  8.2314  (-0.01, -0.03)  Cy      Bo
+      4  8.2314  (-0.01, -0.03)  Dot     Cy
+      5  8.2314  (-0.01, -0.03)  Ed      Dot  Ed's pack of 5 rests
+      Everyone is at rest at time 8.2314.
+
+      """,
+  )
+}
+
+test "a ring whose catches are over an instant apart keeps its rounds" with scenarios {
+  expect_table(
+    """
+      Ada: at -5,-5 speed 1.1 chases Bo
+      Bo: at 5,-5 speed 1 chases Cy
+      Cy: at 5,5 speed 1 chases Dot
+      Dot: at -5,5 speed 1 chases Ada
+      """,
+    """
+      #  Time    Place         Caught             By          Then
+      1  9.7482  (0.09, 0.19)  Ada                Dot         Ada's pack of 2 chases Bo at speed 1; Cy switches to it
+      2  9.7486  (0.08, 0.2)   Cy                 Bo          Cy's pack of 2 chases Ada's pack at speed 1; Ada's pack switches to it
+      3  9.7496  (0.08, 0.19)  Dot in Ada's pack  Cy's pack
+      4  9.7496  (0.08, 0.19)  Bo in Cy's pack    Ada's pack  Cy's pack of 4 rests
+      Everyone is at rest at time 9.7496.
+
+      """,
+  )
+}
