@@ -139,3 +139,77 @@ test "only the times at which two would arrive decide a tie, however differently
 
   expect catches[0].time.is_near(time * (1.0 + min(lag, 0.0) * 1e-5), 2e-6 * time)
 }
+
+fn expect_rounds_an_instant_apart(outcome: Outcome) {
+  for at in 2..outcome.phases.size {
+    (earlier, later) = (outcome.phases[at - 1].start, outcome.phases[at].start)
+    expect later > earlier * (1.0 + 1e-5)
+  }
+}
+
+test "in a slightly uneven ring, no round comes less than an instant after the one before" {
+  set_time_limit(120s)
+  var rng = random.new(each(0..300)), text = ""
+  count = 3 + rng.below(4)
+  for dog in 0..count {
+    radius = [5.0, 5.0, 5.01, 5.1][rng.below(4)]
+    speed = [1.0, 1.0, 1.01, 1.05, 1.1][rng.below(5)]
+    text.add("d{dog}: at {radius}@{360 * dog / count} speed {speed} chases d{(dog + 1) % count}\n")
+  }
+
+  outcome = chase.run(parse.scene(text), 2_000_000)
+  expect outcome.ending == :all_resting
+  expect_rounds_an_instant_apart(outcome)
+}
+
+test "in a drawn scene with no reach, no round comes less than an instant after the one before" {
+  set_time_limit(120s)
+  (shape, seed) = (each(Shape.all), each(0..100))
+  scene = each(drawn.scene(shape, seed), drawn.scene_with_changes(shape, seed))
+  expect_rounds_an_instant_apart(chase.run(Scene { ..scene, reach: none }, max_steps))
+}
+
+// Returns each catch's round, prey and catchers.
+fn rounds(text: Str) -> List<(Size, Id, List<Id>)> {
+  chase.run(parse.scene(text), 2_000_000).catches.map(one => (one.phase, one.prey, one.catchers))
+}
+
+test "a chaser shares an instant just if it reaches its target's new pack before that's over" {
+  set_time_limit(120s)
+
+  // Fox reaches Cart at `time`. Dog is `lag` instants later, but only since the pack is slower.
+  (time, cart_speed) = (each(0.01, 70.0), each(0.001, 1.0))
+  (lag, is_shared) = each((0.3, true), (0.8, true), (1.2, false), (3.0, false))
+  behind = (2.1 - cart_speed) * lag * 1e-5 * time
+  found = rounds("""
+    Cart: at {(2.0 - cart_speed) * time},0 speed {cart_speed} heads 0
+    Dog: at {-0.1 * time - behind},0 speed 2.1 chases Fox
+    Fox: at 0,0 speed 2 chases Cart
+    """)
+  expect found == if is_shared { [(0, 0, [2]), (0, 2, [1])] } else { [(0, 0, [2]), (1, 0, [1])] }
+}
+
+test "a chaser that reaches the new pack shares its instant, even if it's slowed later in it" {
+  // Fox reaches Cart at time 1, Dog at 1.000004, and Tick, who's after Dog, at 1.000008.
+  expect rounds("""
+    Cart: at -0.5,0 speed 0.5 heads 0
+    Dog: at -2.1000084,0 speed 2.1 chases Fox
+    Fox: at -2,0 speed 2 chases Cart
+    Tick: at 0.1000048,0 speed 0.1 chases Dog
+    """)
+    == [(0, 0, [2]), (0, 1, [3]), (0, 2, [1])]
+}
+
+test "a far chaser only gets a catch of its own if it needs a change of speed to arrive in time" {
+  set_time_limit(120s)
+
+  // At time 100, Fox reaches Cart, which has just slowed to a crawl. Without its change, Dog would
+  // be `lag` instants later. The span is about 2, so Dog is over a ten-thousandth of that away.
+  (lag, speed, round) = each((0.5, 0.9, 0), (0.5, 10.0, 0), (3.0, 10.0, 1))
+  found = rounds("""
+    Cart: at 1.01,0 speed 1 then 1e-9 after 99.99 heads 0
+    Dog: at {-1.0 - 1.02e-3 * lag},0 speed 1.02 then {speed} after 100.0001 chases Fox
+    Fox: at 0,0 speed 1.01 chases Cart
+    """)
+  expect found.map(((phase, _, catchers)) => (phase, catchers)) == [(0, [2]), (round, [1])]
+}
