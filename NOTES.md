@@ -1,40 +1,43 @@
 # Notes
 
 ## Open questions about the spec
-- Should a change of speed in the very instant of a catch count toward a dead heat? Rule 15 could be read as no, since the instant's catches are all listed at its start, before the change. Today it counts, as rules 2, 5 and 8 ask, so nobody is listed as catching what got away. But a chaser that dashes in from afar in that instant gets a catch of its own. There rule 2 gives way to rules 5 and 15, since it would otherwise join the pack from where it stood.
+None.
 
 ## Rules that must always hold
 1. Nobody is caught twice.
-2. Catches in the same instant are settled together, and the order of the lines in a scene changes nothing.
+2. Catches in the same instant are settled together, and the order of the lines in a scene changes nothing. The exception is a *dash from afar*: a change of speed in the instant of a catch counts toward a dead heat, but a chaser that dashes in from afar in that instant gets a catch of its own.
 3. Anyone chasing a caught runner switches to its pack, and a pack never splits.
 4. Nobody runs faster than their stated speed for that time, alone or in a pack, and nobody jumps at a catch.
 5. Catches happen when and where the mathematics says, and no chaser steps through its target. A pack is reached only at its guide.
 6. The picture shows the chase that was worked out, with every catch in its table.
 7. A runner that aims T ahead always runs at a point on its target's present course, no more than time T ahead, and short of that only where they could meet. In a ring where all steer by each other's motion, that means the course that it supposes its target has.
 8. With no `reach` set, a chaser that's faster than its target catches it when the mathematics says, and shares a dead heat, unless the chase ends unfinished. Faster means that its pack has the higher top speed. This holds as far as the arithmetic allows.
-9. With no `reach` set, a target that's running clearly faster than its chaser is never caught by a miss wider than the ordinary default reach.
+9. With no `reach` set, a target that's running clearly faster than its chaser is never caught by a miss wider than the ordinary default reach. A target that has just joined a pack runs at the pack's speed, so a chaser may share that instant only because the pack is slower.
 10. A chase at equal speeds that settles just behind its target, within the larger reach, ends in a catch. Settles means that the gap levels off above zero.
 11. `view` and `show` never change the chase, its catches or its ending. A scene with neither is drawn and listed exactly as if those settings didn't exist.
 12. A close-up, which is a scene with `view` or `show`, is true. At every allowed zoom, trails and marks are within half a pixel of the chase that was worked out, between its steps too.
 13. Every catch is either marked on the plot or listed as not shown, never both.
 14. A valid scene with no change of speed is worked out, drawn and listed exactly as if `then` didn't exist.
-15. Before the time of a change, everyone runs and catches as they would without it, given the same `until`. Nobody foresees a change, not even their own.
+15. Before the time of a change, everyone runs and catches as they would without it, given the same `until`. Nobody foresees a change, not even their own. But one in the instant of a catch counts toward it, as rule 2 says, though the rows have the time of that instant's start.
 16. A speed changes at the very time that's written, and not a little before or after.
+17. With no `reach` set, no round of catches comes less than an instant after the round before, except for a dash from afar.
 
 ## Other rules
 - A pack's *guide* is the runner that was caught, whose habit it follows.
 - Catching a pack whose members have all been caught before catches nobody new.
 - Bumping into someone is no catch. A runner only catches its own target, and never does if it flees or keeps a distance.
-- A pack is where its guide is, and the other members keep the offsets that they had when they joined. This only shows with a large `reach`.
+- A pack is where its guide is, and the other members keep the offsets that they had when they joined.
 - A chaser's ordinary default reach shrinks to what it gains in a millionth of the time so far, as far as the arithmetic allows. For one that's faster than its target, that's no more than it would gain from straight behind.
 - With no `reach` set, a chaser that's faster than its target, or not at its pace, only shares the instant of another catch if it really comes within reach in that instant. Finding that out has its own allowance of `--max-steps` steps. For any other chaser, it's enough that it would at its present rate of gain.
 - A runner's speed still changes after it joins a pack, which runs at its slowest member's present speed. Wherever a rule speaks of a top speed, it means the present one.
 - A row of the table gives a pack's speed at the catch, and no change that's still to come. One within a millionth of the time after the catch counts as made, since a catch can be found that much early.
 - A catch that's due at the very time of a change is made. Falling short of a `reach` then, by a billionth of the span or less, is put down to rounding.
-- If a change of speed in the instant of a catch alters another pursuit before it's due, that chaser only shares the instant if it really comes within reach in it, even with a `reach` set. If it wouldn't have without the change, it also has to be within a ten-thousandth of the span of its reach when the instant begins.
+- If a change of speed in the instant of a catch alters another pursuit before it's due, that chaser only shares the instant if it really comes within reach in it, even with a `reach` set.
+- A chaser dashes in from afar if it wouldn't have arrived in the instant without a change of speed, its own or another's, and is over a ten-thousandth of the span short of its reach when the instant begins.
+- An instant that begins by `until` is judged to its end, though no speed changes after `until`.
 - One who waits is listed as "rests", whatever its speeds, and they don't count toward the default `until`.
 - When packs catch each other in a ring, the new guide is the last of their guides by name.
-- If switching puts a pursuer within reach of its new pack, it catches that pack at the same time, just after the catch that made it switch.
+- With a `reach` set, a pursuer that switching puts within reach of its new pack catches that pack at the same time, in a round just after the catch that made it switch. With none set it shares that catch's round, even at time 0.
 - For a runner that aims ahead, to meet is to be at the same point, whatever the `reach`. Falling short by a billionth of the span or less is put down to rounding, so one that's only just fast enough still goes to meet its target.
 - A runner that's too slow to cut off its target still keeps the line of sight as steady as it can, and so may run sideways.
 - When runners in a ring all steer by each other's motion, each supposes that its target runs straight at its own prey, or stands still if it has none.

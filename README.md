@@ -95,7 +95,11 @@ There are two limits:
 
 ## After a catch
 
-The catcher and its prey become a pack. The pack takes its name and its habit from the prey, runs at its slowest member's present speed, and rests if its target is one of its own. Anyone who was after a member is now after the pack. A pack is reached only at its guide, the member whose habit it follows, so with a large `reach` a pursuer can pass other members without a catch. Catching a pack catches those of its members who were still free. Catches are in the same instant, and are settled together, if they're apart by less than a hundred-thousandth of the time so far.
+The catcher and its prey become a pack. The pack takes its name and its habit from the prey, runs at its slowest member's present speed, and rests if its target is one of its own. Anyone who was after a member is now after the pack. A pack is reached only at its guide, the member whose habit it follows, so with a large `reach` a pursuer can pass other members without a catch. Catching a pack catches those of its members who were still free.
+
+An instant runs from its first catch for a hundred-thousandth of the time so far. Catches in the same instant are settled together, in one round, and their rows all have the time of the first. With no `reach` set, a chaser shares the instant if it reaches its target, or the pack that its target has just joined, before that's over, even if it only gets there because the pack is slower. Its row has it catching its own target.
+
+There's one exception. A change of speed in the instant counts toward a dead heat, but a chaser that dashes in from afar in that instant gets a catch of its own. Afar is over a ten-thousandth of the span.
 
 ## Exit codes
 
@@ -127,6 +131,7 @@ None of that says that a catch is found when it should be and only then, that a 
 
 **Only tested:**
 - Finding who reached whom, when and where, and steering by a habit. These are compared with known curves (polygons of dogs, Bouguer's pirate, the tractrix, the dog and duck), and aiming ahead and dead heats with the algebra of a meeting.
+- That with no `reach` set, no round of catches comes less than an instant after the one before, on 300 slightly uneven rings and 800 random scenes.
 - That a faster chaser catches on time, that a slower one doesn't catch what it misses, and that one at equal speed catches if it settles within the larger reach. Drawn chases are compared with the exact curve of pursuit. [The larger reach](#the-larger-reach) gives their two limits.
 - Whole chases against a slow model, on 560 random scenes with every habit, rings, ties, and both large and default reaches. 160 of them are drawn with changes of speed. The two have to agree on who catches whom and who switches to whom, on the catches to a ten-thousandth of the time and of the span, and on the trails. A chase that's very sensitive to its start can do worse than that, and rounding may then split a tie. A regular ring of eight or more who cut off or aim ahead is such a chase, and there's no warning.
 - That the catches and trails before a change of speed are exactly those of the chase without it, and that a change in the instant of a catch makes or breaks a dead heat as the algebra says.

@@ -150,6 +150,20 @@ fn Pursuit.is_due_in(self, duration: F64) -> Bool {
 
 type Step { until: F64, velocities: List<Point>, has_swerve: Bool }
 
+// A copy of the chase that's played ahead to judge an instant. Nothing of it is recorded.
+type Trial { runners: List<Runner>, field: Field, lineup: Lineup }
+
+fn Trial.advance(edit self, step: Step) {
+  @field.advance(@runners, step.velocities, step.until)
+  @lineup.update_speeds(@runners, step.until)
+}
+
+fn Trial.settle(edit self, reached: [Id?]) {
+  var packs = copy @lineup.packs
+  _ = packs.settle(reached)
+  @lineup = Lineup.new(@runners, packs, @field.time)
+}
+
 type Chase {
   runners: List<Runner>,
   span: F64,
@@ -226,7 +240,7 @@ fn default_time_limit(scene: Scene) -> F64 {
 fn Chase.proceed(edit self, max_steps: Int) -> Ending? {
   velocities = @lineup.velocities(@field.places, @rounding)
   pursuits = @pursuits(@field, @lineup, velocities)
-  if pursuits.any(pursuit => @has_arrived(pursuit)) {
+  if pursuits.any(pursuit => @has_arrived(@field, pursuit)) {
     reached = @reached_this_instant(pursuits, max_steps) else return :out_of_steps
     @settle(reached)
     return none
@@ -238,11 +252,8 @@ fn Chase.proceed(edit self, max_steps: Int) -> Ending? {
   if @field.time >= @time_limit { return :time_up }
   if @step_count >= max_steps { return :out_of_steps }
 
-  step = @next_step(velocities, pursuits)
+  step = @next_step(@field, @lineup, velocities, pursuits, @time_limit) else return :too_fine
   until = step.until
-  is_unresolvable = pursuits.any(pursuit => pursuit.gap < resolution(@field, pursuit.hunter))
-  if until <= @field.time or is_unresolvable { return :too_fine }
-
   @field.advance(@runners, step.velocities, until)
   if @records_curves {
     record_curves(edit @trails, @field, velocities, @lineup.velocities(@field.places, @rounding))
@@ -257,11 +268,11 @@ fn Chase.proceed(edit self, max_steps: Int) -> Ending? {
 
 // One that's due at the scene's reach just as a speed changes may get no nearer, so rounding
 // mustn't count against it.
-fn Chase.has_arrived(self, pursuit: Pursuit) -> Bool {
+fn Chase.has_arrived(self, field: Field, pursuit: Pursuit) -> Bool {
   if pursuit.gap <= pursuit.reach { return true }
   @reach is not none
     and pursuit.gap <= pursuit.reach + min(pursuit.slack, @rounding)
-    and @runners.any(runner => runner.steady_until(0.0) == @field.time)
+    and @runners.any(runner => runner.steady_until(0.0) == field.time)
 }
 
 // Extends the trails by the step that was just taken.
@@ -330,39 +341,114 @@ fn resolution(field: Field, hunter: Id) -> F64 {
 }
 
 // Returns, for each guide, the pack that it has reached or will within this instant. Returns none
-// if it takes too many steps to tell.
+// if it takes too many steps to tell, as do the functions that it calls.
 fn Chase.reached_this_instant(self, pursuits: [Pursuit], max_steps: Int) -> List<Id?>? {
-  instant = instant_fraction * @field.time
-  upset = @upset_by_changes(pursuits, @field.time + instant)
+  trial = @trial(@lineup.packs, @time_limit)
+  var reached = @prey_by_hunter(try @dead_heat(trial, pursuits, max_steps))
+  if @reach is not none { return reached }
+
+  // Others may reach a pack that their target joins in this instant. All of those packs then form
+  // at the instant's start, which can bring yet more into it.
+  var sharers = try @sharers(trial, max_steps)
+  loop {
+    for hunter in sharers { reached[hunter] = @lineup.courses[hunter].prey() }
+    var settled = copy trial
+    settled.settle(reached)
+    sharers = try @sharers(settled, max_steps)
+    if sharers.is_empty() { return reached }
+  }
+}
+
+fn Chase.prey_by_hunter(self, pursuits: [Pursuit]) -> List<Id?> {
+  var prey: List<Id?> = List.filled(@runners.size, none)
+  for pursuit in pursuits { prey[pursuit.hunter] = pursuit.prey }
+  prey
+}
+
+// Starts a trial from here with these packs, in which no speed changes after `last_change`.
+fn Chase.trial(self, packs: Packs, last_change: F64) -> Trial {
+  runners = @runners.map(runner => runner.without_change_after(last_change))
+  Trial { lineup: Lineup.new(runners, packs, @field.time), runners, field: @field }
+}
+
+// Returns the hunters who'd make a catch within this instant, except for a dash from afar. That's
+// one who starts far from the pack that it reaches, and only gets there by a change of speed.
+fn Chase.sharers(self, trial: Trial, max_steps: Int) -> List<Id>? {
+  arrivals = try @play_instant(trial, max_steps)
+  if not are_one_instant(@field.time, trial.lineup.next_change) {
+    return arrivals.map(one => one.hunter)
+  }
+
+  steady = try @play_instant(@trial(trial.lineup.packs, @field.time), max_steps)
+  arrivals.filter_map(one => {
+    gap = distance(@field.places[one.hunter], @field.places[one.prey])
+    is_near = trial.lineup.courses[one.hunter].prey() == one.prey
+      and gap <= one.reach + spurt_fraction * @span
+    if is_near or steady.any(other => other.hunter == one.hunter) { one.hunter } else { none }
+  })
+}
+
+// Plays this instant through, settling each catch as it comes, and returns the pursuits that end in
+// it. The steps are the very ones that the chase would take, so that can't go on to find a catch
+// that this has missed.
+fn Chase.play_instant(self, take trial: Trial, max_steps: Int) -> List<Pursuit>? {
+  var arrivals = Map<Id, Pursuit>(), step_count = 0
+  while are_one_instant(@field.time, trial.field.time) {
+    velocities = trial.lineup.velocities(trial.field.places, @rounding)
+    pursuits = @pursuits(trial.field, trial.lineup, velocities)
+    if pursuits.all(one => arrivals.has(one.hunter)) { break }
+
+    arrived = pursuits.filter(one => @has_arrived(trial.field, one))
+    if not arrived.is_empty() {
+      for one in try @dead_heat(trial, pursuits, max_steps) {
+        if not arrivals.has(one.hunter) { arrivals[one.hunter] = one }
+      }
+
+      trial.settle(@prey_by_hunter(arrived))
+      continue
+    }
+
+    // The instant at time 0 has no length. Any other may run past the time limit.
+    if trial.field.time == 0.0 { break }
+    if step_count >= max_steps { return none }
+    limit = if trial.field.time < @time_limit { @time_limit } else { F64.infinity() }
+    step = @next_step(trial.field, trial.lineup, velocities, pursuits, limit) else break
+    trial.advance(step)
+    step_count += 1
+  }
+
+  arrivals.values()
+}
+
+// Returns those of these pursuits that would end within what's left of this instant, if nobody more
+// were caught.
+fn Chase.dead_heat(self, trial: Trial, pursuits: [Pursuit], max_steps: Int) -> List<Pursuit>? {
+  deadline = max(@field.time + instant_fraction * @field.time, trial.field.time)
+  upset = @upset_by_changes(trial, pursuits, deadline)
   due = pursuits.filter(pursuit => {
-    pursuit.is_due_in(instant)
+    pursuit.is_due_in(deadline - trial.field.time)
       or (upset.has(pursuit.hunter) and pursuit.gap <= pursuit.reach + spurt_fraction * @span)
   })
-
-  var reached: List<Id?> = List.filled(@runners.size, none)
-  for pursuit in due { reached[pursuit.hunter] = pursuit.prey }
 
   // A gap closes just as fast before a near miss. At even speeds that ends in a catch anyway.
   doubtful = due.filter(pursuit => {
     upset.has(pursuit.hunter) or (@reach is none and not pursuit.speeds.are_even())
   })
 
-  for miss in try @misses(doubtful, upset, @field.time + instant, max_steps) {
-    reached[miss.hunter] = none
-  }
-
-  reached
+  misses = try @misses(trial, doubtful, upset, deadline, max_steps)
+  due.filter(pursuit => not misses.any(miss => miss.hunter == pursuit.hunter))
 }
 
 // Returns the hunters whose pursuit is altered by a change of speed before `deadline`, unless they
 // are due to arrive first.
-fn Chase.upset_by_changes(self, pursuits: [Pursuit], deadline: F64) -> Set<Id> {
-  var upset = Set<Id>(), time = @lineup.next_change
-  while time < deadline and time <= @time_limit {
-    lineup = Lineup.new(@runners, @lineup.packs, time)
-    altered = @pursuits(@field, lineup, lineup.velocities(@field.places, @rounding))
+fn Chase.upset_by_changes(self, trial: Trial, pursuits: [Pursuit], deadline: F64) -> Set<Id> {
+  field = trial.field
+  var upset = Set<Id>(), time = trial.lineup.next_change
+  while time < deadline {
+    lineup = Lineup.new(trial.runners, trial.lineup.packs, time)
+    altered = @pursuits(field, lineup, lineup.velocities(field.places, @rounding))
     for at, one in pursuits {
-      if altered[at] != one and not one.is_due_in(time - @field.time) { upset.add(one.hunter) }
+      if altered[at] != one and not one.is_due_in(time - field.time) { upset.add(one.hunter) }
     }
 
     time = lineup.next_change
@@ -372,17 +458,17 @@ fn Chase.upset_by_changes(self, pursuits: [Pursuit], deadline: F64) -> Set<Id> {
 }
 
 // Plays the chase on with nobody caught, and returns those of these pursuits that haven't come
-// within reach by `deadline`. Returns none if the steps run out first.
+// within reach by `deadline`.
 fn Chase.misses(
   self,
+  take trial: Trial,
   take pursuits: List<Pursuit>,
   upset: Set<Id>,
   deadline: F64,
   max_steps: Int,
 ) -> List<Pursuit>? {
-  runners = @runners.map(runner => runner.without_change_after(@time_limit))
-  var field = copy @field, lineup = Lineup.new(runners, @lineup.packs, @field.time)
   for _ in 0..=max_steps {
+    Trial { field, lineup, .. } = trial
     pursuits.retain(one => distance(field.places[one.hunter], field.places[one.prey]) > one.reach)
     if pursuits.is_empty() or field.time >= deadline { return pursuits }
 
@@ -395,9 +481,10 @@ fn Chase.misses(
     }
 
     step = @step(field, lineup, velocities, until)
-    field.advance(runners, step.velocities, until)
-    lineup.update_speeds(runners, until)
-    if not upset.is_empty() { @resize_reaches(edit pursuits, upset, field, lineup) }
+    trial.advance(step)
+    if not upset.is_empty() {
+      @resize_reaches(edit pursuits, upset, trial.field, trial.lineup)
+    }
   }
 
   none
@@ -469,26 +556,45 @@ fn Chase.catches_now(self, reached: [Id?], caught: [Id]) -> List<Catch> {
   catches
 }
 
-// One who aims ahead or cuts off swerves at the moment when it gains or loses its chance to meet
-// its target, and one who keeps a distance does when it begins to ease off. A whole step across
-// that moment would put it off its curve.
-fn Chase.next_step(self, velocities: [Point], pursuits: [Pursuit]) -> Step {
-  until = min(@field.time + @step_length(velocities, pursuits), @time_limit)
-  var step = @step(@field, @lineup, velocities, until)
+// Returns a step that ends by `limit`, or none if a gap is too small for the arithmetic.
+fn Chase.next_step(
+  self,
+  field: Field,
+  lineup: Lineup,
+  velocities: [Point],
+  pursuits: [Pursuit],
+  limit: F64,
+) -> Step? {
+  claim if result is some(step) { not (step.until <= field.time) }
+
+  until = min(field.time + @step_length(field, lineup, velocities, pursuits), limit)
+  var step = @step(field, lineup, velocities, until)
+
+  // One who aims ahead or cuts off swerves at the moment when it gains or loses its chance to meet
+  // its target, and one who keeps a distance does when it begins to ease off. A whole step across
+  // that moment would put it off its curve.
   for _ in 0..max_halvings {
     if not step.has_swerve { break }
-    step = @step(@field, @lineup, velocities, (@field.time + step.until) / 2.0)
+    step = @step(field, lineup, velocities, (field.time + step.until) / 2.0)
   }
 
   // This comes last, so that the steps before a change are just those of a chase without it.
-  if step.until <= @lineup.next_change { return step }
-  @step(@field, @lineup, velocities, @lineup.next_change)
+  if step.until > lineup.next_change { step = @step(field, lineup, velocities, lineup.next_change) }
+
+  is_unresolvable = pursuits.any(pursuit => pursuit.gap < resolution(field, pursuit.hunter))
+  if step.until <= field.time or is_unresolvable { none } else { step }
 }
 
-fn Chase.step_length(self, velocities: [Point], pursuits: [Pursuit]) -> F64 {
+fn Chase.step_length(
+  self,
+  field: Field,
+  lineup: Lineup,
+  velocities: [Point],
+  pursuits: [Pursuit],
+) -> F64 {
   var length = F64.infinity()
-  for guide in @lineup.guides {
-    length = min(length, @lineup.longest_step(guide, @field.places, velocities, @slack))
+  for guide in lineup.guides {
+    length = min(length, lineup.longest_step(guide, field.places, velocities, @slack))
   }
 
   // A chaser only goes most of the way to its reach. A few such steps end just inside the reach,

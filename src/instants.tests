@@ -130,10 +130,14 @@ test "only the times at which two would arrive decide a tie, however differently
 
   // How much later Fox is, in hundred-thousandths of the time, and who then catches Cart.
   (lag, first) = each((0.0, "both"), (0.8, "both"), (-0.8, "both"), (1.2, "Dog"), (-1.2, "Fox"))
-  catches = race(gain, time, each(0.5, 3.0, 20.0), time * (1.0 + lag * 1e-5), cart_speed).catches
+  fox_speed = each(0.5, 3.0, 20.0)
+  catches = race(gain, time, fox_speed, time * (1.0 + lag * 1e-5), cart_speed).catches
+
+  // If Fox is first and slows the cart, Dog gains faster from then on.
+  last_gain = gain + cart_speed - min(cart_speed, fox_speed)
   expect catches[0].catchers == match first {
     "Dog" => [1]
-    "Fox" => [2]
+    "Fox" if -lag * gain / last_gain > 1.0 => [2]
     else => [1, 2]
   }
 

@@ -36,12 +36,23 @@ pub fn run(scene: Scene, longest_step: F64) -> Story {
   for _ in 0..max_steps {
     (time, velocities) = (world.time, world.velocities(places))
     if not world.arrivals(places, velocities, 0.0).is_empty() {
-      arrivals = world.arrivals(places, velocities, time / 100_000.0)
+      var arrivals = world.arrivals(places, velocities, time / 100_000.0), start = time
+
+      // With no reach set, those who arrive before the last instant is over have it settled anew.
+      is_late = story.instants.last() is some(last) and time - last.time <= time / 100_000.0
+      if is_late and scene.reach is none and story.instants.pop() is some(undone) {
+        (world.packs, start) = (undone.before, undone.time)
+        arrivals = undone.arrivals + arrivals.map(arrival => {
+          catcher = world.pack_of(arrival.catcher.guide)
+          Arrival { ..arrival, catcher, prey: world.prey(catcher) else panic("it had no prey") }
+        })
+      }
+
       reached = Set.of(arrivals.flat_map(arrival => arrival.prey.members)).keys().sorted()
       caught = reached.filter(id => not story.instants.any(earlier => earlier.caught.has(id)))
       before = copy world.packs
       world.merge(arrivals)
-      story.instants.push(Instant { time, arrivals, caught, before, after: world.packs })
+      story.instants.push(Instant { time: start, arrivals, caught, before, after: world.packs })
       continue
     }
 
