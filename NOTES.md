@@ -1,7 +1,7 @@
 # Notes
 
 ## Open questions about the spec
-None.
+- Should a chaser catch a target that keeps a distance equal to the `reach`, as with `keeping 1` and `reach 1`? On paper the gap may only tend to the reach. Today it's a catch if rounding closes the gap, at a time that means little, or else on switching or at `until`, by rule 18.
 
 ## Rules that must always hold
 1. Nobody is caught twice.
@@ -21,6 +21,7 @@ None.
 15. Before the time of a change, everyone runs and catches as they would without it, given the same `until`. Nobody foresees a change, not even their own. But one in the instant of a catch counts toward it, as rule 2 says, though the rows have the time of that instant's start.
 16. A speed changes at the very time that's written, and not a little before or after.
 17. With no `reach` set, no round of catches comes less than an instant after the round before, except for a dash from afar.
+18. A chaser that's exactly at its `reach` at the start, on switching or at `until` makes its catch, whoever else is in the scene. Falling short by a millionth of the span is still a miss, unless it would make that up within the instant of another catch.
 
 ## Other rules
 - A pack's *guide* is the runner that was caught, whose habit it follows.
@@ -32,6 +33,7 @@ None.
 - A runner's speed still changes after it joins a pack, which runs at its slowest member's present speed. Wherever a rule speaks of a top speed, it means the present one.
 - A row of the table gives a pack's speed at the catch, and no change that's still to come. One within a millionth of the time after the catch counts as made, since a catch can be found that much early.
 - A catch that's due at the very time of a change is made. Falling short of a `reach` then, by a billionth of the span or less, is put down to rounding.
+- At the start, on switching and at `until`, falling short of a `reach` is put down to the arithmetic up to half a millionth of the span, or of the ground that the two could have covered if that's less. So at the start, only the rounding of their places is forgiven.
 - If a change of speed in the instant of a catch alters another pursuit before it's due, that chaser only shares the instant if it really comes within reach in it, even with a `reach` set.
 - A chaser dashes in from afar if it wouldn't have arrived in the instant without a change of speed, its own or another's, and is over a ten-thousandth of the span short of its reach when the instant begins.
 - An instant that begins by `until` is judged to its end, though no speed changes after `until`.

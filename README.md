@@ -45,6 +45,8 @@ A runner that keeps a distance D only moves straight toward its target or straig
 
 The *span* is the diagonal of a box around the starting places and any circles.
 
+A chaser that's exactly at its `reach` at the start, on switching to a pack or at `until` makes its catch. Falling short by a millionth of the span is still a miss.
+
 ## A change of speed
 
 A speed may be followed by one change, whatever the habit:
@@ -132,6 +134,7 @@ None of that says that a catch is found when it should be and only then, that a 
 **Only tested:**
 - Finding who reached whom, when and where, and steering by a habit. These are compared with known curves (polygons of dogs, Bouguer's pirate, the tractrix, the dog and duck), and aiming ahead and dead heats with the algebra of a meeting.
 - That with no `reach` set, no round of catches comes less than an instant after the one before, on 300 slightly uneven rings and 800 random scenes.
+- That a chaser that's exactly at its `reach` makes its catch, and that one a millionth of the span short doesn't. The scenes are built by algebra from drawn round numbers, with and without bystanders.
 - That a faster chaser catches on time, that a slower one doesn't catch what it misses, and that one at equal speed catches if it settles within the larger reach. Drawn chases are compared with the exact curve of pursuit. [The larger reach](#the-larger-reach) gives their two limits.
 - Whole chases against a slow model, on 560 random scenes with every habit, rings, ties, and both large and default reaches. 160 of them are drawn with changes of speed. The two have to agree on who catches whom and who switches to whom, on the catches to a ten-thousandth of the time and of the span, and on the trails. A chase that's very sensitive to its start can do worse than that, and rounding may then split a tie. A regular ring of eight or more who cut off or aim ahead is such a chase, and there's no warning.
 - That the catches and trails before a change of speed are exactly those of the chase without it, and that a change in the instant of a catch makes or breaks a dead heat as the algebra says.

@@ -37,6 +37,13 @@ const spurt_fraction = 1e-4
 // How far rounding may move a runner over a whole chase, as a fraction of the span.
 const rounding_fraction = 1e-9
 
+// How far the steps may put a runner off its curve, as a fraction of the ground that it has covered
+// or of the span, whichever is less.
+const drift_fraction = 5e-7
+
+// A catch at the scene's own reach is late by about this fraction of the time so far.
+const late_fraction = 1e-10
+
 // A pack has swerved if its velocity in mid-step is off the mean of those at the step's ends by
 // this fraction of its speed. On a smooth curve it's much nearer.
 const swerve_fraction = 0.002
@@ -143,6 +150,8 @@ type Pursuit {
   slack: F64,
 }
 
+fn Pursuit.has_arrived(self) -> Bool { @gap <= @reach }
+
 // Whether the hunter would come within reach in this time, at its present rate of gain.
 fn Pursuit.is_due_in(self, duration: F64) -> Bool {
   @gap <= @reach + max(@slack, @closing_speed * duration)
@@ -240,7 +249,7 @@ fn default_time_limit(scene: Scene) -> F64 {
 fn Chase.proceed(edit self, max_steps: Int) -> Ending? {
   velocities = @lineup.velocities(@field.places, @rounding)
   pursuits = @pursuits(@field, @lineup, velocities)
-  if pursuits.any(pursuit => @has_arrived(@field, pursuit)) {
+  if pursuits.any(pursuit => pursuit.has_arrived()) {
     reached = @reached_this_instant(pursuits, max_steps) else return :out_of_steps
     @settle(reached)
     return none
@@ -266,15 +275,6 @@ fn Chase.proceed(edit self, max_steps: Int) -> Ending? {
   none
 }
 
-// One that's due at the scene's reach just as a speed changes may get no nearer, so rounding
-// mustn't count against it.
-fn Chase.has_arrived(self, field: Field, pursuit: Pursuit) -> Bool {
-  if pursuit.gap <= pursuit.reach { return true }
-  @reach is not none
-    and pursuit.gap <= pursuit.reach + min(pursuit.slack, @rounding)
-    and @runners.any(runner => runner.steady_until(0.0) == field.time)
-}
-
 // Extends the trails by the step that was just taken.
 fn record_places(edit trails: List<Trail>, field: Field) {
   for id, place in field.places { trails[id].add(Waypoint { time: field.time, place }) }
@@ -298,6 +298,7 @@ fn Chase.pursuits(self, field: Field, lineup: Lineup, velocities: [Point]) -> Li
   }
 
   courses = lineup.courses
+  is_change = @reach is not none and @runners.any(runner => runner.steady_until(0.0) == field.time)
   lineup.guides.filter_map(hunter => {
     prey = try courses[hunter].prey()
     (from, to) = (field.places[hunter], field.places[prey])
@@ -309,10 +310,36 @@ fn Chase.pursuits(self, field: Field, lineup: Lineup, velocities: [Point]) -> Li
       prey_now: velocities[prey].length(),
     }
 
-    reach = @reach else @default_reach(field, hunter, speeds, gap, closing_speed)
-    slack = min(@slack, reach)
+    (reach, most_slack) = if @reach is some(stated) {
+      (stated + @leeway(field, hunter, prey, is_change), @drift(field, hunter, prey))
+    } else {
+      default = @default_reach(field, hunter, speeds, gap, closing_speed)
+      (default, default)
+    }
+
+    slack = min(@slack, most_slack)
     Pursuit { hunter, prey, speeds, gap, closing_speed, reach, slack }
   })
+}
+
+// Returns how far short of the scene's reach a hunter may be, and still make its catch. At the
+// start, on switching, at the time limit and at a change of speed, one that's exactly at its reach
+// on paper may get no nearer, so the arithmetic mustn't count against it.
+fn Chase.leeway(self, field: Field, hunter: Id, prey: Id, is_change: Bool) -> F64 {
+  is_new = field.time == @phase.start
+    and not (@past_phases.last() is some(last) and last.lineup.courses[hunter].prey() == prey)
+  if is_new or field.time == @time_limit { return @drift(field, hunter, prey) }
+  if is_change { min(@slack, @rounding) } else { 0.0 }
+}
+
+// Returns by how much the gap between two runners may be off its value on paper.
+fn Chase.drift(self, field: Field, one: Id, other: Id) -> F64 {
+  drift = [one, other].sum(id => {
+    ground = max(@runners[id].speed, @runners[id].speed_at(field.time)) * field.time
+    drift_fraction * ground + resolution(field, id)
+  })
+
+  min(drift, drift_fraction * @span)
 }
 
 fn Chase.default_reach(
@@ -398,7 +425,7 @@ fn Chase.play_instant(self, take trial: Trial, max_steps: Int) -> List<Pursuit>?
     pursuits = @pursuits(trial.field, trial.lineup, velocities)
     if pursuits.all(one => arrivals.has(one.hunter)) { break }
 
-    arrived = pursuits.filter(one => @has_arrived(trial.field, one))
+    arrived = pursuits.filter(one => one.has_arrived())
     if not arrived.is_empty() {
       for one in try @dead_heat(trial, pursuits, max_steps) {
         if not arrivals.has(one.hunter) { arrivals[one.hunter] = one }
@@ -597,15 +624,27 @@ fn Chase.step_length(
     length = min(length, lineup.longest_step(guide, field.places, velocities, @slack))
   }
 
-  // A chaser only goes most of the way to its reach. A few such steps end just inside the reach,
-  // and none can pass through it.
   for pursuit in pursuits {
     if pursuit.closing_speed <= 0.0 { continue }
-    gain = 0.75 * (pursuit.gap - pursuit.reach) + pursuit.slack / 8.0
-    length = min(length, gain / pursuit.closing_speed)
+    length = min(length, @largest_gain(field, pursuit) / pursuit.closing_speed)
   }
 
   length
+}
+
+// In one step, a chaser only goes most of the way to its reach. A few such steps end just inside
+// the reach, and none can pass through it.
+fn Chase.largest_gain(self, field: Field, pursuit: Pursuit) -> F64 {
+  left = pursuit.gap - pursuit.reach
+  if @reach is none { return 0.75 * left + pursuit.slack / 8.0 }
+
+  // The scene's own reach is met almost exactly. If the catch were any later, one who switches at
+  // it could have left its own reach by then.
+  share = if left < 1e-6 * pursuit.reach { 1.0 } else { 0.75 }
+  last_digits =
+    16.0 * F64.epsilon() * (field.places[pursuit.hunter].max_abs_component() + pursuit.gap)
+  hair = pursuit.closing_speed * late_fraction * field.time + last_digits
+  share * left + min(hair, pursuit.slack / 8.0)
 }
 
 // The classical Runge-Kutta method. Its result is a weighted mean of velocities that each keep to

@@ -205,7 +205,10 @@ fn World.approach(
   gain_from_behind = @speed(pack) - velocities[prey.guide].length()
   sure_gain = if is_no_faster { gain } else { min(gain, gain_from_behind) }
   fine = min(sure_gain * @time / 1e6, @span / 1e7)
-  reach = @scene.reach else if is_at_heel { @span / 1e4 } else { fine }
+  var reach = @scene.reach else if is_at_heel { @span / 1e4 } else { fine }
+
+  // To be exactly at the scene's own reach is enough, however the gap was rounded.
+  if @scene.reach is not none { reach += @span / 1e9 }
   (offset.length() - reach, gain)
 }
 

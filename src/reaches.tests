@@ -137,3 +137,15 @@ test "a far bystander doesn't turn a plain miss into a catch" {
   )
   expect catch_time("{lines}\nOak: at 1e6,0 waits\nreach 1\nuntil 5") is none
 }
+
+test "a catch far away doesn't bring a slow gainer's forward" {
+  expect catch_time("""
+    Cart: at 1.001,0 speed 1 heads 0
+    Dog: at 0,0 speed 1.001 chases Cart
+    Oak: at 10000,0 waits
+    Owl: at 10000,1.5 speed 1 chases Oak
+    reach 1
+    """)
+      is some(time)
+    and time.is_near(1.0, 1e-6)
+}
