@@ -34,6 +34,8 @@ A word that starts with # begins a comment. On a title line, one that starts wit
 
 A runner that keeps a distance D only moves straight toward its target or straight away. If the gap is off by a tenth of D or more, it runs at full speed to mend that. Within that tenth it eases off. Its speed toward the target is then the speed at which the target is moving away from it, plus (gap − D) / (D / 10) times the sum of its own top speed and the target's present speed, up to its top speed either way. One that flees stands still where this would take it toward the target.
 
+No direction is right for a runner that's on top of its target, so one that flees or keeps a distance stands still until they part. On top means that the gap is at most a trillionth (1e-12) of the size of the runner's larger coordinate. The rule has a limit: if the target only moves when the runner does, they never part, so a sheep that a dog has settled on stays there for good, where true points might run on. Keeping a very small distance, such as `keeping 0.001`, isn't being on top, and can still use up the steps.
+
 | Setting | Meaning | Without it |
 |-|-|-|
 | `title WORDS` | the picture's heading | "Curves of the chase" |
@@ -135,6 +137,7 @@ None of that says that a catch is found when it should be and only then, that a 
 - Finding who reached whom, when and where, and steering by a habit. These are compared with known curves (polygons of dogs, Bouguer's pirate, the tractrix, the dog and duck), and aiming ahead and dead heats with the algebra of a meeting.
 - That with no `reach` set, no round of catches comes less than an instant after the one before, on 300 slightly uneven rings and 800 random scenes.
 - That a chaser that's exactly at its `reach` makes its catch, and that one a millionth of the span short doesn't. The scenes are built by algebra from drawn round numbers, with and without bystanders.
+- That time goes on when a runner that flees or keeps a distance is on top of its target, or very near it.
 - That a faster chaser catches on time, that a slower one doesn't catch what it misses, and that one at equal speed catches if it settles within the larger reach. Drawn chases are compared with the exact curve of pursuit. [The larger reach](#the-larger-reach) gives their two limits.
 - Whole chases against a slow model, on 560 random scenes with every habit, rings, ties, and both large and default reaches. 160 of them are drawn with changes of speed. The two have to agree on who catches whom and who switches to whom, on the catches to a ten-thousandth of the time and of the span, and on the trails. A chase that's very sensitive to its start can do worse than that, and rounding may then split a tie. A regular ring of eight or more who cut off or aim ahead is such a chase, and there's no warning.
 - That the catches and trails before a change of speed are exactly those of the chase without it, and that a change in the instant of a catch makes or breaks a dead heat as the algebra says.

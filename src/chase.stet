@@ -51,6 +51,9 @@ const swerve_fraction = 0.002
 // How many times a step is halved to find a swerve. A sudden one shows in a step of any length.
 const max_halvings = 6
 
+// Time is crawling if a step is shorter than this fraction of the time so far.
+const crawl_fraction = 1e-4
+
 // How far a trail may stray from the steps, as a fraction of the span. It's well under a pixel.
 const trail_fraction = 1e-4
 
@@ -619,14 +622,34 @@ fn Chase.step_length(
   velocities: [Point],
   pursuits: [Pursuit],
 ) -> F64 {
-  var length = F64.infinity()
+  var length = F64.infinity(), careful = F64.infinity(), shadowed = List<Id>()
   for guide in lineup.guides {
-    length = min(length, lineup.longest_step(guide, field.places, velocities, @slack))
+    longest = lineup.longest_step(guide, field.places, velocities, @slack)
+    if longest < crawl_fraction * field.time
+        and lineup.is_shadowed(guide, field.places, velocities) {
+      shadowed.push(guide)
+      careful = min(careful, longest)
+    } else {
+      length = min(length, longest)
+    }
   }
 
   for pursuit in pursuits {
     if pursuit.closing_speed <= 0.0 { continue }
     length = min(length, @largest_gain(field, pursuit) / pursuit.closing_speed)
+  }
+
+  // One that can't shake off its target may keep a tiny gap for ever. That gap needn't shorten a
+  // step all through which it holds its course.
+  while length > careful {
+    length = min(length, field.time)
+    step = @step(field, lineup, velocities, field.time + length)
+    all_hold_course = shadowed.all(id => {
+      distance(step.velocities[id], velocities[id]) <= 1e-12 * lineup.courses[id].speed
+    })
+
+    if all_hold_course { break }
+    length = max(length / 4.0, careful)
   }
 
   length

@@ -31,9 +31,10 @@ test "time goes on however near a runner is to the pack that it switches to" {
   habit = each("flees Fox", "flees Fox keeping 2", "chases Fox keeping 2")
   (x, gap) = (each(0.0, 7.0), each(near_gaps))
   expect_time_up("""
-    Egg: at {x},0 speed 1 {each("waits", "heads 0", "heads 180", "flees Hen", "circles 3,0")}
+    Egg: at {x},0 speed 1 {each("waits", "heads 0", "heads 180", "flees Tick", "circles 3,0")}
     Fox: at {x - 1.0},0 speed 1 chases Egg
     Hen: at {x + gap},0 speed 1 {habit}
+    Tick: at {x},1 speed 1 chases Hen
     reach 1.5
     until 100
     """)
@@ -48,4 +49,33 @@ test "time goes on however near a runner is to one that slows to its pace" {
     Hen: at {1.0 + each(near_gaps)}@{degrees} speed 1 {habit}
     until 100
     """)
+}
+
+test "one that's only just ahead of its target keeps running, and turns when that passes it" {
+  outcome = chase.run(
+    parse.scene("""
+      Cart: at 0,0 speed 1 then 2 after 50 heads 0
+      Hen: at {each(1e-7, 1e-5)},0 speed 1 flees Cart
+      {each("", "Oak: at 0,10 waits")}
+      until 70
+      """),
+    max_steps,
+  )
+  expect outcome.trails[1].latest().place.x.is_near(30.0, 1e-4)
+}
+
+test "the pup, dog and sheep come to a halt in file, at their distances" {
+  outcome = chase.run(
+    parse.scene("""
+      Dog: at -5,0 speed 4 chases Pup keeping 3
+      Pup: at 5,0 speed 2 chases Sheep keeping 3
+      Sheep: at 0,0 speed 1 flees Dog
+      {each("", "reach 1", "reach 1e-9")}
+      """),
+    max_steps,
+  )
+  [dog, pup, sheep] =
+    outcome.trails.map(trail => trail.latest().place.x) else panic("there are three")
+  expect outcome.end_time == 100.0 and 2.0 < sheep < 4.0
+  expect dog.is_near(sheep, 1e-9) and pup.is_near(sheep + 3.0, 1e-9)
 }

@@ -7,6 +7,13 @@ import ./tactics
 // A step changes a gap or a heading by at most about this fraction, so steps shrink with the gaps.
 const step_fraction = 0.04
 
+// A runner is on top of another if their gap is within this fraction of its larger coordinate.
+// Any nearer, and the direction between them would be mostly rounding.
+const on_top_fraction = 1e-12
+
+// Two packs keep pace if their velocities differ by less than this fraction of their top speeds.
+const file_fraction = 1e-3
+
 // What a pack is doing. If it watches another pack, the habit's target is that pack's guide.
 pub data Course { speed: F64, habit: Habit }
 
@@ -216,10 +223,16 @@ fn Lineup.velocity(
     :head(degrees) => plane.direction(degrees) * speed
     :circle(center, is_clockwise) => plane.toward(center, places[guide]).perpendicular()
       * if is_clockwise { -speed } else { speed }
+    :watch(target, tactic) if not tactic.catches() and is_on_top(places[guide], places[target]) =>
+      Point.zero()
     :watch(target, tactic) =>
       tactics.velocity(tactic, speed, places[target] - places[guide], velocity_of(target), rounding)
   }
 }
+
+fn on_top_gap(place: Point) -> F64 { on_top_fraction * place.max_abs_component() }
+
+fn is_on_top(place: Point, other: Point) -> Bool { distance(place, other) <= on_top_gap(place) }
 
 // In a ring, nobody can wait to see what its target does. So each supposes that a target that's out
 // to catch someone runs straight at them, and that any other stands still.
@@ -244,7 +257,7 @@ pub fn Lineup.longest_step(
     :circle(center, _) => step_fraction * distance(center, places[guide]) / course.speed
     :watch(target, tactic) => {
       var gap = distance(places[guide], places[target])
-      if not tactic.catches() { gap = max(gap, least_gap) }
+      if not tactic.catches() { gap = max(gap, max(least_gap, on_top_gap(places[guide]))) }
 
       // Two who run in file hardly move relative to each other, but a step as long as their gap
       // would make the one behind weave. Easing to a kept distance needs shorter steps still.
@@ -253,4 +266,17 @@ pub fn Lineup.longest_step(
       step_fraction * gap / max((velocities[target] - velocities[guide]).length(), least_rate)
     }
   }
+}
+
+// Whether this pack wants to get away from its target, but the two are keeping pace.
+pub fn Lineup.is_shadowed(self, guide: Id, places: [Point], velocities: [Point]) -> Bool {
+  :watch(target, tactic) = @courses[guide].habit else return false
+  wants_away = match tactic {
+    :flee => true
+    :follow(kept) | :avoid(kept) => distance(places[guide], places[target]) < kept / 2.0
+    :chase | :aim_ahead(_) | :cut_off => false
+  }
+
+  speeds = @courses[guide].speed + @courses[target].speed
+  wants_away and distance(velocities[guide], velocities[target]) < file_fraction * speeds
 }

@@ -58,3 +58,14 @@ test "two who cut each other off run head on" {
   pair = "A: at 0,0 speed 1 cuts off B\nB: at 4,0 speed 2 cuts off A"
   expect velocities_after(pair, [none; 2]) == [point(1.0, 0.0), point(-2.0, 0.0)]
 }
+
+test "one that flees or keeps a distance stands still just while it's on top of its target" {
+  habit = each("flees C", "flees C keeping 1", "chases C keeping 1")
+  (gap, speed) = each((0.0, 0.0), (0.9e-9, 0.0), (1.1e-9, 2.0))
+  text = """
+    A: at {1000.0 + gap},0 speed 2 {habit}
+    B: at 1000,0 waits
+    C: at 999,0 speed 1 chases B
+    """
+  expect velocities_after(text, [none, none, 1])[0] == point(speed, 0.0)
+}
