@@ -139,6 +139,13 @@ fn Sheet.ink_under(self, box: Bounds) -> Int {
 
 // Returns the center for a label near `spot`, and takes that room.
 fn Sheet.find_room(edit self, spot: Point, width: F64, clearance: F64) -> Point {
+  // A label that's no wider than the plot is never put past an edge.
+  claim if 0.0 <= width <= 680.0 {
+    not (result.x < frame.low.x + width / 2.0 or result.x > frame.high.x - width / 2.0)
+  }
+
+  claim not (result.y < frame.low.y + 8.0 or result.y > frame.high.y - 8.0)
+
   choices = centers_near(spot, width, clearance)
   framed = choices.filter(center => {
     box = box_around(center, width)
