@@ -16,12 +16,13 @@
 10. A chase at equal speeds that settles just behind its target, within the larger reach, ends in a catch. Settles means that the gap levels off above zero.
 11. `view` and `show` never change the chase, its catches or its ending. A scene with neither is drawn and listed exactly as if those settings didn't exist.
 12. A close-up, which is a scene with `view` or `show`, is true. At every allowed zoom, trails and marks are within half a pixel of the chase that was worked out, between its steps too.
-13. Every catch is either marked on the plot or listed as not shown, never both.
+13. Every catch is either marked on the plot or listed as not shown, never both. One that a mark only counts, as in "+10 more", is marked.
 14. A valid scene with no change of speed is worked out, drawn and listed exactly as if `then` didn't exist.
 15. Before the time of a change, everyone runs and catches as they would without it, given the same `until`. Nobody foresees a change, not even their own. But one in the instant of a catch counts toward it, as rule 2 says, though the rows have the time of that instant's start.
 16. A speed changes at the very time that's written, and not a little before or after.
 17. With no `reach` set, no round of catches comes less than an instant after the round before, except for a dash from afar.
 18. A chaser that's exactly at its `reach` at the start, on switching or at `until` makes its catch, whoever else is in the scene. Falling short by a millionth of the span is still a miss, unless it would make that up within the instant of another catch.
+19. Every mark lies wholly on the plot, however many catches share it.
 
 ## Other rules
 - A pack's *guide* is the runner that was caught, whose habit it follows.

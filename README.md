@@ -105,6 +105,8 @@ An instant runs from its first catch for a hundred-thousandth of the time so far
 
 There's one exception. A change of speed in the instant counts toward a dead heat, but a chaser that dashes in from afar in that instant gets a catch of its own. Afar is over a ten-thousandth of the span.
 
+Catches at one spot share a mark, which lies wholly on the plot. One with more than six numbers or ranges gives the first five, and counts its other catches: "1, 3, 5, 7, 9 +10 more". Those still count as marked.
+
 ## Exit codes
 
 1 is a mistake in the scene, and 2 is a wrong option or a file that can't be read or saved. 3 means that the chase was only written as far as it got, because `--max-steps` ran out or a gap was too small for the arithmetic.
@@ -126,6 +128,7 @@ There's one exception. A change of speed in the instant counts toward a dead hea
 - The table has one row for each catch. It names those who were caught in it, all from the pack that was reached.
 - No name is listed as caught twice, given that no two runners share a name.
 - Each catch is either marked once on the plot or listed as not shown, never both.
+- The place that's chosen for a mark or a name leaves room for its box on the plot, if the box is no wider than the plot. The box's width is an estimate from its words, and drawing it there is only tested.
 
 **Proved of the default reach:** it's at most a ten-millionth of the span if the chaser's pack has the higher top speed, or if the target is running more than a thousandth faster. That doesn't prove that a catcher really came so near. One that shares a dead heat joins the pack from wherever it is when the instant begins, which can be far away.
 

@@ -17,6 +17,9 @@ const cell_size = 4.0
 const mark_radius = 8.0
 const close_mark_radius = 0.4
 
+// A mark with more numbers or ranges than this gives one fewer, and counts its other catches.
+const most_ranges = 6
+
 // A spot with one or more catches. `numbers` are their rows in the table.
 type Mark { pixel: Point, numbers: List<Int> }
 
@@ -25,7 +28,7 @@ pub fn draw(scene: Scene, outcome: Outcome, shot: Shot, film: Film) -> Html {
   entries = shot.visits.map(visits => visits.first().map(visit => visit.waypoints[0].place))
   spots = entries.filter_map(entry => entry) + marks.map(mark => mark.pixel)
   taken = spots.map(spot => box_around(spot, 12.0))
-  var sheet = Sheet { taken, has_spots_on_edge: shot.is_close_up }, parts = List<Html>()
+  var sheet = Sheet { taken }, parts = List<Html>()
   for trail in shot.visits.flat_map(visits => visits) {
     for at in 1..trail.waypoints.size {
       sheet.ink(trail.waypoints[at - 1].place, trail.waypoints[at].place)
@@ -98,23 +101,29 @@ pub proof fn each_catch_is_marked_or_listed(shot: Shot, radius: F64, number: Int
     == if 1 <= number <= shot.spots.size { 1 } else { 0 }
 }
 
-// Writes rising numbers briefly, as in "1–3, 7".
+// Writes rising numbers briefly, as in "1–3, 7" or "1, 3, 5, 7, 9 +10 more".
 fn number_ranges(numbers: [Int]) -> Text {
-  var text = ""
-  for at, number in numbers {
-    continues_run = at > 0 and numbers[at - 1] == number - 1
-    if not continues_run {
-      text.add(if at == 0 { "{number}" } else { ", {number}" })
-    } else if numbers.get(at + 1) != number + 1 {
-      text.add("–{number}")
+  var ranges = List<(Int, Int)>()
+  for number in numbers {
+    if ranges.last()?.1 == number - 1 {
+      ranges[ranges.size - 1].1 = number
+    } else {
+      ranges.push((number, number))
     }
+  }
+
+  others = ranges.split_off(if ranges.size > most_ranges { most_ranges - 1 } else { ranges.size })
+  given = ranges.map(((first, last)) => if first == last { "{first}" } else { "{first}–{last}" })
+  var text = given.join(", ")
+  if not others.is_empty() {
+    text.add(" +{others.sum(((first, last)) => last - first + 1)} more")
   }
 
   text
 }
 
 // What labels keep clear of: each other, and the small cells that a trail runs through.
-type Sheet { taken: List<Bounds>, inked: Set<(Int, Int)> = Set(), has_spots_on_edge: Bool = false }
+type Sheet { taken: List<Bounds>, inked: Set<(Int, Int)> = Set() }
 
 fn cell_of(pixel: Point) -> (Int, Int) {
   ((pixel.x / cell_size).to_int_clamped(), (pixel.y / cell_size).to_int_clamped())
@@ -139,26 +148,39 @@ fn Sheet.ink_under(self, box: Bounds) -> Int {
 
 // Returns the center for a label near `spot`, and takes that room.
 fn Sheet.find_room(edit self, spot: Point, width: F64, clearance: F64) -> Point {
-  // A label that's no wider than the plot is never put past an edge.
-  claim if 0.0 <= width <= 680.0 {
-    not (result.x < frame.low.x + width / 2.0 or result.x > frame.high.x - width / 2.0)
-  }
+  claim is_on_plot(result, width)
 
-  claim not (result.y < frame.low.y + 8.0 or result.y > frame.high.y - 8.0)
-
-  choices = centers_near(spot, width, clearance)
-  framed = choices.filter(center => {
-    box = box_around(center, width)
-    frame.has(box.low) and frame.has(box.high)
-  })
-
+  framed = kept_on_plot(centers_near(spot, width, clearance), width)
   free = framed.filter(center => not @taken.any(other => other.meets(box_around(center, width))))
 
-  // In a crowd, labels have to overlap. From the edge, the first choice would be off the plot.
-  crowded = if @has_spots_on_edge and not framed.is_empty() { framed[0] } else { choices[0] }
-  center = free.min_by(choice => @ink_under(box_around(choice, width))) else crowded
+  // In a crowd, labels have to overlap.
+  center = free.min_by(choice => @ink_under(box_around(choice, width))) else framed[0]
   @taken.push(box_around(center, width))
   center
+}
+
+// A label with this center isn't past any edge, unless it's wider than the plot.
+spec fn is_on_plot(center: Point, width: F64) -> Bool {
+  is_past_side = center.x < frame.low.x + width / 2.0 or center.x > frame.high.x - width / 2.0
+  is_past_end = center.y < frame.low.y + 8.0 or center.y > frame.high.y - 8.0
+  not is_past_end and not (is_past_side and 0.0 <= width <= 680.0)
+}
+
+// Returns those of these centers that leave a label on the plot. If none does, moves them onto it.
+fn kept_on_plot(centers: [Point], width: F64) -> List<Point> {
+  claim every center in result { is_on_plot(center, width) }
+
+  moved = centers.map(center => moved_onto_plot(center, width))
+  unmoved = moved.filter(center => centers.has(center))
+  if unmoved.is_empty() { moved } else { unmoved }
+}
+
+// Returns the nearest center at which a label lies wholly on the plot.
+fn moved_onto_plot(center: Point, width: F64) -> Point {
+  claim is_on_plot(result, width)
+
+  half = point(width, label_height) / 2.0
+  center.max(frame.low + half).min(frame.high - half)
 }
 
 // The nearest come first, starting on the side away from the middle, where there's usually room.
@@ -183,6 +205,8 @@ fn box_around(center: Point, width: F64) -> Bounds {
 
 expect number_ranges([4]) == "4"
 expect number_ranges([1, 2, 3, 7, 9, 10]) == "1–3, 7, 9–10"
+expect number_ranges([1, 3, 5, 7, 9, 11, 12]) == "1, 3, 5, 7, 9, 11–12"
+expect number_ranges([1, 2, 4, 6, 8, 10, 11, 13, 14, 16]) == "1–2, 4, 6, 8, 10–11 +3 more"
 
 test "labels for one spot stay in the frame, and don't overlap" {
   spot = each(frame.center(), frame.low + point(48.0, 48.0))
@@ -203,7 +227,8 @@ test "a label steps aside from a trail" {
 
 test "a crowd of labels at the edge stays in the frame" {
   spot = each(frame.low, point(frame.high.x, frame.center().y))
-  var sheet = Sheet { taken: [], has_spots_on_edge: true }
-  for _ in 0..30 { _ = sheet.find_room(spot, 50.0, 10.0) }
+  var sheet = Sheet { taken: [] }
+  width = each(50.0, 500.0, 680.0)
+  for _ in 0..30 { _ = sheet.find_room(spot, width, 10.0) }
   expect sheet.taken.all(box => frame.has(box.low) and frame.has(box.high))
 }
