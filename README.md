@@ -34,7 +34,7 @@ A word that starts with # begins a comment. On a title line, one that starts wit
 
 A runner that keeps a distance D only moves straight toward its target or straight away. If the gap is off by a tenth of D or more, it runs at full speed to mend that. Within that tenth it eases off. Its speed toward the target is then the speed at which the target is moving away from it, plus (gap − D) / (D / 10) times the sum of its own top speed and the target's present speed, up to its top speed either way. One that flees stands still where this would take it toward the target.
 
-No direction is right for a runner that's on top of its target, so one that flees or keeps a distance stands still until they part. On top means that the gap is at most a trillionth (1e-12) of the size of the runner's larger coordinate. The rule has a limit: if the target only moves when the runner does, they never part, so a sheep that a dog has settled on stays there for good, where true points might run on. Keeping a very small distance, such as `keeping 0.001`, isn't being on top, and can still use up the steps.
+No direction is right for a runner that's on top of its target, so one that flees or keeps a distance stands still until they part. On top means that the gap is at most 1e-13 of the size of the runner's larger coordinate. The rule has a limit: if the target only moves when the runner does, they never part, so a sheep that a dog has settled on stays there for good, where true points might run on. Keeping a very small distance, such as `keeping 0.001`, isn't being on top, and can still use up the steps.
 
 | Setting | Meaning | Without it |
 |-|-|-|

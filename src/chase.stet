@@ -639,20 +639,30 @@ fn Chase.step_length(
     length = min(length, @largest_gain(field, pursuit) / pursuit.closing_speed)
   }
 
-  // One that can't shake off its target may keep a tiny gap for ever. That gap needn't shorten a
-  // step all through which it holds its course.
+  // One that can't shake off its target may keep a tiny gap for ever, which would stop time.
   while length > careful {
     length = min(length, field.time)
     step = @step(field, lineup, velocities, field.time + length)
-    all_hold_course = shadowed.all(id => {
-      distance(step.velocities[id], velocities[id]) <= 1e-12 * lineup.courses[id].speed
-    })
+    if shadowed.all(guide => can_ignore_gap(field, lineup, guide, velocities[guide], step)) {
+      break
+    }
 
-    if all_hold_course { break }
     length = max(length / 4.0, careful)
   }
 
   length
+}
+
+// Whether shorter steps would follow this pack no better than `step` does. That's so if it holds
+// its `first` velocity, or ends all but on top of its target.
+fn can_ignore_gap(field: Field, lineup: Lineup, guide: Id, first: Point, step: Step) -> Bool {
+  course = lineup.courses[guide]
+  if distance(step.velocities[guide], first) <= 1e-12 * course.speed { return true }
+
+  target = course.target() else panic("a shadowed pack has a target")
+  (place, duration) = (field.places[guide], step.until - field.time)
+  (move, target_move) = (step.velocities[guide] * duration, step.velocities[target] * duration)
+  distance(place + move, field.places[target] + target_move) <= steering.finest_gap(place)
 }
 
 // In one step, a chaser only goes most of the way to its reach. A few such steps end just inside
@@ -666,8 +676,8 @@ fn Chase.largest_gain(self, field: Field, pursuit: Pursuit) -> F64 {
   share = if left < 1e-6 * pursuit.reach { 1.0 } else { 0.75 }
   last_digits =
     16.0 * F64.epsilon() * (field.places[pursuit.hunter].max_abs_component() + pursuit.gap)
-  hair = pursuit.closing_speed * late_fraction * field.time + last_digits
-  share * left + min(hair, pursuit.slack / 8.0)
+  hair = min(pursuit.closing_speed * late_fraction * field.time, pursuit.slack / 8.0)
+  share * left + hair + last_digits
 }
 
 // The classical Runge-Kutta method. Its result is a weighted mean of velocities that each keep to
@@ -689,7 +699,15 @@ fn Chase.step(self, field: Field, lineup: Lineup, first: [Point], until: F64) ->
         > swerve_fraction * course.speed
   })
 
-  Step { until, velocities, has_swerve }
+  // Only rounding decides when a runner gets on or off its target, so no halving would find that.
+  is_rounding = has_swerve and lineup.guides.any(id => {
+    first[id] != fourth[id]
+      and lineup.courses[id].habit is :watch(target, tactic)
+      and not tactic.catches()
+      and distance(field.places[id], field.places[target]) <= steering.finest_gap(field.places[id])
+  })
+
+  Step { until, velocities, has_swerve: has_swerve and not is_rounding }
 }
 
 fn Chase.velocities_after(

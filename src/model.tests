@@ -138,7 +138,7 @@ fn World.velocity(self, pack: Pack, places: [Point]) -> Point {
     :watch(_, tactic) => {
       target = @target(pack) else return Point.zero()
       offset = places[target.guide] - place
-      is_on_top = offset.length() <= max(place.x.abs(), place.y.abs()) / 1e12
+      is_on_top = offset.length() <= max(place.x.abs(), place.y.abs()) / 1e13
       if is_on_top and tactic is :flee | :follow(_) | :avoid(_) { return Point.zero() }
 
       sight = offset.normalize_or_zero()

@@ -6,7 +6,7 @@ import ./parse
 // A tenth of the command's default.
 const max_steps = 200_000
 
-const near_gaps = [0.0, 1e-13, 1e-10, 1e-7, 1e-5, 1e-3]
+const near_gaps = [0.0, 1e-13, 3e-13, 1e-12, 1e-10, 1e-7, 1e-5, 1e-3]
 
 fn any_speed(edit rng: Rng) -> F64 { [0.5, 1.0, 2.0, 3.0][rng.below(4)] }
 
@@ -78,4 +78,31 @@ test "the pup, dog and sheep come to a halt in file, at their distances" {
     outcome.trails.map(trail => trail.latest().place.x) else panic("there are three")
   expect outcome.end_time == 100.0 and 2.0 < sheep < 4.0
   expect dog.is_near(sheep, 1e-9) and pup.is_near(sheep + 3.0, 1e-9)
+}
+
+test "far from the origin, nobody stops for a chaser that has yet to catch it" {
+  text = each(
+    "A: at 999997,2 speed 1 flees B keeping 1\nB: at 999998,0 speed 2 chases A",
+    "A: at 999.997,0 speed 1e-9 flees B keeping 1\nB: at 999.999,0 speed 1 chases A\nreach 1e-9",
+  )
+  expect chase.run(parse.scene(text), max_steps).ending == :all_resting
+}
+
+test "a dog can creep past a sheep, however small the reach" {
+  expect_time_up("""
+    Pup: at 7000,-1000 speed 2.5 chases Sheep keeping 2000
+    Dog: at 7000,6000 speed 5 chases Pup keeping 1999.6286823561709
+    Sheep: at 7000,2000 speed 2 flees Dog
+    reach 1e-9
+    """)
+}
+
+test "a dog can creep off a ewe that it was only just on top of" {
+  expect_time_up("""
+    Pup: at -3,-6 speed 3.5 chases Sheep keeping 0.5
+    Dog: at -3,5 speed 3.5 chases Pup keeping 0.499999999999692
+    Sheep: at -3,0 speed 0.5 flees Dog
+    Ewe: at -3,0 speed 0.5 flees Dog
+    reach 1
+    """)
 }

@@ -61,7 +61,7 @@ test "two who cut each other off run head on" {
 
 test "one that flees or keeps a distance stands still just while it's on top of its target" {
   habit = each("flees C", "flees C keeping 1", "chases C keeping 1")
-  (gap, speed) = each((0.0, 0.0), (0.9e-9, 0.0), (1.1e-9, 2.0))
+  (gap, speed) = each((0.0, 0.0), (0.9e-10, 0.0), (1.1e-10, 2.0))
   text = """
     A: at {1000.0 + gap},0 speed 2 {habit}
     B: at 1000,0 waits
