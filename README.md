@@ -6,7 +6,7 @@ Animates runners who chase, flee or cut off one another. It writes an SVG with t
     tmp/main scenes/untidy-park.txt -o tmp/park.svg
     tmp/main scenes/three-pirates.txt --table
 
-`--table` writes the catches as text, `--still` draws just the finished picture, and `--seconds N` sets how long the chase plays. With no file it reads standard input, and with no `-o` it prints. There are more samples in scenes/.
+`--table` writes the catches as text, `--still` draws just the finished picture, and `--seconds N` sets how long the chase plays. With no file it reads standard input, and with no `-o` it prints. There are more samples in scenes/. The output is never saved over the scene's file, whether that's named or redirected by `<`, but a scene that comes through a pipe has no file to protect.
 
 ## A scene
 
@@ -47,7 +47,7 @@ No direction is right for a runner that's on top of its target, so one that flee
 
 The *span* is the diagonal of a box around the starting places and any circles.
 
-A chaser that's exactly at its `reach` at the start, on switching to a pack or at `until` makes its catch. Falling short by a millionth of the span is still a miss.
+A chaser that's exactly at its `reach` at the start, on switching to a pack or at `until` makes its catch. Falling short by a millionth of the span is still a miss. When a kept distance equals the `reach`, the gap may only tend to the reach, so a catch and its time mean little.
 
 ## A change of speed
 
@@ -99,7 +99,7 @@ There are two limits:
 
 ## After a catch
 
-The catcher and its prey become a pack. The pack takes its name and its habit from the prey, runs at its slowest member's present speed, and rests if its target is one of its own. Anyone who was after a member is now after the pack. A pack is reached only at its guide, the member whose habit it follows, so with a large `reach` a pursuer can pass other members without a catch. Catching a pack catches those of its members who were still free.
+The catcher and its prey become a pack. The pack takes its name and its habit from the prey, runs at its slowest member's present speed, and rests if its target is one of its own. Anyone who was after a member is now after the pack. A pack is reached only at its guide, the member whose habit it follows, so with a large `reach` a pursuer can pass other members without a catch. Catching a pack catches those of its members who were still free, which may be "nobody new".
 
 An instant runs from its first catch for a hundred-thousandth of the time so far. Catches in the same instant are settled together, in one round, and their rows all have the time of the first. With no `reach` set, a chaser shares the instant if it reaches its target, or the pack that its target has just joined, before that's over, even if it only gets there because the pack is slower. Its row has it catching its own target.
 

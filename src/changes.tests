@@ -1,4 +1,4 @@
-// Changes of speed, and rules 15 and 16 in NOTES.md.
+// Changes of speed, and rule 10 in NOTES.md.
 import math { pi }
 import ./chase { Outcome }
 import ./drawn { Shape }

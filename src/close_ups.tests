@@ -1,4 +1,4 @@
-// Rules 12 and 13 in NOTES.md: close-ups are read back and played, and compared with the chase.
+// Rules 6 and 12 in NOTES.md: close-ups are read back and played, and compared with the chase.
 // curves.tests compares the chase with the mathematics.
 import random
 import ./chase { Outcome }

@@ -1,4 +1,4 @@
-// Rules 11 and 12 in NOTES.md, tried on the trails that are recorded for a close-up.
+// Rules 6 and 11 in NOTES.md, tried on the trails that are recorded for a close-up.
 import ./chase
 import ./drawn { Shape }
 import ./parse

@@ -1,4 +1,4 @@
-// Rule 19 in NOTES.md. The marks are read back from the picture.
+// Rule 12 in NOTES.md. The marks are read back from the picture.
 import random
 import ./chase
 import ./parse

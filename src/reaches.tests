@@ -1,4 +1,4 @@
-// Rule 18 in NOTES.md. Each scene is built by algebra to put Dog exactly at its reach at its last
+// Rule 9 in NOTES.md. Each scene is built by algebra to put Dog exactly at its reach at its last
 // chance, and is tried again with Dog a millionth of the span short.
 import math { pi }
 import random { Rng }
