@@ -1,5 +1,5 @@
 // These tests run the real main on a simulated machine.
-import server/scenarios { CommandResult, check_all_or_nothing, read_file, run_command }
+import server/scenarios { CommandResult, check_all_or_nothing, read_file, run_command, write_file }
 
 const relay = """
   A: at -20,0 speed 3 chases C
@@ -802,4 +802,121 @@ test "time goes on when a runner switches to a pack that it's standing on" with 
 
       """,
   )
+}
+
+test "two who catch each other rest, and a latecomer joins them" with scenarios {
+  expect_table(
+    """
+      Ada: at -1,0 speed 1 chases Bo
+      Bo: at 1,0 speed 1 chases Ada
+      Cy: at -5,0 speed 1 chases Ada
+      """,
+    """
+      #  Time  Place   Caught                   By   Then
+      1  1     (0, 0)  Ada                      Bo
+      2  1     (0, 0)  Bo                       Ada  Bo's pack of 2 rests; Cy switches to it
+      3  5     (0, 0)  nobody new in Bo's pack  Cy   Bo's pack of 3 rests
+      Everyone is at rest at time 5.
+
+      """,
+  )
+}
+
+test "a pack keeps the distance that its guide kept" with scenarios {
+  expect_table(
+    """
+      Post: at 0,0 waits
+      Dog: at 10,0 speed 2 chases Post keeping 3
+      Fox: at 23,0 speed 1 chases Dog
+      """,
+    """
+      #  Time  Place   Caught  By   Then
+      1  20    (3, 0)  Dog     Fox  Dog's pack of 2 chases Post at speed 1, keeping 3 away
+      Nobody is left to catch at time 20.
+
+      """,
+  )
+}
+
+test "a hare that only runs when it has to is run down" with scenarios {
+  expect_table(
+    """
+      Hare: at 5,0 speed 1 flees Hound keeping 2
+      Hound: at 0,0 speed 2 chases Hare
+      """,
+    """
+      #  Time    Place       Caught  By     Then
+      1  3.5462  (7.092, 0)  Hare    Hound  Hare's pack of 2 rests
+      Everyone is at rest at time 3.5462.
+
+      """,
+  )
+}
+
+test "a dash from afar has a row of its own, at what reads as the same time" with scenarios {
+  expect_table(
+    """
+      Post: at 0,0 waits
+      Ada: at -10,0 speed 1 chases Post
+      Bo: at 15,0 speed 1 then 1e5 after 10 chases Post
+      """,
+    """
+      #  Time  Place   Caught              By   Then
+      1  10    (0, 0)  Post                Ada  Post's pack of 2 rests; Bo switches to it
+      2  10    (0, 0)  Ada in Post's pack  Bo   Post's pack of 3 rests
+      Everyone is at rest at time 10.
+
+      """,
+  )
+}
+
+test "a cheetah that tires at its reach slows the pack" with scenarios {
+  expect_table(
+    """
+      Gazelle: at 9,0 speed 2 heads 0
+      Cheetah: at 0,0 speed 4 then 1 after 4 chases Gazelle
+      reach 1
+      """,
+    """
+      #  Time  Place    Caught   By       Then
+      1  4     (17, 0)  Gazelle  Cheetah  Gazelle's pack of 2 heads 0° at speed 1
+      Nobody is left to catch at time 4.
+
+      """,
+  )
+}
+
+test "a scene's file may have a title, comments and blank lines" with scenarios {
+  pond = """
+    title Problem #3  # for Monday
+
+    Duck: at 5@90 speed 1 circles 0,0 clockwise
+    Dog: at 0,0 speed 2 chases Duck  # from the middle
+    """
+  catches = """
+    #  Time   Place         Caught  By   Then
+    1  2.904  (2.74, 4.18)  Duck    Dog  Duck's pack of 2 circles (0, 0) clockwise at speed 1
+    Nobody is left to catch at time 2.904.
+
+    """
+  with_tool(() => {
+    write_file("pond.txt", pond)
+    expect run_command("pond.txt --table") == CommandResult { stdout: catches }
+  })
+}
+
+test "a gap that's too small for the arithmetic is reported, and fails" with scenarios {
+  input = "Dog: at 0,0 speed 1 then 1e9 after 4 chases Bone\nBone: at 6,0 waits"
+  ending = "Unfinished: at time 4, a gap is too small for the arithmetic. Set a larger 'reach'."
+  with_tool(() => {
+    expect run_command("--table", input: input)
+      == CommandResult { ..refusal(3, ending), stdout: "Nobody is caught.\n{ending}\n" }
+  })
+}
+
+test "a scene in which nothing happens isn't saved over either" with scenarios {
+  with_tool(() => {
+    write_file("oak.txt", "Oak: at 0,0 waits\n")
+    expect run_command("oak.txt -o ./oak.txt") == refusal(2, "the output would overwrite the scene")
+  })
 }
