@@ -1,8 +1,9 @@
 // Compares whole chases, and their tables, with the slow model's.
 import random
-import ./chase { Outcome }
+import ./chase
 import ./drawn { Shape }
 import ./model { Instant, Pack, Story }
+import ./outcome { Catch, Outcome }
 import ./parse
 import ./plane { distance, point }
 import ./report { Row }
@@ -48,7 +49,7 @@ fn expect_agreement(scene: Scene, step: F64 = model_step) {
   expect_trails(scene, story, outcome)
 }
 
-fn expect_catch(scene: Scene, instant: Instant, one: chase.Catch, row: Row) {
+fn expect_catch(scene: Scene, instant: Instant, one: Catch, row: Row) {
   arrivals = instant.arrivals.filter(arrival => arrival.prey.guide == one.prey)
   (prey, place) = (arrivals[0].prey, arrivals[0].place)
   caught = prey.members.filter(id => instant.caught.has(id))

@@ -1,7 +1,7 @@
 // Draws an arrow on the edge of the plot for a runner that's out of view.
 import markup
-import ./chase { Outcome }
 import ./film { Film, Key, Outline }
+import ./outcome { Outcome }
 import ./plane { Point }
 import ./scene { Id, Stretch }
 import ./shot { Shot }

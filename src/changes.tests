@@ -1,7 +1,8 @@
 // Changes of speed, and rule 10 in NOTES.md.
 import math { pi }
-import ./chase { Outcome }
+import ./chase
 import ./drawn { Shape }
+import ./outcome { Ending, Outcome }
 import ./parse
 import ./scene { Change, Id }
 
@@ -95,7 +96,7 @@ test "a pack runs at the speed of whoever is its slowest member at the time" {
 }
 
 test "a change that's still to come doesn't put off any ending" {
-  (habit, ending) = each(("heads 0", chase.Ending.last_catch), ("flees Dog", :all_resting))
+  (habit, ending) = each(("heads 0", Ending.last_catch), ("flees Dog", :all_resting))
   outcome = outcome_of("""
     Cart: at 1,0 speed 1 then 9 after 5 {habit}
     Dog: at 0,0 speed 2 chases Cart

@@ -1,5 +1,6 @@
 // Runs a scene from its start to its end, and records what happened.
 import ./field { Field }
+import ./outcome { Ending, History, Outcome }
 import ./packs { Packs }
 import ./plane { Point, distance }
 import ./scene { Id, Runner, Scene }
@@ -63,73 +64,6 @@ const close_trail_fraction = 3e-5
 // The default time limit is long enough for the slowest runner to cross the span this many times.
 const default_crossings = 10.0
 
-// One pack being reached, by one or more others.
-pub data Catch {
-  phase: Size,  // the phase that the catch ended
-  time: F64,
-  place: Point,
-  prey: Id,            // the guide of the pack that was reached
-  catchers: List<Id>,  // the guides of the packs that reached it
-  caught: List<Id>,    // its members that hadn't been caught before
-}
-
-// A stretch of time with no catches in it. Its lineup has the speeds that it began with.
-pub data Phase { start: F64, lineup: Lineup }
-
-pub type Ending = all_resting | last_catch | time_up | out_of_steps | too_fine
-
-pub type Outcome {
-  pub readonly phases: List<Phase>,
-  pub readonly catches: List<Catch>,
-  pub readonly trails: List<Trail>,
-  pub readonly ending: Ending,
-  pub readonly end_time: F64,
-}
-  // Nobody is caught twice.
-  claim every id: Id { times_listed(@catches, id) <= 1 }
-
-  claim @phases.size > 0 and lists_the_caught(@catches, @phases[@phases.size - 1].lineup.packs)
-  claim caught_were_in_the_prey(@catches, @phases)
-  claim catchers_join_their_prey(@catches, @phases)
-  claim no_pack_splits(@phases)
-
-pub spec fn times_listed(catches: [Catch], id: Id) -> Int {
-  catches.sum(one => one.caught.count_of(id))
-}
-
-// These catches list everyone whom the packs count as caught, and nobody else.
-spec fn lists_the_caught(catches: [Catch], packs: Packs) -> Bool {
-  every id: Id {
-    times_listed(catches, id) == (packs.times_caught.get(id) else 0)
-  }
-}
-
-// Each catch lists only members of the pack that it reached.
-spec fn caught_were_in_the_prey(catches: [Catch], phases: [Phase]) -> Bool {
-  every one in catches {
-    one.phase < phases.size
-      and every id in one.caught { phases[one.phase].lineup.packs.guides.get(id) == one.prey }
-  }
-}
-
-spec fn catchers_join_their_prey(catches: [Catch], phases: [Phase]) -> Bool {
-  every one in catches {
-    one.phase + 1 < phases.size and every catcher in one.catchers {
-      phases[one.phase + 1].lineup.packs.are_together(catcher, one.prey)
-    }
-  }
-}
-
-spec fn no_pack_splits(phases: [Phase]) -> Bool {
-  every at in 1..phases.size {
-    every id, guide in phases[at - 1].lineup.packs.guides {
-      phases[at].lineup.packs.are_together(id, guide)
-    }
-  }
-}
-
-pub fn Outcome.last_phase(self) -> read Phase { @phases[@phases.size - 1] }
-
 pub fn are_one_instant(time: F64, other: F64) -> Bool {
   time == other or (time - other).abs() < instant_fraction * max(time, other)
 }
@@ -188,19 +122,13 @@ type Chase {
   field: Field,
   trails: List<Trail>,
   lineup: Lineup,  // the phase's packs, at their present speeds
-  phase: Phase,
-  past_phases: List<Phase> = [],
-  catches: List<Catch> = [],
+  history: History,
   step_count: Int = 0,
 }
-  claim lists_the_caught(@catches, @phase.lineup.packs)
-  claim caught_were_in_the_prey(@catches, @past_phases + [@phase])
-  claim catchers_join_their_prey(@catches, @past_phases + [@phase])
-  claim no_pack_splits(@past_phases + [@phase])
-  claim every phase in @past_phases + [@phase] { phase.lineup.suits(@runners, phase.start) }
+  claim @history.suits(@runners)
 
   // Every step is taken with the packs and the speeds of its own time.
-  claim identical(@lineup.packs, @phase.lineup.packs)
+  claim identical(@lineup.packs, @history.phase.lineup.packs)
   claim @lineup.suits(@runners, @field.time)
   claim steering.are_steady(@runners, @field.time, @lineup.next_change)
 
@@ -209,7 +137,9 @@ pub fn run(scene: Scene, max_steps: Int) -> Outcome {
 
   var chase = Chase.new(scene)
   loop {
-    if chase.proceed(max_steps) is some(ending) { return chase.outcome(ending) }
+    if chase.proceed(max_steps) is some(ending) {
+      return chase.history.outcome(chase.trails, ending, chase.field.time)
+    }
   }
 }
 
@@ -223,7 +153,7 @@ fn Chase.new(scene: Scene) -> Chase {
     trail_fraction * span
   }
 
-  lineup = Lineup.new(scene.runners, Packs.new(scene.runners.size), 0.0)
+  history = History.new(scene.runners)
   Chase {
     runners: scene.runners,
     span,
@@ -237,8 +167,8 @@ fn Chase.new(scene: Scene) -> Chase {
     trails: scene.runners.map(
       runner => Trail.new(Waypoint { time: 0.0, place: runner.start }, tolerance)
     ),
-    lineup,
-    phase: Phase { start: 0.0, lineup },
+    lineup: history.phase.lineup,
+    history,
   }
 }
 
@@ -254,12 +184,15 @@ fn Chase.proceed(edit self, max_steps: Int) -> Ending? {
   pursuits = @pursuits(@field, @lineup, velocities)
   if pursuits.any(pursuit => pursuit.has_arrived()) {
     reached = @reached_this_instant(pursuits, max_steps) else return :out_of_steps
-    @settle(reached)
+    @history.settle(@runners, @field, reached)
+    @lineup = @history.phase.lineup
     return none
   }
 
   if @lineup.courses.all(course => course.habit is :wait) { return :all_resting }
-  if @ends_at_last_catch and not @catches.is_empty() and pursuits.is_empty() { return :last_catch }
+  if @ends_at_last_catch and not @history.catches.is_empty() and pursuits.is_empty() {
+    return :last_catch
+  }
 
   if @field.time >= @time_limit { return :time_up }
   if @step_count >= max_steps { return :out_of_steps }
@@ -329,8 +262,9 @@ fn Chase.pursuits(self, field: Field, lineup: Lineup, velocities: [Point]) -> Li
 // start, on switching, at the time limit and at a change of speed, one that's exactly at its reach
 // on paper may get no nearer, so the arithmetic mustn't count against it.
 fn Chase.leeway(self, field: Field, hunter: Id, prey: Id, is_change: Bool) -> F64 {
-  is_new = field.time == @phase.start
-    and not (@past_phases.last() is some(last) and last.lineup.courses[hunter].prey() == prey)
+  is_new = field.time == @history.phase.start
+    and not (@history.past_phases.last() is some(last)
+      and last.lineup.courses[hunter].prey() == prey)
   if is_new or field.time == @time_limit { return @drift(field, hunter, prey) }
   if is_change { min(@slack, @rounding) } else { 0.0 }
 }
@@ -535,57 +469,6 @@ fn Chase.resize_reaches(
   }
 }
 
-fn Chase.settle(edit self, reached: [Id?]) {
-  var packs = copy @phase.lineup.packs
-  caught = packs.settle(reached)
-  @catches.append(@catches_now(reached, caught))
-
-  @lineup = Lineup.new(@runners, packs, @field.time)
-  next = Phase { start: @field.time, lineup: @lineup }
-  @past_phases.push(replace(edit @phase, next))
-}
-
-// Returns a catch for each pack that was reached, and shares out the `caught` among them.
-fn Chase.catches_now(self, reached: [Id?], caught: [Id]) -> List<Catch> {
-  claim every id: Id {
-    is_reached = @phase.lineup.packs.guides.get(id) is some(guide) and reached.has(guide)
-    times_listed(result, id) == if is_reached { caught.count_of(id) } else { 0 }
-  }
-
-  claim every one in result {
-    one.phase == @past_phases.size
-      and every catcher in one.catchers { reached.get(catcher) is some(prey) and prey == one.prey }
-  }
-
-  claim every one in result {
-    every id in one.caught { @phase.lineup.packs.guides.get(id) == one.prey }
-  }
-
-  lineup = @phase.lineup
-  var catches = List<Catch>()
-  for at, prey in lineup.guides {
-    invariant every id: Id {
-      is_done = lineup.packs.guides.get(id) is some(guide)
-        and reached.has(guide)
-        and lineup.guides[..at].has(guide)
-      times_listed(catches, id) == if is_done { caught.count_of(id) } else { 0 }
-    }
-
-    prove not lineup.guides[..at].has(prey)
-    if not reached.has(prey) { continue }
-    catches.push(Catch {
-      phase: @past_phases.size,
-      time: @field.time,
-      place: @field.places[prey],
-      prey,
-      catchers: lineup.guides.filter(guide => reached[guide] == prey),
-      caught: caught.filter(id => lineup.packs.guides[id] == prey),
-    })
-  }
-
-  catches
-}
-
 // Returns a step that ends by `limit`, or none if a gap is too small for the arithmetic.
 fn Chase.next_step(
   self,
@@ -719,14 +602,4 @@ fn Chase.velocities_after(
 ) -> List<Point> {
   places = List.filled_by(velocities.size, id => field.places[id] + velocities[id] * duration)
   lineup.velocities(places, @rounding)
-}
-
-fn Chase.outcome(self, ending: Ending) -> Outcome {
-  Outcome {
-    phases: @past_phases + [@phase],
-    catches: @catches,
-    trails: @trails,
-    ending,
-    end_time: @field.time,
-  }
 }

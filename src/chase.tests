@@ -171,8 +171,8 @@ test "a tie that there aren't enough steps to judge leaves the chase unfinished"
     """)
   var chase = Chase.new(scene)
   chase.field.advance(scene.runners, [Point.zero(); 3], 1.0)
-  expect chase.proceed(10) == :out_of_steps and chase.catches.is_empty()
-  expect chase.proceed(1000) is none and chase.catches[0].catchers == [0, 1]
+  expect chase.proceed(10) == :out_of_steps and chase.history.catches.is_empty()
+  expect chase.proceed(1000) is none and chase.history.catches[0].catchers == [0, 1]
 }
 
 test "the default reach is a ten-millionth of the span" {
@@ -215,7 +215,7 @@ test "the larger reach waits while the gap would close in another tenth of the t
   var chase = Chase.new(scene)
   chase.field.advance(scene.runners, [Point.zero(); 3], time)
   _ = chase.proceed(1)
-  expect chase.catches.size == catch_count
+  expect chase.history.catches.size == catch_count
 }
 
 test "a gap that goes on halving for ever leaves the chase unfinished" {

@@ -1,7 +1,7 @@
 // Draws a time line under the plot, which fills as the chase plays and has a diamond at each catch.
 import markup
-import ./chase { Outcome }
 import ./film { Film, Key }
+import ./outcome { Outcome }
 import ./plane { point }
 import ./scene { Stretch }
 import ./shot { Shot }

@@ -1,8 +1,9 @@
 // Rules 6 and 12 in NOTES.md: close-ups are read back and played, and compared with the chase.
 // curves.tests compares the chase with the mathematics.
 import random
-import ./chase { Outcome }
+import ./chase
 import ./drawn { Shape }
+import ./outcome { Outcome }
 import ./parse
 import ./picture
 import ./plane { Point, distance, point }

@@ -1,8 +1,9 @@
 // Rule 2 in NOTES.md. The parser sorts the runners by name, so it takes new names, and not just a
 // new order of lines, to make the chase work through them in another order.
 import random
-import ./chase { Outcome }
+import ./chase
 import ./drawn { Shape }
+import ./outcome { Outcome }
 import ./parse
 import ./plane { Point }
 import ./scene { Id, Scene }

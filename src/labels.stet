@@ -1,8 +1,8 @@
 // Writes names where their runners are first in view, and numbers at the catches, clear of each
 // other and of the trails.
 import markup
-import ./chase { Outcome }
 import ./film { Film }
+import ./outcome { Outcome }
 import ./plane { Bounds, Point, distance, point }
 import ./scene { Scene }
 import ./shot { Shot }

@@ -1,6 +1,7 @@
 // Rule 6 in NOTES.md: the picture shows the chase that was worked out.
-import ./chase { Outcome }
+import ./chase
 import ./drawn { Shape }
+import ./outcome { Outcome }
 import ./parse
 import ./picture
 import ./plane { Point, distance, point }

@@ -1,8 +1,8 @@
 // Draws the words beside the plot: the runners, the table of catches and how the chase ended.
 import markup
 import unicode/wrapping
-import ./chase { Outcome }
 import ./film { Film }
+import ./outcome { Outcome }
 import ./plane { Point, point }
 import ./report
 import ./scene { Scene }

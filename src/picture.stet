@@ -1,8 +1,8 @@
 // Lays out the whole picture, as an SVG file.
 import markup
-import ./chase { Outcome }
 import ./clock
 import ./film { Film }
+import ./outcome { Outcome }
 import ./panel
 import ./plane { point }
 import ./plot

@@ -1,3 +1,4 @@
+import ./chase
 import ./parse
 
 fn picture_of(text: Str) -> Text {

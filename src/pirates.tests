@@ -1,7 +1,8 @@
 // Rule 8 in NOTES.md, tried on a pirate who chases a ship that keeps its course. The answers
 // come from the exact curve of pursuit, and not from any reach, as the slow model's do.
 import random { Rng }
-import ./chase { Outcome }
+import ./chase
+import ./outcome { Outcome }
 import ./parse
 import ./scene { Scene }
 

@@ -1,9 +1,9 @@
 // Draws the chase itself: trails, sight lines and runners.
 import markup
 import ./arrows
-import ./chase { Outcome }
 import ./film { Attribute, Film, Key }
 import ./labels
+import ./outcome { Outcome }
 import ./plane
 import ./scene { Id, Scene, Stretch }
 import ./shot { Shot }

@@ -1,3 +1,4 @@
+import ./chase
 import ./parse
 
 test "a sight line moves to the pack's guide, and ends when its watcher joins a pack" {

@@ -1,7 +1,7 @@
 // Puts a chase into words.
 import unicode
-import ./chase { Catch, Outcome }
 import ./numbers { short }
+import ./outcome { Catch, Outcome, times_listed }
 import ./plane { Point }
 import ./scene { Change, Id, Scene, Stretch }
 import ./shot { Shot, timing_fraction }
@@ -34,7 +34,7 @@ pub fn rows(scene: Scene, outcome: Outcome) -> List<Row> {
   for index, this_catch in outcome.catches {
     invariant if scene.has_distinct_names() {
       every id, runner in scene.runners {
-        times_named(rows, runner.name) == chase.times_listed(outcome.catches[..index], id)
+        times_named(rows, runner.name) == times_listed(outcome.catches[..index], id)
       }
     }
 

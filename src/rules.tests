@@ -1,6 +1,7 @@
 // Tries the rules in NOTES.md on whole chases.
 import random
-import ./chase { Outcome }
+import ./chase
+import ./outcome { Outcome }
 import ./parse
 import ./plane { Point, distance, point }
 import ./report

@@ -1,6 +1,7 @@
 // Works out what the picture shows of a chase: which times, which square, and who and what is in
 // it.
-import ./chase { Outcome }
+import ./chase
+import ./outcome { Outcome }
 import ./plane { Bounds, Point }
 import ./scene { Id, Scene, Stretch }
 import ./tracing { Segment, Visit }

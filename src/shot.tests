@@ -1,3 +1,4 @@
+import ./chase
 import ./parse
 import ./plane { distance, point }
 import ./report
