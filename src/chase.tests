@@ -170,7 +170,7 @@ test "a tie that there aren't enough steps to judge leaves the chase unfinished"
     Post: at 0,0 waits
     """)
   var chase = Chase.new(scene)
-  chase.field.advance(scene.runners, [Point.zero(); 3], 1.0)
+  chase.state.advance([Point.zero(); 3], 1.0)
   expect chase.proceed(10) == :out_of_steps and chase.history.catches.is_empty()
   expect chase.proceed(1000) is none and chase.history.catches[0].catchers == [0, 1]
 }
@@ -213,7 +213,7 @@ test "the larger reach waits while the gap would close in another tenth of the t
     """)
   (time, catch_count) = each((2490.0, 1), (2510.0, 0))
   var chase = Chase.new(scene)
-  chase.field.advance(scene.runners, [Point.zero(); 3], time)
+  chase.state.advance([Point.zero(); 3], time)
   _ = chase.proceed(1)
   expect chase.history.catches.size == catch_count
 }
