@@ -1,16 +1,13 @@
 // Runs a scene from its start to its end, and records what happened.
+import ./allowances
 import ./field { Field }
 import ./outcome { Ending, History, Outcome }
 import ./plane { Point, distance }
 import ./scene { Id, Scene }
-import ./state { State, rounding_fraction }
+import ./state { State }
 import ./steering
 import ./terms { Terms }
 import ./trail { Trail, Waypoint }
-
-// The default reach shrinks if it would bring a catch forward by more than this fraction of the
-// time so far. It's well under an instant, so times and ties come out as they would for points.
-const early_fraction = 1e-6
 
 // The default reach for a chaser that's stuck at its target's heel. At equal speeds, one can stay
 // there for ever, in steps no longer than the gap.
@@ -33,19 +30,28 @@ const instant_fraction = 1e-5
 // that's further off would join the pack from there, and its catch would be in the wrong place.
 const spurt_fraction = 1e-4
 
-// How far the steps may put a runner off its curve, as a fraction of the ground that it has covered
-// or of the span, whichever is less.
-const drift_fraction = 5e-7
-
-// A catch at the scene's own reach is late by about this fraction of the time so far.
-const late_fraction = 1e-10
-
 // A pack has swerved if its velocity in mid-step is off the mean of those at the step's ends by
 // this fraction of its speed. On a smooth curve it's much nearer.
 const swerve_fraction = 0.002
 
 // How many times a step is halved to find a swerve. A sudden one shows in a step of any length.
 const max_halvings = 6
+
+// A step takes a chaser this share of the way to its reach. Its rate of gain can rise during the
+// step, so going all the way could carry it well inside.
+const approach_share = 0.75
+
+// Such steps would never quite arrive, so each goes further by up to this share of the pursuit's
+// margin. A catch is then too near the edge of the reach for the difference to matter.
+const overshoot_share = 0.125
+
+// Within this fraction of the scene's own reach, the rate of gain has no room left to change, and
+// one step goes all the way.
+const last_step_fraction = 1e-6
+
+// A pack holds its velocity if that changes by no more than this fraction of its speed. It leaves
+// room for rounding, and none for a real turn.
+const holding_fraction = 1e-12
 
 // Time is crawling if a step is shorter than this fraction of the time so far.
 const crawl_fraction = 1e-4
@@ -68,7 +74,6 @@ fn Speeds.are_even(self) -> Bool {
   @hunter <= @prey_top and (@prey_now - @hunter).abs() <= pace_fraction * @hunter
 }
 
-// `slack` is a part of the gap that's too small to matter. It's never more than the reach.
 type Pursuit {
   hunter: Id,
   prey: Id,
@@ -76,14 +81,14 @@ type Pursuit {
   gap: F64,
   closing_speed: F64,
   reach: F64,
-  slack: F64,
+  margin: F64,  // a part of the gap that's too small to matter, and never more than the reach
 }
 
 fn Pursuit.has_arrived(self) -> Bool { @gap <= @reach }
 
 // Whether the hunter would come within reach in this time, at its present rate of gain.
 fn Pursuit.is_due_in(self, duration: F64) -> Bool {
-  @gap <= @reach + max(@slack, @closing_speed * duration)
+  @gap <= @reach + max(@margin, @closing_speed * duration)
 }
 
 type Step { until: F64, velocities: List<Point>, has_swerve: Bool }
@@ -189,8 +194,8 @@ fn pursuits_in(state: State) -> List<Pursuit> {
     }
   }
 
-  courses = state.lineup.courses
-  is_change = state.terms.reach is not none and state.terms.change_times.has(state.time())
+  (terms, courses) = (state.terms, state.lineup.courses)
+  is_change = terms.reach is not none and terms.change_times.has(state.time())
   state.lineup.guides.filter_map(hunter => {
     prey = try courses[hunter].prey()
     (from, to) = (state.place(hunter), state.place(prey))
@@ -202,48 +207,27 @@ fn pursuits_in(state: State) -> List<Pursuit> {
       prey_now: state.velocities[prey].length(),
     }
 
-    (reach, most_slack) = if state.terms.reach is some(stated) {
-      (stated + leeway(state, hunter, prey, is_change), drift(state, hunter, prey))
+    (reach, most_margin) = if terms.reach is some(stated) {
+      error = allowances.gap_error(terms, state.runners, state.field, hunter, prey)
+      (stated + forgiven_shortfall(state, hunter, prey, error, is_change), error)
     } else {
       default = default_reach(state, hunter, speeds, gap, closing_speed)
       (default, default)
     }
 
-    Pursuit {
-      hunter,
-      prey,
-      speeds,
-      gap,
-      closing_speed,
-      reach,
-      slack: min(slack(state.terms), most_slack),
-    }
+    margin = min(allowances.negligible_distance(terms), most_margin)
+    Pursuit { hunter, prey, speeds, gap, closing_speed, reach, margin }
   })
 }
 
 // Returns how far short of the scene's reach a hunter may be, and still make its catch. At the
 // start, on switching, at the time limit and at a change of speed, one that's exactly at its reach
 // on paper may get no nearer, so the arithmetic mustn't count against it.
-fn leeway(state: State, hunter: Id, prey: Id, is_change: Bool) -> F64 {
-  if state.is_new_pursuit(hunter, prey) or state.time() == state.terms.time_limit {
-    return drift(state, hunter, prey)
-  }
-
-  if is_change {
-    min(slack(state.terms), rounding_fraction * state.terms.span)
-  } else {
-    0.0
-  }
-}
-
-// Returns by how much the gap between two runners may be off its value on paper.
-fn drift(state: State, one: Id, other: Id) -> F64 {
-  drift = [one, other].sum(id => {
-    ground = max(state.runners[id].speed, state.runners[id].speed_at(state.time())) * state.time()
-    drift_fraction * ground + resolution(state, id)
-  })
-
-  min(drift, drift_fraction * state.terms.span)
+fn forgiven_shortfall(state: State, hunter: Id, prey: Id, gap_error: F64, is_change: Bool) -> F64 {
+  terms = state.terms
+  if state.is_new_pursuit(hunter, prey) or state.time() == terms.time_limit { return gap_error }
+  if not is_change { return 0.0 }
+  min(allowances.negligible_distance(terms), allowances.rounding_error(terms))
 }
 
 fn default_reach(state: State, hunter: Id, speeds: Speeds, gap: F64, closing_speed: F64) -> F64 {
@@ -255,13 +239,9 @@ fn default_reach(state: State, hunter: Id, speeds: Speeds, gap: F64, closing_spe
   // A faster hunter that's closing head-on may yet miss, and have to make up the rest from behind.
   var gain_rate = closing_speed
   if speeds.hunter > speeds.prey_top { gain_rate = min(gain_rate, speeds.hunter - speeds.prey_now) }
-  last_gain = gain_rate * early_fraction * state.time()
-  min(state.terms.ordinary_reach(), max(last_gain, 10.0 * resolution(state, hunter)))
-}
-
-// Returns the gap below which a chaser's steps would be lost in the rounding of its coordinates.
-fn resolution(state: State, hunter: Id) -> F64 {
-  1000.0 * F64.epsilon() * state.place(hunter).max_abs_component()
+  last_gain = gain_rate * allowances.early_fraction * state.time()
+  least = allowances.least_default_reach(state.place(hunter))
+  min(state.terms.ordinary_reach(), max(last_gain, least))
 }
 
 // Returns, for each guide, the pack that it has reached or will within this instant. Returns none
@@ -416,13 +396,9 @@ fn resize_reaches(edit pursuits: List<Pursuit>, upset: Set<Id>, trial: State) {
   }
 }
 
-// Returns a distance that's too small to matter.
-fn slack(terms: Terms) -> F64 {
-  min(terms.reach else terms.ordinary_reach(), terms.ordinary_reach())
-}
-
 fn longest_step(state: State, guide: Id) -> F64 {
-  state.lineup.longest_step(guide, state.field.places, state.velocities, slack(state.terms))
+  least_gap = allowances.negligible_distance(state.terms)
+  state.lineup.longest_step(guide, state.field.places, state.velocities, least_gap)
 }
 
 // Returns a step that ends by `limit`, or none if a gap is too small for the arithmetic.
@@ -443,7 +419,10 @@ fn next_step(state: State, pursuits: [Pursuit], limit: F64) -> Step? {
   // This comes last, so that the steps before a change are just those of a chase without it.
   if step.until > state.lineup.next_change { step = step_until(state, state.lineup.next_change) }
 
-  is_unresolvable = pursuits.any(pursuit => pursuit.gap < resolution(state, pursuit.hunter))
+  is_unresolvable = pursuits.any(pursuit => {
+    pursuit.gap < allowances.least_chased_gap(state.place(pursuit.hunter))
+  })
+
   if step.until <= state.time() or is_unresolvable { none } else { step }
 }
 
@@ -481,29 +460,28 @@ fn step_length(state: State, pursuits: [Pursuit]) -> F64 {
 // its velocity, or ends all but on top of its target.
 fn can_ignore_gap(state: State, guide: Id, step: Step) -> Bool {
   course = state.lineup.courses[guide]
-  if distance(step.velocities[guide], state.velocities[guide]) <= 1e-12 * course.speed {
+  if distance(step.velocities[guide], state.velocities[guide]) <= holding_fraction * course.speed {
     return true
   }
 
   target = course.target() else panic("a shadowed pack has a target")
   (place, duration) = (state.place(guide), step.until - state.time())
   (move, target_move) = (step.velocities[guide] * duration, step.velocities[target] * duration)
-  distance(place + move, state.place(target) + target_move) <= steering.finest_gap(place)
+  distance(place + move, state.place(target) + target_move) <= allowances.least_kept_gap(place)
 }
 
-// In one step, a chaser only goes most of the way to its reach. A few such steps end just inside
-// the reach, and none can pass through it.
+// Returns the most that a chaser may gain in one step. A few such steps end just inside its reach,
+// and none can pass through it.
 fn largest_gain(state: State, pursuit: Pursuit) -> F64 {
   left = pursuit.gap - pursuit.reach
-  if state.terms.reach is none { return 0.75 * left + pursuit.slack / 8.0 }
+  most_overshoot = overshoot_share * pursuit.margin
+  if state.terms.reach is none { return approach_share * left + most_overshoot }
 
   // The scene's own reach is met almost exactly. If the catch were any later, one who switches at
   // it could have left its own reach by then.
-  share = if left < 1e-6 * pursuit.reach { 1.0 } else { 0.75 }
-  last_digits =
-    16.0 * F64.epsilon() * (state.place(pursuit.hunter).max_abs_component() + pursuit.gap)
-  hair = min(pursuit.closing_speed * late_fraction * state.time(), pursuit.slack / 8.0)
-  share * left + hair + last_digits
+  share = if left < last_step_fraction * pursuit.reach { 1.0 } else { approach_share }
+  overshoot = min(pursuit.closing_speed * allowances.late_fraction * state.time(), most_overshoot)
+  share * left + overshoot + allowances.least_gain(state.place(pursuit.hunter), pursuit.gap)
 }
 
 // The classical Runge-Kutta method. Its result is a weighted mean of velocities that each keep to
@@ -530,7 +508,8 @@ fn step_until(state: State, until: F64) -> Step {
     first[id] != fourth[id]
       and state.lineup.courses[id].habit is :watch(target, tactic)
       and not tactic.catches()
-      and distance(state.place(id), state.place(target)) <= steering.finest_gap(state.place(id))
+      and distance(state.place(id), state.place(target))
+        <= allowances.least_kept_gap(state.place(id))
   })
 
   Step { until, velocities, has_swerve: has_swerve and not is_rounding }

@@ -1,10 +1,11 @@
 // Puts a chase into words.
 import unicode
+import ./allowances { early_fraction }
 import ./numbers { short }
 import ./outcome { Catch, Outcome, times_listed }
 import ./plane { Point }
 import ./scene { Change, Id, Scene, Stretch }
-import ./shot { Shot, timing_fraction }
+import ./shot { Shot }
 import ./steering { Lineup }
 
 // A row of the table of catches.
@@ -171,7 +172,7 @@ pub fn activity(scene: Scene, lineup: Lineup, id: Id, change: Change? = none) ->
 // Says what a new pack does, and who has switched to it.
 fn aftermath(scene: Scene, before: Lineup, after: Lineup, guide: Id, time: F64) -> Text {
   // A catch that's at the very time of a change on paper may be found just before it.
-  onward = Lineup.new(scene.runners, after.packs, time + timing_fraction * time)
+  onward = Lineup.new(scene.runners, after.packs, time + early_fraction * time)
   size = after.packs.members(guide).size
   var text = "{pack_name(scene, after, guide)} of {size} {activity(scene, onward, guide)}"
   var switchers = List<Text>()

@@ -1,5 +1,6 @@
 // Works out what the picture shows of a chase: which times, which square, and who and what is in
 // it.
+import ./allowances { early_fraction }
 import ./chase
 import ./outcome { Outcome }
 import ./plane { Bounds, Point }
@@ -19,9 +20,6 @@ const field_of_view = frame.grown(0.5)
 
 // Lines are cut off at the edge itself, but rounding mustn't take away one that runs along it.
 const canvas = frame.grown(0.004)
-
-// The moment of a catch is only known to about this fraction of the time so far.
-pub const timing_fraction = 1e-6
 
 pub type Shot {
   pub readonly is_close_up: Bool,
@@ -54,7 +52,7 @@ fn stretch_shown(scene: Scene, outcome: Outcome) -> Stretch {
   asked = scene.show else return whole
 
   // A chase that ends at the very start of the stretch on paper may be found to end just after it.
-  doubt = if scene.until == whole.end { 0.0 } else { timing_fraction * whole.end }
+  doubt = if scene.until == whole.end { 0.0 } else { early_fraction * whole.end }
   if whole.end <= asked.start + doubt { return whole }
   Stretch { start: asked.start, end: min(asked.end, whole.end) }
 }

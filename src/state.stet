@@ -2,14 +2,12 @@
 //
 // The real chase has one State, and a trial is a copy that's played ahead and thrown away. Code
 // that's given a State reads nothing else, so it works the same on either.
+import ./allowances
 import ./field { Field }
 import ./plane { Point, distance }
 import ./scene { Id, Runner }
 import ./steering { Lineup }
 import ./terms { Terms }
-
-// How far rounding may move a runner over a whole chase, as a fraction of the span.
-pub const rounding_fraction = 1e-9
 
 pub type State {
   pub readonly terms: Terms,
@@ -26,7 +24,7 @@ pub type State {
   claim identical(@velocities, steered(@terms, @lineup, @field.places))
 
 fn steered(terms: Terms, lineup: Lineup, places: [Point]) -> List<Point> {
-  lineup.velocities(places, rounding_fraction * terms.span)
+  lineup.velocities(places, allowances.rounding_error(terms))
 }
 
 pub fn State.new(terms: Terms, runners: [Runner], lineup: Lineup) -> State {

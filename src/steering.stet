@@ -1,4 +1,5 @@
 // Turns habits into velocities.
+import ./allowances { is_on_top, least_kept_gap }
 import ./packs { Packs }
 import ./plane { Point, distance }
 import ./scene { Habit, Id, Runner }
@@ -6,11 +7,6 @@ import ./tactics
 
 // A step changes a gap or a heading by at most about this fraction, so steps shrink with the gaps.
 const step_fraction = 0.04
-
-// A runner is on top of another if their gap is within this fraction of its larger coordinate.
-// Any nearer, and the direction between them would be mostly rounding. It's finer than any gap that
-// a chaser can resolve, so nobody stops for a chaser that has yet to catch it.
-const on_top_fraction = 1e-13
 
 // Two packs keep pace if their velocities differ by less than this fraction of their top speeds.
 const file_fraction = 1e-3
@@ -231,14 +227,6 @@ fn Lineup.velocity(
   }
 }
 
-fn is_on_top(place: Point, other: Point) -> Bool {
-  distance(place, other) <= on_top_fraction * place.max_abs_component()
-}
-
-// Returns the least gap that steps can be sized for. Shorter ones would be lost in rounding, and so
-// would never bring a runner on top of its target, or off it.
-pub fn finest_gap(place: Point) -> F64 { 100.0 * on_top_fraction * place.max_abs_component() }
-
 // In a ring, nobody can wait to see what its target does. So each supposes that a target that's out
 // to catch someone runs straight at them, and that any other stands still.
 fn Lineup.guess(self, guide: Id, places: [Point]) -> Point {
@@ -262,7 +250,9 @@ pub fn Lineup.longest_step(
     :circle(center, _) => step_fraction * distance(center, places[guide]) / course.speed
     :watch(target, tactic) => {
       var gap = distance(places[guide], places[target])
-      if not tactic.catches() { gap = max(gap, max(least_gap, finest_gap(places[guide]))) }
+      if not tactic.catches() {
+        gap = max(gap, max(least_gap, least_kept_gap(places[guide])))
+      }
 
       // Two who run in file hardly move relative to each other, but a step as long as their gap
       // would make the one behind weave. Easing to a kept distance needs shorter steps still.
