@@ -1,12 +1,13 @@
 // Runs a scene from its start to its end, and records what happened.
-import ./allowances
 import ./field { Field }
 import ./outcome { Ending, History, Outcome }
-import ./plane { Point, distance }
+import ./plane { Point }
 import ./reach { Pursuit, pursuits_in }
+import ./runge_kutta
 import ./scene { Id, Scene }
 import ./state { State }
 import ./steering
+import ./steps { longest_step, next_step }
 import ./terms { Terms }
 import ./trail { Trail, Waypoint }
 
@@ -18,32 +19,6 @@ const instant_fraction = 1e-5
 // that's further off would join the pack from there, and its catch would be in the wrong place.
 const spurt_fraction = 1e-4
 
-// A pack has swerved if its velocity in mid-step is off the mean of those at the step's ends by
-// this fraction of its speed. On a smooth curve it's much nearer.
-const swerve_fraction = 0.002
-
-// How many times a step is halved to find a swerve. A sudden one shows in a step of any length.
-const max_halvings = 6
-
-// A step takes a chaser this share of the way to its reach. Its rate of gain can rise during the
-// step, so going all the way could carry it well inside.
-const approach_share = 0.75
-
-// Such steps would never quite arrive, so each goes further by up to this share of the pursuit's
-// margin. A catch is then too near the edge of the reach for the difference to matter.
-const overshoot_share = 0.125
-
-// Within this fraction of the scene's own reach, the rate of gain has no room left to change, and
-// one step goes all the way.
-const last_step_fraction = 1e-6
-
-// A pack holds its velocity if that changes by no more than this fraction of its speed. It leaves
-// room for rounding, and none for a real turn.
-const holding_fraction = 1e-12
-
-// Time is crawling if a step is shorter than this fraction of the time so far.
-const crawl_fraction = 1e-4
-
 // How far a trail may stray from the steps, as a fraction of the span. It's well under a pixel.
 const trail_fraction = 1e-4
 
@@ -53,8 +28,6 @@ const close_trail_fraction = 3e-5
 pub fn are_one_instant(time: F64, other: F64) -> Bool {
   time == other or (time - other).abs() < instant_fraction * max(time, other)
 }
-
-type Step { until: F64, velocities: List<Point>, has_swerve: Bool }
 
 type Chase {
   state: State,
@@ -280,7 +253,7 @@ fn misses(
       until = min(until, trial.time() + length)
     }
 
-    step = step_until(trial, until)
+    step = runge_kutta.step(trial, until)
     trial.advance(step.velocities, step.until)
     if not upset.is_empty() { resize_reaches(edit pursuits, upset, trial) }
   }
@@ -295,128 +268,4 @@ fn resize_reaches(edit pursuits: List<Pursuit>, upset: Set<Id>, trial: State) {
   for edit one in pursuits {
     if upset.has(one.hunter) { one.reach = reaches[one.hunter] }
   }
-}
-
-fn longest_step(state: State, guide: Id) -> F64 {
-  least_gap = allowances.negligible_distance(state.terms)
-  state.lineup.longest_step(guide, state.field.places, state.velocities, least_gap)
-}
-
-// Returns a step that ends by `limit`, or none if a gap is too small for the arithmetic.
-fn next_step(state: State, pursuits: [Pursuit], limit: F64) -> Step? {
-  claim if result is some(step) { not (step.until <= state.time()) }
-
-  until = min(state.time() + step_length(state, pursuits), limit)
-  var step = step_until(state, until)
-
-  // One who aims ahead or cuts off swerves at the moment when it gains or loses its chance to meet
-  // its target, and one who keeps a distance does when it begins to ease off. A whole step across
-  // that moment would put it off its curve.
-  for _ in 0..max_halvings {
-    if not step.has_swerve { break }
-    step = step_until(state, (state.time() + step.until) / 2.0)
-  }
-
-  // This comes last, so that the steps before a change are just those of a chase without it.
-  if step.until > state.lineup.next_change { step = step_until(state, state.lineup.next_change) }
-
-  is_unresolvable = pursuits.any(pursuit => {
-    pursuit.gap < allowances.least_chased_gap(state.place(pursuit.hunter))
-  })
-
-  if step.until <= state.time() or is_unresolvable { none } else { step }
-}
-
-fn step_length(state: State, pursuits: [Pursuit]) -> F64 {
-  var length = F64.infinity(), careful = F64.infinity(), shadowed = List<Id>()
-  for guide in state.lineup.guides {
-    longest = longest_step(state, guide)
-    if longest < crawl_fraction * state.time()
-        and state.lineup.is_shadowed(guide, state.field.places, state.velocities) {
-      shadowed.push(guide)
-      careful = min(careful, longest)
-    } else {
-      length = min(length, longest)
-    }
-  }
-
-  for pursuit in pursuits {
-    if pursuit.closing_speed <= 0.0 { continue }
-    length = min(length, largest_gain(state, pursuit) / pursuit.closing_speed)
-  }
-
-  // One that can't shake off its target may keep a tiny gap for ever, which would stop time.
-  while length > careful {
-    length = min(length, state.time())
-    step = step_until(state, state.time() + length)
-    if shadowed.all(guide => can_ignore_gap(state, guide, step)) { break }
-
-    length = max(length / 4.0, careful)
-  }
-
-  length
-}
-
-// Whether shorter steps would follow this pack no better than `step` does. That's so if it holds
-// its velocity, or ends all but on top of its target.
-fn can_ignore_gap(state: State, guide: Id, step: Step) -> Bool {
-  course = state.lineup.courses[guide]
-  if distance(step.velocities[guide], state.velocities[guide]) <= holding_fraction * course.speed {
-    return true
-  }
-
-  target = course.target() else panic("a shadowed pack has a target")
-  (place, duration) = (state.place(guide), step.until - state.time())
-  (move, target_move) = (step.velocities[guide] * duration, step.velocities[target] * duration)
-  distance(place + move, state.place(target) + target_move) <= allowances.least_kept_gap(place)
-}
-
-// Returns the most that a chaser may gain in one step. A few such steps end just inside its reach,
-// and none can pass through it.
-fn largest_gain(state: State, pursuit: Pursuit) -> F64 {
-  left = pursuit.gap - pursuit.reach
-  most_overshoot = overshoot_share * pursuit.margin
-  if state.terms.reach is none { return approach_share * left + most_overshoot }
-
-  // The scene's own reach is met almost exactly. If the catch were any later, one who switches at
-  // it could have left its own reach by then.
-  share = if left < last_step_fraction * pursuit.reach { 1.0 } else { approach_share }
-  overshoot = min(pursuit.closing_speed * allowances.late_fraction * state.time(), most_overshoot)
-  share * left + overshoot + allowances.least_gain(state.place(pursuit.hunter), pursuit.gap)
-}
-
-// The classical Runge-Kutta method. Its result is a weighted mean of velocities that each keep to
-// the runner's speed, so it does too.
-fn step_until(state: State, until: F64) -> Step {
-  (first, duration) = (state.velocities, until - state.time())
-  second = velocities_after(state, first, duration / 2.0)
-  third = velocities_after(state, second, duration / 2.0)
-  fourth = velocities_after(state, third, duration)
-  velocities = List.filled_by(first.size, id => {
-    (first[id] + 2.0 * (second[id] + third[id]) + fourth[id]) / 6.0
-  })
-
-  has_swerve = state.lineup.guides.any(id => {
-    course = state.lineup.courses[id]
-    course.habit is :watch(_, tactic)
-      and tactic.anticipates()
-      and distance(first[id] + fourth[id], second[id] + third[id]) / 2.0
-        > swerve_fraction * course.speed
-  })
-
-  // Only rounding decides when a runner gets on or off its target, so no halving would find that.
-  is_rounding = has_swerve and state.lineup.guides.any(id => {
-    first[id] != fourth[id]
-      and state.lineup.courses[id].habit is :watch(target, tactic)
-      and not tactic.catches()
-      and distance(state.place(id), state.place(target))
-        <= allowances.least_kept_gap(state.place(id))
-  })
-
-  Step { until, velocities, has_swerve: has_swerve and not is_rounding }
-}
-
-fn velocities_after(state: State, velocities: [Point], duration: F64) -> List<Point> {
-  places = List.filled_by(velocities.size, id => state.place(id) + velocities[id] * duration)
-  state.velocities_at(places)
 }

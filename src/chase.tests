@@ -1,6 +1,6 @@
 import math { pi }
 import ./parse
-import ./plane { point }
+import ./plane { distance, point }
 
 fn outcome_of(text: Str) -> Outcome { run(parse.scene(text), 1_000_000) }
 

@@ -1,15 +1,9 @@
 // Turns habits into velocities.
-import ./allowances { is_on_top, least_kept_gap }
+import ./allowances { is_on_top }
 import ./packs { Packs }
-import ./plane { Point, distance }
+import ./plane { Point }
 import ./scene { Habit, Id, Runner }
 import ./tactics
-
-// A step changes a gap or a heading by at most about this fraction, so steps shrink with the gaps.
-const step_fraction = 0.04
-
-// Two packs keep pace if their velocities differ by less than this fraction of their top speeds.
-const file_fraction = 1e-3
 
 // What a pack is doing. If it watches another pack, the habit's target is that pack's guide.
 pub data Course { speed: F64, habit: Habit }
@@ -232,46 +226,4 @@ fn Lineup.velocity(
 fn Lineup.guess(self, guide: Id, places: [Point]) -> Point {
   prey = @courses[guide].prey() else return Point.zero()
   plane.toward(places[guide], places[prey]) * @courses[guide].speed
-}
-
-// Returns the longest step over which this pack's velocity changes only a little. A gap that no
-// catch will end counts as at least `least_gap`, so that runners who pass through each other don't
-// bring time to a stop.
-pub fn Lineup.longest_step(
-  self,
-  guide: Id,
-  places: [Point],
-  velocities: [Point],
-  least_gap: F64,
-) -> F64 {
-  course = @courses[guide]
-  match course.habit {
-    :wait | :head(_) => F64.infinity()
-    :circle(center, _) => step_fraction * distance(center, places[guide]) / course.speed
-    :watch(target, tactic) => {
-      var gap = distance(places[guide], places[target])
-      if not tactic.catches() {
-        gap = max(gap, max(least_gap, least_kept_gap(places[guide])))
-      }
-
-      // Two who run in file hardly move relative to each other, but a step as long as their gap
-      // would make the one behind weave. Easing to a kept distance needs shorter steps still.
-      share = if tactic is :follow(_) | :avoid(_) { 1.0 } else { 0.2 }
-      least_rate = share * (course.speed + @courses[target].speed)
-      step_fraction * gap / max((velocities[target] - velocities[guide]).length(), least_rate)
-    }
-  }
-}
-
-// Whether this pack wants to get away from its target, but the two are keeping pace.
-pub fn Lineup.is_shadowed(self, guide: Id, places: [Point], velocities: [Point]) -> Bool {
-  :watch(target, tactic) = @courses[guide].habit else return false
-  wants_away = match tactic {
-    :flee => true
-    :follow(kept) | :avoid(kept) => distance(places[guide], places[target]) < kept / 2.0
-    :chase | :aim_ahead(_) | :cut_off => false
-  }
-
-  speeds = @courses[guide].speed + @courses[target].speed
-  wants_away and distance(velocities[guide], velocities[target]) < file_fraction * speeds
 }

@@ -31,15 +31,6 @@ test "a pack that holds its own target rests" {
   expect velocities_after(pair, [1, none]) == [Point.zero(), Point.zero()]
 }
 
-test "steps shrink with the gap" {
-  runners = parse.scene(file).runners
-  lineup = Lineup.new(runners, Packs.new(4), 0.0)
-  far = runners.map(runner => runner.start)
-  near = far.map(place => place / 1024.0)
-  expect lineup.longest_step(0, near, lineup.velocities(near, 0.0), 1e-9)
-    == lineup.longest_step(0, far, lineup.velocities(far, 0.0), 1e-9) / 1024.0
-}
-
 test "those who cut off a cutter see its true course, whatever their names" {
   (first, last) = each(("A", "C"), ("C", "A"))
   velocities = velocities_after(
