@@ -1,7 +1,7 @@
 // Works out what the picture shows of a chase: which times, which square, and who and what is in
 // it.
 import ./allowances { early_fraction }
-import ./chase
+import ./instant
 import ./outcome { Outcome }
 import ./plane { Bounds, Point }
 import ./scene { Id, Scene, Stretch }
@@ -75,7 +75,7 @@ fn viewpoint(scene: Scene, outcome: Outcome, stretch: Stretch) -> (View, Id?) {
 
 // Whether a catch at this time is in the stretch, or in the same instant as one of its ends.
 pub fn Shot.covers(self, time: F64) -> Bool {
-  chase.are_one_instant(time, time.clamp(@stretch.start, @stretch.end))
+  instant.are_one_instant(time, time.clamp(@stretch.start, @stretch.end))
 }
 
 fn Shot.spot(self, outcome: Outcome, time: F64, place: Point) -> Point? {
