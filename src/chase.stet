@@ -5,17 +5,12 @@ import ./outcome { Ending, History, Outcome }
 import ./plane { Point }
 import ./reach
 import ./scene { Scene }
+import ./shot { Framing }
 import ./state { State }
 import ./steering
 import ./steps
 import ./terms { Terms }
 import ./trail { Trail, Waypoint }
-
-// How far a trail may stray from the steps, as a fraction of the span. It's well under a pixel.
-const trail_fraction = 1e-4
-
-// The same for a close-up, as a fraction of the least width that one can have.
-const close_trail_fraction = 3e-5
 
 type Chase {
   state: State,
@@ -44,13 +39,8 @@ pub fn run(scene: Scene, max_steps: Int) -> Outcome {
 }
 
 fn Chase.new(scene: Scene) -> Chase {
-  records_curves = scene.is_close_up()
-  tolerance = if records_curves {
-    close_trail_fraction * scene.least_width()
-  } else {
-    trail_fraction * scene.span()
-  }
-
+  framing = Framing.of(scene)
+  tolerance = framing.recording_tolerance(scene)
   history = History.new(scene.runners)
   Chase {
     state: State.new(Terms.new(scene), scene.runners, history.phase.lineup),
@@ -59,7 +49,7 @@ fn Chase.new(scene: Scene) -> Chase {
       runner => Trail.new(Waypoint { time: 0.0, place: runner.start }, tolerance)
     ),
     ends_at_last_catch: scene.until is none,
-    records_curves,
+    records_curves: framing.records_curves,
   }
 }
 

@@ -6,6 +6,7 @@ import markup
 import ./numbers
 import ./plane { Point }
 import ./scene { Stretch }
+import ./shot { Framing }
 import ./svg
 
 // The finished picture stays for this many seconds before the film starts again.
@@ -34,13 +35,12 @@ pub data Key { time: F64, value: F64 }
 // A polygon's corners at one time in the chase.
 pub data Outline { time: F64, corners: List<Point> }
 
-// The stretch plays for `seconds`, or not at all if that's none. Runners cross a close-up up to a
-// thousand times as fast, so its keys are timed that much more finely.
-pub fn Film.new(stretch: Stretch, seconds: F64?, is_close_up: Bool) -> Film {
+// The stretch plays for `seconds`, or not at all if that's none.
+pub fn Film.new(stretch: Stretch, seconds: F64?, framing: Framing) -> Film {
   Film {
     stretch,
     seconds: if stretch.end > stretch.start { seconds } else { none },
-    places: if is_close_up { 9 } else { 6 },
+    places: framing.key_places,
   }
 }
 
@@ -123,16 +123,16 @@ fn Film.animation(
 
 test "keys are spread over the playing time, and held before and after" {
   keys = [Key { time: 10.0, value: 1.0 }, Key { time: 40.0, value: 2.5 }]
-  expect Film(Stretch { start: 0.0, end: 40.0 }, 12.0, false).glide(:cx, keys).text() == """
+  expect Film(Stretch { start: 0.0, end: 40.0 }, 12.0, :whole).glide(:cx, keys).text() == """
     <animate attributeName="cx" calcMode="linear" dur="15s" repeatCount="indefinite" keyTimes="0;0.2;0.8;1" values="1;1;2.5;2.5"/>
     """
 }
 
 test "a stretch takes the whole playing time" {
   keys = [5.0, 20.0, 50.0].map(time => Key { time, value: time })
-  animation = Film(Stretch { start: 10.0, end: 40.0 }, 12.0, true).jump(:cx, keys)
+  animation = Film(Stretch { start: 10.0, end: 40.0 }, 12.0, :close_up).jump(:cx, keys)
   expect animation.text().contains("keyTimes=\"0;0.266666667;0.8;1\" values=\"5;20;50;50\"")
 }
 
-expect Film(Stretch { start: 0.0, end: 40.0 }, none, false).appear(1.0).text() == ""
-expect Film(Stretch { start: 0.0, end: 0.0 }, 12.0, false).appear(0.0).text() == ""
+expect Film(Stretch { start: 0.0, end: 40.0 }, none, :whole).appear(1.0).text() == ""
+expect Film(Stretch { start: 0.0, end: 0.0 }, 12.0, :whole).appear(0.0).text() == ""

@@ -12,11 +12,6 @@ import ./view { frame }
 const label_height = 16.0
 const cell_size = 4.0
 
-// Catches within this many pixels of each other share a mark. A close-up has to be true to half a
-// pixel.
-const mark_radius = 8.0
-const close_mark_radius = 0.4
-
 // A mark with more numbers or ranges than this gives one fewer, and counts its other catches.
 const most_ranges = 6
 
@@ -24,7 +19,7 @@ const most_ranges = 6
 type Mark { pixel: Point, numbers: List<Int> }
 
 pub fn draw(scene: Scene, outcome: Outcome, shot: Shot, film: Film) -> Html {
-  marks = marks_in(shot.spots, if shot.is_close_up { close_mark_radius } else { mark_radius })
+  marks = marks_in(shot.spots, shot.framing.mark_radius)
   entries = shot.visits.map(visits => visits.first().map(visit => visit.waypoints[0].place))
   spots = entries.filter_map(entry => entry) + marks.map(mark => mark.pixel)
   taken = spots.map(spot => box_around(spot, 12.0))

@@ -16,7 +16,7 @@ const margin = 36.0
 // The chase plays for `seconds`. If that's none, the picture just shows how it ended.
 pub fn draw(scene: Scene, outcome: Outcome, seconds: F64?) -> Text {
   shot = Shot(scene, outcome)
-  film = Film(shot.stretch, seconds, shot.is_close_up)
+  film = Film(shot.stretch, seconds, shot.framing)
   title = scene.title else "Curves of the chase"
   panel_left = frame.high.x + margin
   words = panel.draw(scene, outcome, shot, point(panel_left, frame.low.y), film)

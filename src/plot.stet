@@ -48,7 +48,7 @@ pub fn draw(scene: Scene, outcome: Outcome, shot: Shot, film: Film) -> Html {
 
 // A pack's arrows share a spot as its dots do, so one whose dot is larger has a wider outline.
 fn edge_arrows(outcome: Outcome, shot: Shot, radii: [List<Key>], film: Film) -> Html {
-  if not shot.is_close_up { return "" }
+  if not shot.framing.leaves_out { return "" }
   parts = List.filled_by(radii.size, id => {
     outlines = keys_in(shot, radii[id])
       .map(key => Key { ..key, value: 1.5 * max(key.value - dot_radius, 0.0) })
@@ -82,7 +82,7 @@ fn past_sight_lines(watch: Watch, outcome: Outcome, shot: Shot, times: [F64], fi
     svg.line(line.from, line.to, film.appear(time))
   })
 
-  if shot.is_close_up and lines.is_empty() { return "" }
+  if lines.is_empty() and not shot.framing.keeps_empty_groups { return "" }
   """
     <g stroke="{svg.color(watch.watcher)}">{lines}</g>
 

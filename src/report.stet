@@ -5,7 +5,7 @@ import ./numbers { short }
 import ./outcome { Catch, Outcome, times_listed }
 import ./plane { Point }
 import ./scene { Change, Id, Scene, Stretch }
-import ./shot { Shot }
+import ./shot { Framing, Shot }
 import ./steering { Lineup }
 
 // A row of the table of catches.
@@ -94,7 +94,7 @@ pub fn text(scene: Scene, outcome: Outcome) -> Text {
   }
 
   var lines: List<Text> = [ending(outcome)]
-  if scene.is_close_up() { lines.append(omissions(scene, Shot(scene, outcome))) }
+  if Framing.of(scene).leaves_out { lines.append(omissions(scene, Shot(scene, outcome))) }
   "{catches}{lines.join("\n")}\n"
 }
 

@@ -69,9 +69,6 @@ pub fn Runner.without_change_after(self, time: F64) -> Runner {
   }
 }
 
-// Whether the picture shows a chosen place or time, and not simply the whole chase.
-pub fn Scene.is_close_up(self) -> Bool { @view is not none or @show is not none }
-
 // Returns the side of the smallest square that a close-up may show.
 pub fn Scene.least_width(self) -> F64 { @span() / 1000.0 }
 

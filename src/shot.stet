@@ -1,5 +1,7 @@
 // Works out what the picture shows of a chase: which times, which square, and who and what is in
-// it.
+// it. All that depends on the kind of picture is in framing.stet.
+part framing
+
 import ./allowances { early_fraction }
 import ./instant
 import ./outcome { Outcome }
@@ -22,7 +24,7 @@ const field_of_view = frame.grown(0.5)
 const canvas = frame.grown(0.004)
 
 pub type Shot {
-  pub readonly is_close_up: Bool,
+  pub readonly framing: Framing,
   pub readonly stretch: Stretch,
   pub readonly view: View,
   eye: Id?,  // the runner that the square stays centered on
@@ -39,7 +41,7 @@ pub fn Shot.new(scene: Scene, outcome: Outcome) -> Shot {
 
   stretch = stretch_shown(scene, outcome)
   (view, eye) = viewpoint(scene, outcome, stretch)
-  shot = Shot { is_close_up: scene.is_close_up(), stretch, view, eye }
+  shot = Shot { framing: Framing.of(scene), stretch, view, eye }
   Shot {
     ..shot,
     visits: List.filled_by(outcome.trails.size, id => shot.visits_of(outcome, id)),
@@ -69,8 +71,7 @@ fn viewpoint(scene: Scene, outcome: Outcome, stretch: Stretch) -> (View, Id?) {
     trail.between(stretch.start, stretch.end).map(waypoint => waypoint.place)
   })
 
-  least_size = if scene.show is none { scene.span() / 2.0 } else { view.fill * scene.least_width() }
-  (View.of(Bounds.around(places), least_size), none)
+  (View.of(Bounds.around(places), Framing.of(scene).least_size(scene)), none)
 }
 
 // Whether a catch at this time is in the stretch, or in the same instant as one of its ends.
@@ -78,63 +79,9 @@ pub fn Shot.covers(self, time: F64) -> Bool {
   instant.are_one_instant(time, time.clamp(@stretch.start, @stretch.end))
 }
 
-fn Shot.spot(self, outcome: Outcome, time: F64, place: Point) -> Point? {
-  pixel = @view.pixel(place - @origin(outcome, time))
-  is_shown = not @is_close_up or (@covers(time) and field_of_view.has(pixel))
-  if is_shown { pixel } else { none }
-}
-
 // Returns the place that the grid's numbers are measured from.
 fn Shot.origin(self, outcome: Outcome, time: F64) -> Point {
   if @eye is some(id) { outcome.trails[id].place_at(time) } else { Point.zero() }
-}
-
-fn Shot.visits_of(self, outcome: Outcome, id: Id) -> List<Trail> {
-  if @is_close_up {
-    @trace(outcome, id, id, @stretch, field_of_view).map(visit => visit.to)
-  } else {
-    [in_pixels(outcome.trails[id], @view)]
-  }
-}
-
-fn in_pixels(trail: Trail, view: View) -> Trail {
-  waypoints =
-    trail.waypoints.map(waypoint => Waypoint { ..waypoint, place: view.pixel(waypoint.place) })
-  var thinned = Trail.new(waypoints[0], trail_tolerance)
-  for waypoint in waypoints[1..] { thinned.add(waypoint) }
-  thinned
-}
-
-// Returns the pieces of a runner's trail that are drawn, in pixels.
-pub fn Shot.pieces(self, outcome: Outcome, id: Id) -> List<Trail> {
-  if not @is_close_up { return @visits[id] }
-  @visits[id].flat_map(visit => {
-    @trace(outcome, id, id, visit.stretch(), canvas).map(piece => piece.to)
-  })
-}
-
-// Returns what's drawn of the line from one runner to another, at a time in the stretch.
-pub fn Shot.line_at(self, outcome: Outcome, from: Id, to: Id, time: F64) -> Segment? {
-  if @is_close_up { return @segment(outcome, from, to, time).clip(canvas) }
-  Segment { from: @visits[from][0].place_at(time), to: @visits[to][0].place_at(time) }
-}
-
-// Returns how the two ends of that line move, each time that any of it is in view.
-pub fn Shot.moving_line(
-  self,
-  outcome: Outcome,
-  from: Id,
-  to: Id,
-  during: Stretch,
-) -> List<(List<Waypoint>, List<Waypoint>)> {
-  if not @is_close_up {
-    Stretch { start, end } = during
-    return [(@visits[from][0].between(start, end), @visits[to][0].between(start, end))]
-  }
-
-  shared = Stretch { start: max(during.start, @stretch.start), end: min(during.end, @stretch.end) }
-  if shared.start >= shared.end { return [] }
-  @trace(outcome, from, to, shared, canvas).map(visit => (visit.from.waypoints, visit.to.waypoints))
 }
 
 // Returns the spells in which a runner is out of view.
