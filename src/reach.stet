@@ -57,6 +57,7 @@ pub fn pursuits_in(state: State) -> List<Pursuit> {
 
   (terms, courses) = (state.terms, state.lineup.courses)
   is_change = terms.reach is not none and terms.change_times.has(state.time())
+  negligible = allowances.negligible_distance(terms)
   state.lineup.guides.filter_map(hunter => {
     prey = try courses[hunter].prey()
     (from, to) = (state.place(hunter), state.place(prey))
@@ -76,7 +77,7 @@ pub fn pursuits_in(state: State) -> List<Pursuit> {
       (default, default)
     }
 
-    margin = min(allowances.negligible_distance(terms), most_margin)
+    margin = min(negligible, most_margin)
     Pursuit { hunter, prey, speeds, gap, closing_speed, reach, margin }
   })
 }

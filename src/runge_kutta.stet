@@ -16,9 +16,10 @@ pub type Step {
 // Each velocity is a weighted mean of samples that keep to the runner's speed, so it does too.
 pub fn step(state: State, until: F64) -> Step {
   (first, duration) = (state.velocities, until - state.time())
-  second = velocities_after(state, first, duration / 2.0)
-  third = velocities_after(state, second, duration / 2.0)
-  last = velocities_after(state, third, duration)
+  var places = copy state.field.places
+  second = sample(state, edit places, first, duration / 2.0)
+  third = sample(state, edit places, second, duration / 2.0)
+  last = sample(state, edit places, third, duration)
   velocities = List.filled_by(first.size, id => {
     (first[id] + 2.0 * (second[id] + third[id]) + last[id]) / 6.0
   })
@@ -26,8 +27,9 @@ pub fn step(state: State, until: F64) -> Step {
   Step { until, velocities, second, third, last }
 }
 
-fn velocities_after(state: State, velocities: [Point], duration: F64) -> List<Point> {
-  places = List.filled_by(velocities.size, id => state.place(id) + velocities[id] * duration)
+// Returns everyone's velocity after running at these for a time. `places` is room to work in.
+fn sample(state: State, edit places: [Point], velocities: [Point], duration: F64) -> List<Point> {
+  for id, edit place in places { place = state.place(id) + velocities[id] * duration }
   state.velocities_at(places)
 }
 

@@ -197,7 +197,10 @@ pub fn Lineup.velocities(self, places: [Point], rounding: F64) -> List<Point> {
     velocities[guide] = velocity
   }
 
-  for id, guide in @packs.guides { velocities[id] = velocities[guide] }
+  for id, guide in @packs.guides {
+    if id != guide { velocities[id] = velocities[guide] }
+  }
+
   velocities
 }
 

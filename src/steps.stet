@@ -73,8 +73,9 @@ fn step_length(state: State, pursuits: [Pursuit]) -> F64 {
   stalls.lengthened(state, stalling, stalled_length, length)
 }
 
-// Returns the longest step over which this pack's velocity changes only a little.
-pub fn longest_step(state: State, guide: Id) -> F64 {
+// Returns the longest step over which this pack's velocity changes only a little. It's inline
+// because it runs for every pack at every step, and a crowd would take a few percent longer.
+pub inline fn longest_step(state: State, guide: Id) -> F64 {
   (courses, velocities) = (state.lineup.courses, state.velocities)
   speed = courses[guide].speed
   match courses[guide].habit {
