@@ -2,6 +2,7 @@
 import random
 import ./chase
 import ./drawn { Shape }
+import ./fixtures { command_steps }
 import ./model { Instant, Pack, Story }
 import ./outcome { Catch, Outcome }
 import ./parse
@@ -18,7 +19,7 @@ const tolerance = 1e-4
 const trail_tolerance = tolerance + 1.5e-4
 
 fn expect_agreement(scene: Scene, step: F64 = model_step) {
-  (outcome, story) = (chase.run(scene, 2_000_000), model.run(scene, step))
+  (outcome, story) = (chase.run(scene, command_steps), model.run(scene, step))
   expect story.is_finished
   expect outcome.phases.size == story.instants.size + 1
 

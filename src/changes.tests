@@ -2,11 +2,9 @@
 import math { pi }
 import ./chase
 import ./drawn { Shape }
-import ./outcome { Ending, Outcome }
-import ./parse
+import ./fixtures { outcome_of, regular_ring }
+import ./outcome { Ending }
 import ./scene { Change, Id }
-
-fn outcome_of(text: Str) -> Outcome { chase.run(parse.scene(text), 100_000) }
 
 test "a speed changes at the very time that's written" {
   (first, second) = (each(1e-9, 3.0, 1e9), each(1e-9, 3.0, 1e9))
@@ -21,9 +19,9 @@ test "until a change, the catches and trails are exactly those of the chase with
   set_time_limit(120s)
   seed = each(0..60)
   var scene = drawn.scene_with_changes(each(Shape.all), seed)
-  changed = chase.run(scene, 20_000)
+  changed = chase.run(scene, drawn.max_steps)
   change = scene.runners[seed % 6].change.take() else return
-  steady = chase.run(scene, 20_000)
+  steady = chase.run(scene, drawn.max_steps)
   expect changed.catches.filter(one => one.time < change.time)
     == steady.catches.filter(one => one.time < change.time)
 
@@ -37,7 +35,7 @@ test "until a change, the catches and trails are exactly those of the chase with
 test "a change to the same speed, or after the end, changes nothing" {
   set_time_limit(120s)
   var scene = drawn.scene(each(Shape.all), each(0..20))
-  steady = chase.run(scene, 20_000)
+  steady = chase.run(scene, drawn.max_steps)
   for id, edit runner in scene.runners {
     runner.change = if id % 2 == 0 {
       Change { speed: runner.speed, time: 0.7 }
@@ -46,13 +44,13 @@ test "a change to the same speed, or after the end, changes nothing" {
     }
   }
 
-  expect chase.run(scene, 20_000).trails == steady.trails
+  expect chase.run(scene, drawn.max_steps).trails == steady.trails
 }
 
 test "nobody ever runs faster than their speed for that time" {
   set_time_limit(120s)
   scene = drawn.scene_with_changes(each(Shape.all), each(0..40))
-  for id, trail in chase.run(scene, 20_000).trails {
+  for id, trail in chase.run(scene, drawn.max_steps).trails {
     change = scene.runners[id].change else continue
     for at in 1..trail.waypoints.size {
       (from, to) = (trail.waypoints[at - 1], trail.waypoints[at])
@@ -185,13 +183,7 @@ test "a ring of dogs who change speed just as they meet still meet in one instan
   (count, speed) = (each(2..7), each(0.5, 3.0))
   meeting = 5.0 / (pi / F64(count)).sin()
   time = meeting * (1.0 + each(-1e-5, -1e-6, -1e-7, 0.0, 1e-6))
-  var text = ""
-  for dog in 0..count {
-    place = "5@{360.0 * F64(dog) / F64(count)}"
-    text.add("d{dog}: at {place} speed 1 then {speed} after {time} chases d{(dog + 1) % count}\n")
-  }
-
-  outcome = outcome_of(text)
+  outcome = outcome_of(regular_ring(count, 5.0, "1 then {speed} after {time}"))
   expect outcome.phases.size == 2 and outcome.catches.size == count
 }
 

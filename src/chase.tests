@@ -1,24 +1,13 @@
 import math { pi }
+import ./fixtures {
+  catch_time, command_steps, dogs, final_places, outcome_of, regular_ring, relay, ring,
+}
 import ./parse
 import ./plane { distance, point }
 
-fn outcome_of(text: Str) -> Outcome { run(parse.scene(text), 1_000_000) }
-
-// Returns the time of a scene's only catch.
-fn catch_time(text: Str) -> F64 {
-  catches = outcome_of(text).catches
-  expect catches.size == 1
-  catches[0].time
-}
-
 test "dogs on a regular polygon all meet in the middle, in one instant" {
   count = each(2..13)
-  var text = ""
-  for dog in 0..count {
-    text.add("d{dog}: at 10@{360.0 * F64(dog) / F64(count)} speed 2 chases d{(dog + 1) % count}\n")
-  }
-
-  outcome = outcome_of(text)
+  outcome = outcome_of(regular_ring(count, 10.0, "2"))
   expect outcome.ending == :all_resting
   expect outcome.phases.size == 2
   expect outcome.catches.size == count
@@ -35,13 +24,11 @@ test "a small regular ring meets in one instant, whatever its habit and however 
   (radius, speed) = each((5.0, 1.0), (3.0, 0.7))
   turn = each(0.0, 17.0, 45.0)
   center = each(point(0.0, 0.0), point(20.0, -5.0))
-  var text = ""
-  for dog in 0..count {
-    place = center + plane.direction(turn + 360.0 * F64(dog) / F64(count)) * radius
-    target = "d{(dog + 1) % count}"
-    text.add("d{dog}: at {place.x},{place.y} speed {speed} {habit.replace("*", target)}\n")
-  }
+  places = List.filled_by(count, dog => {
+    center + plane.direction(turn + 360.0 * F64(dog) / F64(count)) * radius
+  })
 
+  text = ring(dogs(count), dog => "{places[dog].x},{places[dog].y} speed {speed}", habit)
   outcome = outcome_of(text)
   expect outcome.phases.size == 2 and outcome.catches.size == count
   expect outcome.catches.all(one => distance(one.place, center) < 1e-3 * radius)
@@ -64,7 +51,7 @@ test "a dog that's stuck at its target's heels has caught it, unless the scene s
   // The gap shrinks to 1e-5, and stays there.
   dogs = "A: at 0,0.02 speed 1 chases B\nB: at 10,0 speed 1 heads 180"
   expect catch_time(dogs).is_near(5.0, 1e-3)
-  expect outcome_of("{dogs}\nreach 1e-6\nuntil 5.1").catches.is_empty()
+  expect outcome_of("{dogs}\nreach 1e-6\nuntil 5.1", command_steps).catches.is_empty()
 }
 
 test "a faster dog that just misses a cart head-on has to run it down from behind" {
@@ -92,12 +79,7 @@ test "runners who start together are caught at once" {
 }
 
 test "a pursuer switches to the pack, which has slowed to its slowest member" {
-  // B catches C at time 1, at 3,0. Their pack goes on at speed 1, and A is then 20 behind it.
-  outcome = outcome_of("""
-    A: at -20,0 speed 3 chases C
-    B: at 0,0 speed 3 chases C
-    C: at 2,0 speed 1 heads 0
-    """)
+  outcome = outcome_of(relay)
   [first, second] = outcome.catches else panic("there should be two catches")
   expect (first.catchers, first.caught) == ([1], [2])
   expect (second.catchers, second.caught) == ([0], [1])
@@ -145,12 +127,7 @@ test "a snail doesn't catch a dart that stops short of it in the instant of anot
 }
 
 test "a slower pup that's drawn into the dogs' spiral shares their instant" {
-  var text = "pup: at 0,0 speed 0.99 chases d0\n"
-  for dog in 0..6 {
-    text.add("d{dog}: at 5@{60 * dog} speed 1 chases d{(dog + 1) % 6}\n")
-  }
-
-  outcome = outcome_of(text)
+  outcome = outcome_of("{regular_ring(6, 5.0, "1")}\npup: at 0,0 speed 0.99 chases D00")
   expect outcome.phases.size == 2 and outcome.catches[0].catchers == [5, 6]
 }
 
@@ -265,11 +242,6 @@ test "a chase that can't be followed says so" {
   expect outcome_of("A: at 1e9,0 speed 1 chases B\nB: at 1e9,1 waits").ending == :too_fine
 }
 
-// Returns where everyone is when the chase ends.
-fn final_places(text: Str) -> List<Point> {
-  outcome_of(text).trails.map(trail => trail.latest().place)
-}
-
 test "a faster fox runs down a fleeing hare, and they rest" {
   outcome = outcome_of("Fox: at 0,0 speed 3 chases Hare\nHare: at 3,4 speed 2 flees Fox")
   expect outcome.ending == :all_resting and outcome.end_time.is_near(5.0, 1e-5)
@@ -341,22 +313,12 @@ test "one that's a hair too slow runs the full time ahead, whatever the reach" {
 }
 
 test "four dogs who all aim ahead still meet in one instant" {
-  outcome = outcome_of("""
-    A: at 5@0 speed 1 chases B aiming 1 ahead
-    B: at 5@90 speed 1 chases C aiming 1 ahead
-    C: at 5@180 speed 1 chases D aiming 1 ahead
-    D: at 5@270 speed 1 chases A aiming 1 ahead
-    """)
+  outcome = outcome_of(regular_ring(4, 5.0, "1", "chases * aiming 1 ahead"))
   expect outcome.phases.size == 2 and outcome.catches.size == 4
 }
 
 test "four dogs who each cut off the next are all caught, in one instant" {
-  outcome = outcome_of("""
-    A: at 5@0 speed 1 cuts off B
-    B: at 5@90 speed 1 cuts off C
-    C: at 5@180 speed 1 cuts off D
-    D: at 5@270 speed 1 cuts off A
-    """)
+  outcome = outcome_of(regular_ring(4, 5.0, "1", "cuts off *"))
   expect outcome.catches.map(one => (one.phase, one.caught))
     == [(0, [0]), (0, [1]), (0, [2]), (0, [3])]
 }
@@ -392,12 +354,7 @@ test "a follower that's too near to outrun its target still never catches it" {
 }
 
 test "each of four dogs leaves a logarithmic spiral" {
-  outcome = outcome_of("""
-    A: at 1@0 speed 1 chases B
-    B: at 1@90 speed 1 chases C
-    C: at 1@180 speed 1 chases D
-    D: at 1@270 speed 1 chases A
-    """)
+  outcome = outcome_of(regular_ring(4, 1.0, "1"))
   time = F64(each(0..15)) / 10.0
   radius = 1.0 - time / 2.0.sqrt()
   on_spiral = plane.direction(-radius.ln().to_degrees()) * radius

@@ -3,6 +3,7 @@
 import random
 import ./chase
 import ./drawn { Shape }
+import ./fixtures { relay }
 import ./outcome { Outcome }
 import ./parse
 import ./picture
@@ -23,7 +24,7 @@ type CloseUp {
 }
 
 fn CloseUp.new(scene: Scene) -> CloseUp {
-  outcome = chase.run(scene, 20_000)
+  outcome = chase.run(scene, drawn.max_steps)
   var start = 0.0, end = outcome.end_time
   if scene.show is some(asked) and asked.start < end {
     (start, end) = (asked.start, min(asked.end, end))
@@ -45,7 +46,7 @@ fn each_close_up() -> CloseUp {
   }
 
   var rng = random.stream(seed, 10 + Int(shape))
-  outcome = chase.run(scene, 20_000)
+  outcome = chase.run(scene, drawn.max_steps)
   var id = rng.below(6), time = outcome.end_time * rng.float()
   if rng.choice(outcome.catches) is some(one) and rng.chance(0.6) {
     (id, time) = (one.prey, one.time)
@@ -369,13 +370,7 @@ test "a duck's circle of radius 5, seen across 0.02, lies on the true circle" {
 }
 
 test "the time line covers just the stretch, and so do its diamonds" {
-  close = CloseUp(parse.scene("""
-    A: at -20,0 speed 3 chases C
-    B: at 0,0 speed 3 chases C
-    C: at 2,0 speed 1 heads 0
-    until 20
-    show 10 to 12
-    """))
+  close = CloseUp(parse.scene("{relay}\nuntil 20\nshow 10 to 12"))
   clock = close.picture.group("clock")
   labels = clock.all("text")
   expect labels[1].words == "10" and labels[1].number("x") == close.paper.low.x
@@ -436,7 +431,7 @@ test "runners who go round and round out of view don't bloat the file" {
     until {each(300, 2500)}
     view 0,0 across 1
     """)
-  expect picture.draw(scene, chase.run(scene, 20_000), seconds).size < 60_000
+  expect picture.draw(scene, chase.run(scene, drawn.max_steps), seconds).size < 60_000
 
   // Even a whirling arrow is right as each of its frames begins.
   close = CloseUp(scene)
@@ -457,12 +452,7 @@ test "a sight line to a runner 1e22 pixels away doesn't take for ever" {
 }
 
 test "rows outside the stretch are lit from its start, or only with the finished picture" {
-  close = CloseUp(parse.scene("""
-    A: at -20,0 speed 3 chases C
-    B: at 0,0 speed 3 chases C
-    C: at 2,0 speed 1 heads 0
-    show 2 to 10
-    """))
+  close = CloseUp(parse.scene("{relay}\nshow 2 to 10"))
   rows = close.picture.children.filter(part => part.tag.get("class") == "catch")
   expect rows.map(row => [0.0, 11.99, 12.01].map(second => row.track("opacity").at(second)))
     == [[1.0, 1.0, 1.0], [0.25, 0.25, 1.0]]

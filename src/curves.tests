@@ -1,6 +1,7 @@
 // Rules 6 and 11 in NOTES.md, tried on the trails that are recorded for a close-up.
 import ./chase
 import ./drawn { Shape }
+import ./fixtures { plain_steps, regular_ring }
 import ./parse
 import ./plane { Point, distance, point }
 
@@ -9,7 +10,7 @@ test "view and show change no catch, no ending and nobody's last place" {
   (shape, seed) = (each(Shape.all), each(0..30))
   plain = if seed < 20 { drawn.scene(shape, seed) } else { drawn.scene_with_changes(shape, seed) }
   setting = ["view 1,2 across 0.5", "view from r1 across 3", "show 1 to 2"][seed % 3]
-  max_steps = each(50, 20_000)
+  max_steps = each(50, drawn.max_steps)
   before = chase.run(plain, max_steps)
   after = chase.run(parse.scene("{drawn.text(plain)}\n{setting}"), max_steps)
   expect after.catches == before.catches
@@ -20,7 +21,7 @@ test "view and show change no catch, no ending and nobody's last place" {
 // Expects the first runner to be within a tenth of a pixel of its curve, at the greatest zoom.
 fn expect_curve(text: Str, miss: fn(F64, Point) -> F64) {
   scene = parse.scene("{text}\nshow 0 to 1")
-  outcome = chase.run(scene, 100_000)
+  outcome = chase.run(scene, plain_steps)
   for count in 0..2000 {
     time = outcome.end_time * F64(count) / 2000.0
     expect miss(time, outcome.trails[0].place_at(time)) <= 0.1 * scene.span() / 1000.0 / 680.0
@@ -51,13 +52,7 @@ test "a duck keeps time in the steps on either side of a change of speed" {
 }
 
 test "four dogs stay on their spirals between steps" {
-  dogs = """
-    A: at 5,0 speed 1 chases B
-    B: at 0,5 speed 1 chases C
-    C: at -5,0 speed 1 chases D
-    D: at 0,-5 speed 1 chases A
-    """
-  expect_curve(dogs, (time, place) => {
+  expect_curve(regular_ring(4, 5.0, "1"), (time, place) => {
     radius = 5.0 - time / 2.0.sqrt()
     angle = (5.0 / radius).ln()
     distance(place, point(angle.cos(), angle.sin()) * radius)

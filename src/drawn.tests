@@ -5,6 +5,9 @@ import ./parse
 import ./plane { Point, point }
 import ./scene { Change, Habit, Id, Runner, Scene }
 
+// A drawn scene may be one of the few that crawl, so its chase is cut off after this many steps.
+pub const max_steps = 20_000
+
 pub type Shape =
   | scattered  // Any places and speeds, so that nothing ties.
   | grid       // Whole numbers, which make ties, shared places and head-on meetings common.
@@ -165,7 +168,7 @@ test "the scenes aren't too tame to try the rules" {
   has_large_reach = each(0, 1)
   for shape in Shape.all {
     for pair in 0..30 {
-      outcome = chase.run(scene(shape, 2 * pair + has_large_reach), 20_000)
+      outcome = chase.run(scene(shape, 2 * pair + has_large_reach), max_steps)
       for one in outcome.catches {
         (before, after) = (outcome.phases[one.phase].lineup, outcome.phases[one.phase + 1].lineup)
         if outcome.catches.count(other => other.phase == one.phase) > 1 { ties += 1 }

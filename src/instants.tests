@@ -3,12 +3,11 @@
 import random
 import ./chase
 import ./drawn { Shape }
+import ./fixtures { command_steps, dogs, outcome_of, ring }
 import ./outcome { Outcome }
 import ./parse
 import ./plane { Point }
 import ./scene { Id, Scene }
-
-const max_steps = 20_000
 
 // A chase with new names. `order` lists the original scene's runners in the order of those names.
 data Renamed { order: List<Id>, outcome: Outcome }
@@ -18,7 +17,7 @@ data Event { phase: Int, time: F64, place: Point, prey: Id, catchers: List<Id>, 
 
 fn Renamed.new(take scene: Scene, order: [Id]) -> Renamed {
   for rank, id in order { scene.runners[id].name = "n{rank}" }
-  Renamed { order, outcome: chase.run(parse.scene(drawn.text(scene)), max_steps) }
+  Renamed { order, outcome: chase.run(parse.scene(drawn.text(scene)), drawn.max_steps) }
 }
 
 fn Renamed.events(self) -> List<Event> {
@@ -98,7 +97,7 @@ test "in a pinwheel, each catch is settled together with the one a quarter turn 
   set_time_limit(120s)
   var count = 0
   for seed in 0..100 {
-    catches = chase.run(drawn.scene(:pinwheel, seed), max_steps).catches
+    catches = chase.run(drawn.scene(:pinwheel, seed), drawn.max_steps).catches
     first = catches.filter(one => one.phase == 0)
     count += first.size
     for one in first {
@@ -120,7 +119,7 @@ fn race(gain: F64, dog_time: F64, fox_speed: F64, fox_time: F64, cart_speed: F64
     Fox: at {(cart_speed + fox_speed) * fox_time}@{degrees} speed {fox_speed} chases Cart
     until {1.1 * dog_time}
     """)
-  chase.run(scene, 2_000_000)
+  chase.run(scene, command_steps)
 }
 
 test "only the times at which two would arrive decide a tie, however differently they gain" {
@@ -154,15 +153,15 @@ fn expect_rounds_an_instant_apart(outcome: Outcome) {
 
 test "in a slightly uneven ring, no round comes less than an instant after the one before" {
   set_time_limit(120s)
-  var rng = random.new(each(0..300)), text = ""
+  var rng = random.new(each(0..300))
   count = 3 + rng.below(4)
-  for dog in 0..count {
+  text = ring(dogs(count), dog => {
     radius = [5.0, 5.0, 5.01, 5.1][rng.below(4)]
     speed = [1.0, 1.0, 1.01, 1.05, 1.1][rng.below(5)]
-    text.add("d{dog}: at {radius}@{360 * dog / count} speed {speed} chases d{(dog + 1) % count}\n")
-  }
+    "{radius}@{360 * dog / count} speed {speed}"
+  })
 
-  outcome = chase.run(parse.scene(text), 2_000_000)
+  outcome = outcome_of(text, command_steps)
   expect outcome.ending == :all_resting
   expect_rounds_an_instant_apart(outcome)
 }
@@ -171,12 +170,12 @@ test "in a drawn scene with no reach, no round comes less than an instant after 
   set_time_limit(120s)
   (shape, seed) = (each(Shape.all), each(0..100))
   scene = each(drawn.scene(shape, seed), drawn.scene_with_changes(shape, seed))
-  expect_rounds_an_instant_apart(chase.run(Scene { ..scene, reach: none }, max_steps))
+  expect_rounds_an_instant_apart(chase.run(Scene { ..scene, reach: none }, drawn.max_steps))
 }
 
 // Returns each catch's round, prey and catchers.
 fn rounds(text: Str) -> List<(Size, Id, List<Id>)> {
-  chase.run(parse.scene(text), 2_000_000).catches.map(one => (one.phase, one.prey, one.catchers))
+  outcome_of(text, command_steps).catches.map(one => (one.phase, one.prey, one.catchers))
 }
 
 test "a chaser shares an instant just if it reaches its target's new pack before that's over" {

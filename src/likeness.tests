@@ -15,7 +15,7 @@ const tolerance = 0.2
 type Showing { scene: Scene, outcome: Outcome, seconds: F64, picture: Element, paper: Paper }
 
 fn Showing.new(scene: Scene, seconds: F64) -> Showing {
-  outcome = chase.run(scene, 20_000)
+  outcome = chase.run(scene, drawn.max_steps)
   svg = viewer.open(picture.draw(scene, outcome, seconds))
   Showing { scene, outcome, seconds, picture: svg, paper: Paper.of(svg) }
 }

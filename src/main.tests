@@ -1,11 +1,6 @@
 // These tests run the real main on a simulated machine.
 import server/scenarios { CommandResult, check_all_or_nothing, read_file, run_command, write_file }
-
-const relay = """
-  A: at -20,0 speed 3 chases C
-  B: at 0,0 speed 3 chases C
-  C: at 2,0 speed 1 heads 0
-  """
+import ./fixtures { dogs, four_dogs, regular_ring, relay, ring }
 
 const relay_table = """
   #  Time  Place    Caught         By  Then
@@ -51,10 +46,10 @@ test "plays for as long as it's told to, or not at all" with scenarios {
 }
 
 test "a ring's pack is described once, and a latecomer catches nobody new" with scenarios {
-  ring = "A: at -1,0 speed 1 chases B\nB: at 1,0 speed 1 chases A\nC: at 0,5 speed 1 chases A"
+  trio = "A: at -1,0 speed 1 chases B\nB: at 1,0 speed 1 chases A\nC: at 0,5 speed 1 chases A"
   with_tool(() => {
     lines =
-      run_command("--table", input: ring).stdout.lines().map(line => line.words().list().join(" "))
+      run_command("--table", input: trio).stdout.lines().map(line => line.words().list().join(" "))
     expect lines[1] == "1 1 (0, 0) A B"
     expect lines[2] == "2 1 (0, 0) B A B's pack of 2 rests; C switches to it"
     expect lines[3].ends_with("(0, 0) nobody new in B's pack C B's pack of 3 rests")
@@ -256,16 +251,16 @@ test "a bystander doesn't bring a slow gainer's catch forward" with scenarios {
 
 test "a regular ring of 100 dogs meets at its center, on time" with scenarios {
   set_time_limit(120s)
-  var ring = "until 1000\n", catches = "  #  Time    Place   Caught  By   Then\n"
-  names = List.filled_by(100, dog => "D{dog.zero_pad(2)}")
+  var catches = "  #  Time    Place   Caught  By   Then\n"
+  names = dogs(100)
   for dog, name in names {
-    ring.add("{name}: at 10@{F64(36 * dog) / 10.0} speed 1 chases {names[(dog + 1) % 100]}\n")
     number = "{dog + 1}".pad_start(3)
     then = if dog == 99 { "  D99's pack of 100 rests" } else { "" }
     catches.add("{number}  318.36  (0, 0)  {name}     {names[(dog + 99) % 100]}{then}\n")
   }
 
-  expect_table(ring, "{catches}Everyone is at rest at time 318.36.\n")
+  scene = "{regular_ring(100, 10.0, "1")}\nuntil 1000"
+  expect_table(scene, "{catches}Everyone is at rest at time 318.36.\n")
 }
 
 test "a chaser that barely gains still shares a dead heat" with scenarios {
@@ -386,14 +381,7 @@ test "a catch before the stretch isn't shown, and a deer that has left is never 
 
 test "a stretch stops where the chase does" with scenarios {
   expect_table(
-    """
-      Ada: at -5,-5 speed 1 chases Bo
-      Bo: at 5,-5 speed 1 chases Cy
-      Cy: at 5,5 speed 1 chases Dot
-      Dot: at -5,5 speed 1 chases Ada
-      view 0,0 across 0.1
-      show 9.9 to 20
-      """,
+    "{four_dogs()}\nview 0,0 across 0.1\nshow 9.9 to 20",
     """
       #  Time  Place   Caught  By   Then
       1  10    (0, 0)  Ada     Dot
@@ -482,13 +470,7 @@ test "a catch on the edge at the first instant is shown, and a dart is seen in p
 
 test "a chase that ends before the stretch is shown whole" with scenarios {
   expect_table(
-    """
-      Ada: at -5,-5 speed 1 chases Bo
-      Bo: at 5,-5 speed 1 chases Cy
-      Cy: at 5,5 speed 1 chases Dot
-      Dot: at -5,5 speed 1 chases Ada
-      show 12 to 15
-      """,
+    "{four_dogs()}\nshow 12 to 15",
     """
       #  Time  Place   Caught  By   Then
       1  10    (0, 0)  Ada     Dot
@@ -573,23 +555,15 @@ test "a cutter doesn't foresee that its ship will speed up" with scenarios {
 }
 
 test "four dogs who speed up together still meet in one instant" with scenarios {
-  expect_table(
-    """
-      Ada: at -5,-5 speed 1 then 2 after 4 chases Bo
-      Bo: at 5,-5 speed 1 then 2 after 4 chases Cy
-      Cy: at 5,5 speed 1 then 2 after 4 chases Dot
-      Dot: at -5,5 speed 1 then 2 after 4 chases Ada
-      """,
-    """
-      #  Time  Place   Caught  By   Then
-      1  7     (0, 0)  Ada     Dot
-      2  7     (0, 0)  Bo      Ada
-      3  7     (0, 0)  Cy      Bo
-      4  7     (0, 0)  Dot     Cy   Dot's pack of 4 rests
-      Everyone is at rest at time 7.
+  expect_table(four_dogs(["1 then 2 after 4"; 4]), """
+    #  Time  Place   Caught  By   Then
+    1  7     (0, 0)  Ada     Dot
+    2  7     (0, 0)  Bo      Ada
+    3  7     (0, 0)  Cy      Bo
+    4  7     (0, 0)  Dot     Cy   Dot's pack of 4 rests
+    Everyone is at rest at time 7.
 
-      """,
-  )
+    """)
 }
 
 test "the default time counts the lower of two speeds" with scenarios {
@@ -649,31 +623,19 @@ test "a catch at the very time of a change gives the pack's new speed" with scen
 }
 
 test "a slightly uneven ring of dogs is settled in one round" with scenarios {
-  expect_table(
-    """
-      Ada: at -5,-5 speed 1.01 chases Bo
-      Bo: at 5,-5 speed 1 chases Cy
-      Cy: at 5,5 speed 1 chases Dot
-      Dot: at -5,5 speed 1 chases Ada
-      """,
-    """
-      #  Time   Place         Caught  By   Then
-      1  9.975  (0.01, 0.02)  Ada     Dot
-      2  9.975  (0.01, 0.02)  Bo      Ada
-      3  9.975  (0.01, 0.02)  Cy      Bo
-      4  9.975  (0.01, 0.02)  Dot     Cy   Dot's pack of 4 rests
-      Everyone is at rest at time 9.975.
+  expect_table(four_dogs(["1.01", "1", "1", "1"]), """
+    #  Time   Place         Caught  By   Then
+    1  9.975  (0.01, 0.02)  Ada     Dot
+    2  9.975  (0.01, 0.02)  Bo      Ada
+    3  9.975  (0.01, 0.02)  Cy      Bo
+    4  9.975  (0.01, 0.02)  Dot     Cy   Dot's pack of 4 rests
+    Everyone is at rest at time 9.975.
 
-      """,
-  )
+    """)
   expect_table(
-    """
-      Ada: at 5@0 speed 1.05 chases Bo
-      Bo: at 5@72 speed 1.05 chases Cy
-      Cy: at 5@144 speed 1.01 chases Dot
-      Dot: at 5@216 speed 1.05 chases Ed
-      Ed: at 5@288 speed 1 chases Ada
-      """,
+    ring(["Ada", "Bo", "Cy", "Dot", "Ed"], dog => {
+      "5@{72 * dog} speed {[1.05, 1.05, 1.01, 1.05, 1.0][dog]}"
+    }),
     """
       #  Time    Place           Caught  By   Then
       1  8.2314  (-0.01, -0.03)  Ada     Ed
@@ -688,23 +650,15 @@ test "a slightly uneven ring of dogs is settled in one round" with scenarios {
 }
 
 test "a ring whose catches are over an instant apart keeps its rounds" with scenarios {
-  expect_table(
-    """
-      Ada: at -5,-5 speed 1.1 chases Bo
-      Bo: at 5,-5 speed 1 chases Cy
-      Cy: at 5,5 speed 1 chases Dot
-      Dot: at -5,5 speed 1 chases Ada
-      """,
-    """
-      #  Time    Place         Caught             By          Then
-      1  9.7482  (0.09, 0.19)  Ada                Dot         Ada's pack of 2 chases Bo at speed 1; Cy switches to it
-      2  9.7486  (0.08, 0.2)   Cy                 Bo          Cy's pack of 2 chases Ada's pack at speed 1; Ada's pack switches to it
-      3  9.7496  (0.08, 0.19)  Dot in Ada's pack  Cy's pack
-      4  9.7496  (0.08, 0.19)  Bo in Cy's pack    Ada's pack  Cy's pack of 4 rests
-      Everyone is at rest at time 9.7496.
+  expect_table(four_dogs(["1.1", "1", "1", "1"]), """
+    #  Time    Place         Caught             By          Then
+    1  9.7482  (0.09, 0.19)  Ada                Dot         Ada's pack of 2 chases Bo at speed 1; Cy switches to it
+    2  9.7486  (0.08, 0.2)   Cy                 Bo          Cy's pack of 2 chases Ada's pack at speed 1; Ada's pack switches to it
+    3  9.7496  (0.08, 0.19)  Dot in Ada's pack  Cy's pack
+    4  9.7496  (0.08, 0.19)  Bo in Cy's pack    Ada's pack  Cy's pack of 4 rests
+    Everyone is at rest at time 9.7496.
 
-      """,
-  )
+    """)
 }
 
 test "a catch at the scene's reach is made at the time limit, and not before" with scenarios {

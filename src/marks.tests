@@ -1,6 +1,7 @@
 // Rule 12 in NOTES.md. The marks are read back from the picture.
 import random
 import ./chase
+import ./fixtures { command_steps }
 import ./parse
 import ./picture
 import ./viewer { Paper }
@@ -8,7 +9,7 @@ import ./viewer { Paper }
 // Returns the words of each mark in a scene's picture, and expects it to lie wholly on the plot.
 fn marks_of(text: Str) -> List<Text> {
   scene = parse.scene(text)
-  svg = viewer.open(picture.draw(scene, chase.run(scene, 2_000_000), none))
+  svg = viewer.open(picture.draw(scene, chase.run(scene, command_steps), none))
   Paper { low, high, .. } = Paper.of(svg)
   svg.group("labels").children.filter(part => part.tag.get("class") == "mark").map(mark => {
     box = mark.all("rect")[0]

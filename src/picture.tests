@@ -1,9 +1,10 @@
 import ./chase
+import ./fixtures { plain_steps, relay }
 import ./parse
 
 fn picture_of(text: Str) -> Text {
   scene = parse.scene(text)
-  draw(scene, chase.run(scene, 100_000), 12.0)
+  draw(scene, chase.run(scene, plain_steps), 12.0)
 }
 
 // Returns the words that a piece of SVG shows.
@@ -13,12 +14,6 @@ fn words_in(markup: Str) -> Text {
     .flat_map(text => text.words().list())
     .join(" ")
 }
-
-const relay = """
-  A: at -20,0 speed 3 chases C
-  B: at 0,0 speed 3 chases C
-  C: at 2,0 speed 1 heads 0
-  """
 
 test "lists the runners, every catch and the ending" {
   words = words_in(picture_of(relay))

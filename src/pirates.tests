@@ -2,6 +2,7 @@
 // come from the exact curve of pursuit, and not from any reach, as the slow model's do.
 import random { Rng }
 import ./chase
+import ./fixtures { command_steps }
 import ./outcome { Outcome }
 import ./parse
 import ./scene { Scene }
@@ -45,7 +46,7 @@ fn Voyage.least_gap(self) -> F64 {
 }
 
 fn finished(scene: Scene) -> Outcome {
-  outcome = chase.run(scene, 2_000_000)
+  outcome = chase.run(scene, command_steps)
   expect outcome.ending == :time_up
   outcome
 }

@@ -3,6 +3,7 @@
 import math { pi }
 import random { Rng }
 import ./chase
+import ./fixtures { command_steps }
 import ./parse
 import ./plane { Point, point }
 
@@ -39,9 +40,9 @@ fn Draw.at(self, along: F64, left: F64 = 0.0) -> Text {
 }
 
 // Returns when Dog makes a catch.
-fn catch_time(text: Str) -> F64? {
+fn dogs_catch_time(text: Str) -> F64? {
   scene = parse.scene(text)
-  outcome = chase.run(scene, 2_000_000)
+  outcome = chase.run(scene, command_steps)
   expect outcome.ending is not :out_of_steps | :too_fine
   outcome.catches.first_where(one => one.catchers.any(id => scene.runners[id].name == "Dog"))?.time
 }
@@ -50,8 +51,8 @@ fn catch_time(text: Str) -> F64? {
 fn Draw.expect_catch_at(self, time: F64, lines: fn(F64) -> Text) {
   rest = "\n{@others}\nreach {@reach}"
   exact = lines(0.0) + rest
-  expect catch_time(exact) is some(found) and found.is_near(time, 1e-5 * time)
-  expect catch_time(lines(1e-6 * parse.scene(exact).span()) + rest) is none
+  expect dogs_catch_time(exact) is some(found) and found.is_near(time, 1e-5 * time)
+  expect dogs_catch_time(lines(1e-6 * parse.scene(exact).span()) + rest) is none
 }
 
 test "a chaser that starts exactly at its reach makes its catch" {
@@ -135,11 +136,11 @@ test "a far bystander doesn't turn a plain miss into a catch" {
     "Dog: at 0,0 speed 1 chases Hare\nHare: at 1.0001,0 speed 2 flees Dog",
     "Dog: at 0,0 speed 1 chases Bone\nBone: at 6.0001,0 waits",
   )
-  expect catch_time("{lines}\nOak: at 1e6,0 waits\nreach 1\nuntil 5") is none
+  expect dogs_catch_time("{lines}\nOak: at 1e6,0 waits\nreach 1\nuntil 5") is none
 }
 
 test "a catch far away doesn't bring a slow gainer's forward" {
-  expect catch_time("""
+  expect dogs_catch_time("""
     Cart: at 1.001,0 speed 1 heads 0
     Dog: at 0,0 speed 1.001 chases Cart
     Oak: at 10000,0 waits

@@ -1,10 +1,12 @@
 // Tries the rules in NOTES.md on whole chases.
 import random
 import ./chase
-import ./outcome { Outcome }
+import ./drawn
+import ./fixtures { dogs, outcome_of, ring }
 import ./parse
-import ./plane { Point, distance, point }
+import ./plane { distance }
 import ./report
+import ./scene { Scene }
 
 // A small grid and a few speeds make ties, shared places and head-on meetings common.
 type Coordinate = Int where -2 <= it <= 2
@@ -33,34 +35,29 @@ fn lines_for(entries: [Entry]) -> List<Text> {
   })
 }
 
-// Returns the scene's text with a time limit, or none if someone starts with no direction to run
-// in.
-fn runnable(lines: [Text]) -> Text? {
-  text = "until 6\n{lines.join("\n")}"
-  _ = parse.scene(text) catch mistake {
+// Returns the scene with a time limit, or none if someone starts with no direction to run in.
+fn runnable(lines: [Text]) -> Scene? {
+  parse.scene("until 6\n{lines.join("\n")}") catch mistake {
     expect mistake.message.contains("starts right on its target")
     return none
   }
-
-  text
 }
-
-fn outcome_of(text: Str) -> Outcome { chase.run(parse.scene(text), 20_000) }
 
 test "the order of the lines changes nothing" (entries: [Entry; 5], seed: u8) {
   set_time_limit(120s)
   var lines = lines_for(entries)
-  text = runnable(lines) else return
+  scene = runnable(lines) else return
   var rng = random.new(seed)
   rng.shuffle(edit lines)
   shuffled = runnable(lines) else panic("the order shouldn't matter to the parser")
-  expect report.text(parse.scene(shuffled), outcome_of(shuffled))
-    == report.text(parse.scene(text), outcome_of(text))
+  expect report.text(shuffled, chase.run(shuffled, drawn.max_steps))
+    == report.text(scene, chase.run(scene, drawn.max_steps))
 }
 
 test "nobody is caught twice, speeds, jumps or leaves its pack" (entries: [Entry; 5]) {
   set_time_limit(120s)
-  outcome = outcome_of(runnable(lines_for(entries)) else return)
+  scene = runnable(lines_for(entries)) else return
+  outcome = chase.run(scene, drawn.max_steps)
   caught = outcome.catches.flat_map(one => one.caught)
   expect Set.of(caught).size == caught.size
 
@@ -85,10 +82,7 @@ test "nobody is caught twice, speeds, jumps or leaves its pack" (entries: [Entry
 
 test "an untidy ring of equal dogs always ends as one pack" {
   set_time_limit(120s)
-  var rng = random.new(each(0..40)), text = "until 1000\n"
-  for id in 0..5 {
-    text.add("r{id}: at {10.0 * rng.float()},{10.0 * rng.float()} speed 1 chases r{(id + 1) % 5}\n")
-  }
-
-  expect chase.run(parse.scene(text), 1_000_000).ending == :all_resting
+  var rng = random.new(each(0..40))
+  text = ring(dogs(5), _ => "{10.0 * rng.float()},{10.0 * rng.float()} speed 1")
+  expect outcome_of("{text}\nuntil 1000").ending == :all_resting
 }

@@ -1,11 +1,12 @@
 import ./chase
+import ./fixtures { plain_steps }
 import ./parse
 import ./plane { distance, point }
 import ./report
 
 fn shot_of(text: Str) -> Shot {
   scene = parse.scene(text)
-  Shot(scene, chase.run(scene, 100_000))
+  Shot(scene, chase.run(scene, plain_steps))
 }
 
 fn omissions(text: Str) -> Text { report.omissions(parse.scene(text), shot_of(text)).join(" ") }

@@ -1,10 +1,11 @@
 // A gap that no catch will end mustn't bring time to a stop, however small it gets.
 import random { Rng }
 import ./chase
+import ./fixtures { command_steps }
 import ./parse
 
-// A tenth of the command's default.
-const max_steps = 200_000
+// A stall would use up any number of steps, and these scenes need far fewer than the command has.
+const max_steps = command_steps / 10
 
 const near_gaps = [0.0, 1e-13, 3e-13, 1e-12, 1e-10, 1e-7, 1e-5, 1e-3]
 
