@@ -4,40 +4,21 @@ import random
 import ./chase
 import ./drawn { Shape }
 import ./fixtures { relay }
-import ./outcome { Outcome }
 import ./parse
 import ./picture
 import ./plane { Point, distance, point }
 import ./report
-import ./scene { Id, Scene, Stretch, Window }
-import ./viewer { Element, Paper, Track }
+import ./scene { Id, Stretch, Window }
+import ./showing { Showing, default_seconds }
+import ./viewer { Element }
 
-const seconds = 12.0
-
-type CloseUp {
-  scene: Scene,
-  outcome: Outcome,
-  start: F64,
-  end: F64,
-  picture: Element,
-  paper: Paper,
-}
-
-fn CloseUp.new(scene: Scene) -> CloseUp {
-  outcome = chase.run(scene, drawn.max_steps)
-  var start = 0.0, end = outcome.end_time
-  if scene.show is some(asked) and asked.start < end {
-    (start, end) = (asked.start, min(asked.end, end))
-  }
-
-  svg = viewer.open(picture.draw(scene, outcome, seconds))
-  CloseUp { scene, outcome, start, end, picture: svg, paper: Paper.of(svg) }
-}
+// Every close-up here plays for the same time.
+const seconds = default_seconds
 
 // Tries 120 drawn scenes, with each mix of the settings. Each looks at a runner at some moment,
 // which is often that of a catch, and a quarter of them do so at the greatest zoom. A fifth have
 // changes of speed.
-fn each_close_up() -> CloseUp {
+fn each_close_up() -> Showing {
   (shape, seed) = (each(Shape.all), each(0..30))
   var scene = if seed < 24 {
     drawn.scene(shape, seed)
@@ -60,34 +41,18 @@ fn each_close_up() -> CloseUp {
     scene.show = Stretch { start: max(time - across * rng.float(), 0.0), end: time + across }
   }
 
-  CloseUp(scene)
+  Showing(scene)
 }
 
-fn CloseUp.time_at(self, second: F64) -> F64 {
-  min(@start + (@end - @start) * second / seconds, @end)
-}
-
-fn CloseUp.pixel(self, place: Point, time: F64) -> Point {
-  some(:runner(eye)) = @scene.view?.center else return @paper.pixel(place)
-  @paper.pixel(place - @outcome.trails[eye].place_at(time))
-}
-
-fn CloseUp.runner_at(self, id: Id, second: F64) -> Point {
-  @pixel(@outcome.trails[id].place_at(@time_at(second)), @time_at(second))
-}
-
-fn CloseUp.middle(self) -> Point { (@paper.low + @paper.high) / 2.0 }
+fn Showing.middle(self) -> Point { (@paper.low + @paper.high) / 2.0 }
 
 // Returns how many pixels beyond the edge a point is, which is negative if it's inside.
-fn CloseUp.beyond(self, pixel: Point) -> F64 { (pixel - @middle()).max_abs_component() - 340.0 }
+fn Showing.beyond(self, pixel: Point) -> F64 { (pixel - @middle()).max_abs_component() - 340.0 }
 
 // Returns the parts of a group that have this runner's color, as their `fill` or `stroke`.
-fn CloseUp.parts_of(self, id: Id, group: Str, paint: Str) -> List<Element> {
-  parts = @picture.children
-  at = parts.find_where(part => part.children.first()?.words == @scene.runners[id].name)
-    else panic("a runner isn't listed")
-  @picture.group(group).children
-    .filter(part => part.tag.get(paint) == parts[at - 1].attribute("fill"))
+fn Showing.parts_of(self, id: Id, group: Str, paint: Str) -> List<Element> {
+  color = @color(id)
+  @picture.group(group).children.filter(part => part.tag.get(paint) == color)
 }
 
 // Returns the seconds halfway between these keys, where a line strays furthest from a curve.
@@ -191,8 +156,7 @@ test "packs stand as they did, from the start of the stretch to its end" {
   set_time_limit(120s)
   close = each_close_up()
   for second in [0.0, 0.1, 6.0, seconds + 1.0] {
-    phase = close.outcome.phases.last_where(phase => phase.start <= close.time_at(second))
-      else panic("there's no phase")
+    phase = close.phase_at(close.time_at(second))
     for id, guide in phase.lineup.packs.guides {
       [dot] = close.parts_of(id, "runners", "fill") else continue
       rings = phase.lineup.packs.members(guide).count(member => member >= id)
@@ -203,16 +167,13 @@ test "packs stand as they did, from the start of the stretch to its end" {
 }
 
 // Returns where a runner's pack and the one that it watches are, if the runner guides a pack.
-fn CloseUp.sight(self, id: Id, second: F64) -> (Point, Point)? {
-  phase = try @outcome.phases.last_where(phase => phase.start <= @time_at(second))
-  guides = phase.lineup.packs.guides
-  :watch(target, _) = @scene.runners[id].habit else return none
-  if guides[id] != id or guides[target] == id { return none }
-  (@runner_at(id, second), @runner_at(guides[target], second))
+fn Showing.sight(self, id: Id, second: F64) -> (Point, Point)? {
+  target = try @watched_by(id, @time_at(second))
+  (@runner_at(id, second), @runner_at(target, second))
 }
 
 // Returns how far beyond the edge a line is where it comes nearest the middle, by a search.
-fn CloseUp.line_beyond(self, from: Point, to: Point) -> F64 {
+fn Showing.line_beyond(self, from: Point, to: Point) -> F64 {
   var low = 0.0, high = 1.0
   for _ in 0..50 {
     (left, right) = ((2.0 * low + high) / 3.0, (low + 2.0 * high) / 3.0)
@@ -227,7 +188,7 @@ fn CloseUp.line_beyond(self, from: Point, to: Point) -> F64 {
 }
 
 // Expects just the part of this runner's line of sight that's in the square.
-fn CloseUp.expect_sight_line(self, id: Id, second: F64, lines: [(Point, Point)]) {
+fn Showing.expect_sight_line(self, id: Id, second: F64, lines: [(Point, Point)]) {
   (from, to) = @sight(id, second) else {
     expect lines.is_empty()
     return
@@ -286,10 +247,10 @@ test "the faint sight lines are those of evenly spaced times in the stretch" {
 }
 
 // Returns the words beside the plot that aren't in a row or a heading.
-fn CloseUp.notes(self) -> Text { @picture.children.map(part => part.words).join(" ") }
+fn Showing.notes(self) -> Text { @picture.children.map(part => part.words).join(" ") }
 
 // Returns the items of a list such as "Never in view: Elm, Oak."
-fn CloseUp.listed(self, heading: Str) -> List<Text> {
+fn Showing.listed(self, heading: Str) -> List<Text> {
   (_, some(rest)) = @notes().cut_text("{heading}: ") else return []
   rest.cut('.').0.split(',').map(item => "{item.trim()}")
 }
@@ -297,7 +258,7 @@ fn CloseUp.listed(self, heading: Str) -> List<Text> {
 test "each catch is either marked where and when it happened, or listed as not shown" {
   set_time_limit(120s)
   close = each_close_up()
-  marks = close.picture.group("labels").children.filter(part => part.tag.get("class") == "mark")
+  marks = close.picture.marks()
   var not_shown = List<Text>()
   for index, one in close.outcome.catches {
     pixel = close.pixel(one.place, one.time)
@@ -305,7 +266,7 @@ test "each catch is either marked where and when it happened, or listed as not s
     if close.start <= one.time <= close.end and close.beyond(pixel) <= 0.5 {
       [mark] = own else panic("a catch should have one mark")
       expect distance(mark.all("line")[0].point("x1", "y1"), pixel) <= 0.5
-      second = seconds * (one.time - close.start) / (close.end - close.start)
+      second = close.second_of(one.time)
       expect mark.track("opacity").at(second + 1e-6) == 1.0
     } else {
       expect own.is_empty()
@@ -314,8 +275,7 @@ test "each catch is either marked where and when it happened, or listed as not s
   }
 
   expect close.listed("Catches not shown") == not_shown
-  expect close.picture.children.count(part => part.tag.get("class") == "catch")
-    == close.outcome.catches.size
+  expect close.picture.rows().size == close.outcome.catches.size
 }
 
 test "a runner is either named where it's first in view, or listed as never in view" {
@@ -355,7 +315,7 @@ test "a still close-up is the moving one without its animations" {
 
 test "a duck's circle of radius 5, seen across 0.02, lies on the true circle" {
   (degrees, passes) = each((45, 5), (90, 5), (201, 4))
-  close = CloseUp(parse.scene("Duck: at 5,0 speed 1 circles 0,0\nview 5@{degrees} across 0.02"))
+  close = Showing(parse.scene("Duck: at 5,0 speed 1 circles 0,0\nview 5@{degrees} across 0.02"))
   radius = 5.0 * 680.0 / 0.02
   center = close.middle() - plane.direction(F64(-degrees)) * radius
   laps = close.picture.group("trails").all("polyline").map(line => line.corners())
@@ -370,7 +330,7 @@ test "a duck's circle of radius 5, seen across 0.02, lies on the true circle" {
 }
 
 test "the time line covers just the stretch, and so do its diamonds" {
-  close = CloseUp(parse.scene("{relay}\nuntil 20\nshow 10 to 12"))
+  close = Showing(parse.scene("{relay}\nuntil 20\nshow 10 to 12"))
   clock = close.picture.group("clock")
   labels = clock.all("text")
   expect labels[1].words == "10" and labels[1].number("x") == close.paper.low.x
@@ -378,7 +338,7 @@ test "the time line covers just the stretch, and so do its diamonds" {
   expect clock.all("path").map(diamond => "{diamond.attribute("d").cut(' ').0}") == ["M412"]
 }
 
-fn CloseUp.expect_arrow(self, corners: [Point], runner: Point) {
+fn Showing.expect_arrow(self, corners: [Point], runner: Point) {
   [tip, left, right] = corners else panic("an arrow is a triangle")
   base = (left + right) / 2.0
   expect -3.0 <= @beyond(tip) <= 0.0 and 10.0 < distance(base, tip) < 20.0
@@ -388,7 +348,7 @@ fn CloseUp.expect_arrow(self, corners: [Point], runner: Point) {
   expect distance(plane.toward(@middle(), tip), plane.toward(@middle(), runner)) < 0.02
 }
 
-fn CloseUp.expect_arrows(self, id: Id, times: [F64]) {
+fn Showing.expect_arrows(self, id: Id, times: [F64]) {
   [arrow] = @parts_of(id, "arrows", "fill") else {
     expect times.all(second => @beyond(@runner_at(id, second)) < 0.6)
     return
@@ -417,7 +377,7 @@ test "while a runner is out of view, an arrow on the edge points toward it" {
 
 test "an arrow shows in a still chase, and each arrow of a pack does" {
   scene = parse.scene("A: at 9,0 speed 1 chases B\nB: at 9,0 waits\nview 0,0 across 1")
-  arrows = CloseUp(scene).picture.group("arrows").children
+  arrows = Showing(scene).picture.group("arrows").children
   expect arrows.map(arrow => arrow.corners()[0]) == [point(752.0, 408.0), point(752.0, 408.0)]
   expect arrows.all(arrow => arrow.tag.get("opacity") is none)
   expect arrows[0].number("stroke-width") > arrows[1].number("stroke-width") + 2.0
@@ -434,7 +394,7 @@ test "runners who go round and round out of view don't bloat the file" {
   expect picture.draw(scene, chase.run(scene, drawn.max_steps), seconds).size < 60_000
 
   // Even a whirling arrow is right as each of its frames begins.
-  close = CloseUp(scene)
+  close = Showing(scene)
   for id in 0..2 {
     close.expect_arrows(id, List.filled_by(360, frame => F64(frame) / 30.0 + 1e-7))
   }
@@ -452,15 +412,15 @@ test "a sight line to a runner 1e22 pixels away doesn't take for ever" {
 }
 
 test "rows outside the stretch are lit from its start, or only with the finished picture" {
-  close = CloseUp(parse.scene("{relay}\nshow 2 to 10"))
-  rows = close.picture.children.filter(part => part.tag.get("class") == "catch")
+  close = Showing(parse.scene("{relay}\nshow 2 to 10"))
+  rows = close.picture.rows()
   expect rows.map(row => [0.0, 11.99, 12.01].map(second => row.track("opacity").at(second)))
     == [[1.0, 1.0, 1.0], [0.25, 0.25, 1.0]]
 }
 
 test "a trail along the edge is drawn, and has a ring only if it starts in view" {
   (x, rings) = each((0, 1), (-5, 0))
-  close = CloseUp(parse.scene("A: at {x},0.3 speed 1 heads 0\nuntil 9\nview 0,0.2 across 0.2"))
+  close = Showing(parse.scene("A: at {x},0.3 speed 1 heads 0\nuntil 9\nview 0,0.2 across 0.2"))
   trails = close.picture.group("trails")
   [line] = trails.all("polyline") else panic("the trail should be in one piece")
   expect line.corners().all(corner => corner.y == close.paper.low.y)
@@ -469,7 +429,7 @@ test "a trail along the edge is drawn, and has a ring only if it starts in view"
 }
 
 test "catches a pixel apart have a mark each" {
-  close = CloseUp(parse.scene("""
+  close = Showing(parse.scene("""
     A: at 0,1 speed 1 chases B
     B: at 0,0 waits
     C: at 0.01,2 speed 1 chases D

@@ -1,24 +1,15 @@
 // Rule 6 in NOTES.md: the picture shows the chase that was worked out.
-import ./chase
 import ./drawn { Shape }
-import ./outcome { Outcome }
 import ./parse
 import ./picture
 import ./plane { Point, distance, point }
 import ./report
-import ./scene { Id, Scene }
-import ./viewer { Element, Paper, Track, along, number, numbers_in, without_animations }
+import ./scene { Id }
+import ./showing { Showing, default_seconds }
+import ./viewer { Element, Track, along, number, numbers_in, without_animations }
 
 // In pixels. Thinning a trail may move it by a tenth along each axis, and the rest is rounding.
 const tolerance = 0.2
-
-type Showing { scene: Scene, outcome: Outcome, seconds: F64, picture: Element, paper: Paper }
-
-fn Showing.new(scene: Scene, seconds: F64) -> Showing {
-  outcome = chase.run(scene, drawn.max_steps)
-  svg = viewer.open(picture.draw(scene, outcome, seconds))
-  Showing { scene, outcome, seconds, picture: svg, paper: Paper.of(svg) }
-}
 
 // Chases that are over at once, that are tiny, and that are far from the origin.
 const odd_scenes: List<Text> = [
@@ -31,7 +22,7 @@ const odd_scenes: List<Text> = [
 // Tries those, and 160 drawn scenes, of which a third have no time limit of their own, and a
 // quarter have changes of speed.
 fn each_showing() -> Showing {
-  if each(true, false) { return Showing(parse.scene(each(odd_scenes)), 12.0) }
+  if each(true, false) { return Showing(parse.scene(each(odd_scenes))) }
   (shape, seed) = (each(Shape.all), each(0..40))
   var scene = if seed < 30 {
     drawn.scene(shape, seed)
@@ -40,27 +31,11 @@ fn each_showing() -> Showing {
   }
 
   if seed % 3 == 0 { scene.until = none }
-  Showing(scene, if seed % 5 == 0 { 2.5 } else { 12.0 })
-}
-
-fn Showing.second_of(self, time: F64) -> F64 {
-  if time == 0.0 { 0.0 } else { time / @outcome.end_time * @seconds }
-}
-
-// The finished chase is held until the loop begins again.
-fn Showing.time_at(self, second: F64) -> F64 { min(second / @seconds, 1.0) * @outcome.end_time }
-
-// Returns the color beside a runner's name in the list of runners.
-fn Showing.color(self, id: Id) -> Text {
-  parts = @picture.children
-  at = parts.find_where(part => part.children.first()?.words == @scene.runners[id].name)
-    else panic("a runner isn't listed")
-  parts[at - 1].attribute("fill")
+  Showing(scene, if seed % 5 == 0 { 2.5 } else { default_seconds })
 }
 
 fn Showing.expect_runner_at(self, id: Id, second: F64, pixel: Point) {
-  place = @outcome.trails[id].place_at(@time_at(second))
-  expect distance(pixel, @paper.pixel(place)) <= tolerance
+  expect distance(pixel, @runner_at(id, second)) <= tolerance
   expect @paper.low.x < pixel.x < @paper.high.x and @paper.low.y < pixel.y < @paper.high.y
 }
 
@@ -128,13 +103,9 @@ test "each trail grows from its runner's start, and always ends where its runner
 // Returns the guide of each pack that's watching another at this time, and the other's guide.
 fn Showing.watches(self, time: F64) -> List<(Id, Id)> {
   if time == @outcome.end_time { return [] }
-  phase = @outcome.phases.last_where(phase => phase.start <= time) else panic("there's no phase")
-  guides = phase.lineup.packs.guides
   var watches = List<(Id, Id)>()
-  for id, runner in @scene.runners {
-    if runner.habit is :watch(target, _) and guides[id] == id and guides[target] != id {
-      watches.push((id, guides[target]))
-    }
+  for id in 0..@scene.runners.size {
+    if @watched_by(id, time) is some(target) { watches.push((id, target)) }
   }
 
   watches
@@ -215,10 +186,6 @@ test "the faint sight lines are those of evenly spaced times, and appear then" {
   expect total == groups.sum(group => group.children.size)
 }
 
-fn Showing.rows(self) -> List<Element> {
-  @picture.children.filter(part => part.tag.get("class") == "catch")
-}
-
 // Returns the words in each column of a row. A cell may be wrapped onto several lines.
 fn columns(lines: [Element]) -> List<Text> {
   lines.chunks_by(line => line.attribute("x")).map(cell => cell.map(line => line.words).join(" "))
@@ -228,7 +195,7 @@ fn columns(lines: [Element]) -> List<Text> {
 test "the picture's table has every catch, on the page, and lights it up at its time" {
   set_time_limit(120s)
   showing = each_showing()
-  shown = showing.rows()
+  shown = showing.picture.rows()
   expect shown.size == showing.outcome.catches.size
   expect showing.picture.children.any(part => part.words == "Nobody is caught.") == shown.is_empty()
 
@@ -250,7 +217,7 @@ test "the picture's table has every catch, on the page, and lights it up at its 
 test "the text table has the same rows as the picture's" {
   set_time_limit(120s)
   showing = each_showing()
-  shown = showing.rows()
+  shown = showing.picture.rows()
   text = report.text(showing.scene, showing.outcome)
   lines = text.lines().map(line => line.words().list().join(" "))
   expect lines[1..lines.size - 1] == shown.map(row => columns(row.all("text")).join(" "))
@@ -261,8 +228,7 @@ test "each catch's number is on the plot once, and points at where it happened" 
   showing = each_showing()
   catches = showing.outcome.catches
   var marked = List<Int>()
-  for mark in showing.picture.group("labels").children {
-    if mark.tag.get("class") != "mark" { continue }
+  for mark in showing.picture.marks() {
     numbers = numbers_in(mark.all("text")[0].words)
     spot = mark.all("line")[0].point("x1", "y1")
     expect showing.appears_at(mark, catches[numbers[0] - 1].time)

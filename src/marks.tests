@@ -11,7 +11,7 @@ fn marks_of(text: Str) -> List<Text> {
   scene = parse.scene(text)
   svg = viewer.open(picture.draw(scene, chase.run(scene, command_steps), none))
   Paper { low, high, .. } = Paper.of(svg)
-  svg.group("labels").children.filter(part => part.tag.get("class") == "mark").map(mark => {
+  svg.marks().map(mark => {
     box = mark.all("rect")[0]
     for corner in [box.point("x", "y"), box.point("x", "y") + box.point("width", "height")] {
       expect low.x <= corner.x <= high.x and low.y <= corner.y <= high.y

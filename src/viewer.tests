@@ -35,6 +35,19 @@ pub fn Element.group(self, id: Str) -> read Element {
   @children.first_where(child => child.tag.get("id") == id) else panic("a group is missing")
 }
 
+// Returns the rows of a picture's table of catches.
+pub fn Element.rows(self) -> List<Element> {
+  @children.filter(child => child.tag.get("class") == "catch")
+}
+
+// Returns the marks on a picture's plot.
+pub fn Element.marks(self) -> List<Element> {
+  @group("labels").children.filter(child => child.tag.get("class") == "mark")
+}
+
+// Returns all the words that show, in the order that they're drawn.
+pub fn Element.all_words(self) -> Text { @all("text").map(line => line.words).join(" ") }
+
 pub fn Element.attribute(self, name: Str) -> Text {
   @tag.get(name) else panic("an attribute is missing")
 }
@@ -68,8 +81,11 @@ pub fn Element.track(self, attribute: Str) -> Track {
     }
   }
 
-  animation.played(value => number(value))
+  animation.as_track()
 }
+
+// Reads an animation of a number.
+pub fn Element.as_track(self) -> Track { @played(value => number(value)) }
 
 // Returns how the x and the y of one of a polygon's corners change.
 pub fn Element.corner_tracks(self, corner: Int) -> (Track, Track) {
