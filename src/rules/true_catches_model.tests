@@ -1,14 +1,15 @@
-// Compares whole chases, and their tables, with the slow model's.
+// Rule 5 in NOTES.md: whole chases, and their tables, are compared with the slow model's. That
+// tries the rules about instants, packs, habits and changes of speed as well.
 import random
-import ./chase
-import ./drawn { Shape }
-import ./fixtures { command_steps }
-import ./model { Instant, Pack, Story }
-import ./outcome { Catch, Outcome }
-import ./parse
-import ./plane { distance, point }
-import ./report { Row }
-import ./scene { Id, Scene }
+import ../chase
+import ../drawn { Shape }
+import ../fixtures { command_steps }
+import ../model { Instant, Pack, Story }
+import ../outcome { Catch, Outcome }
+import ../parse
+import ../plane { distance, point }
+import ../report { Row }
+import ../scene { Id, Scene }
 
 const model_step = 3e-4
 

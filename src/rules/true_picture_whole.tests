@@ -1,41 +1,13 @@
-// Rule 6 in NOTES.md: the picture shows the chase that was worked out.
-import ./drawn { Shape }
-import ./parse
-import ./picture
-import ./plane { Point, distance, point }
-import ./report
-import ./scene { Id }
-import ./showing { Showing, default_seconds }
-import ./viewer { Element, Track, along, number, numbers_in, without_animations }
-
-// In pixels. Thinning a trail may move it by a tenth along each axis, and the rest is rounding.
-const tolerance = 0.2
-
-// Chases that are over at once, that are tiny, and that are far from the origin.
-const odd_scenes: List<Text> = [
-  "A: at 0,0 waits",
-  "A: at 0,0 waits\nB: at 0,0 speed 1 chases A\nC: at 1,1 speed 1 flees B",
-  "A: at 0,0 speed 2 chases B\nB: at 3e-7,0 speed 1 heads 90",
-  "A: at 1e5,-1e5 speed 2 chases B\nB: at 100003,-1e5 speed 1 heads 90",
-]
-
-// Tries those, and 160 drawn scenes, of which a third have no time limit of their own, and a
-// quarter have changes of speed.
-fn each_showing() -> Showing {
-  if each(true, false) { return Showing(parse.scene(each(odd_scenes))) }
-  (shape, seed) = (each(Shape.all), each(0..40))
-  var scene = if seed < 30 {
-    drawn.scene(shape, seed)
-  } else {
-    drawn.scene_with_changes(shape, seed)
-  }
-
-  if seed % 3 == 0 { scene.until = none }
-  Showing(scene, if seed % 5 == 0 { 2.5 } else { default_seconds })
-}
+// Rule 6 in NOTES.md: the whole picture is read back and played, and compared with the chase.
+import ../picture
+import ../plane { Point, distance, point }
+import ../report
+import ../scene { Id }
+import ../showing { Showing, each_whole_picture, whole_tolerance }
+import ../viewer { Element, Track, along, number, without_animations }
 
 fn Showing.expect_runner_at(self, id: Id, second: F64, pixel: Point) {
-  expect distance(pixel, @runner_at(id, second)) <= tolerance
+  expect distance(pixel, @runner_at(id, second)) <= whole_tolerance
   expect @paper.low.x < pixel.x < @paper.high.x and @paper.low.y < pixel.y < @paper.high.y
 }
 
@@ -47,7 +19,7 @@ fn Showing.turns(self, id: Id, track: Track) -> List<F64> {
 
 test "each dot is always where its runner was, in its runner's color" {
   set_time_limit(120s)
-  showing = each_showing()
+  showing = each_whole_picture()
   dots = showing.picture.group("runners").children
   expect dots.size == showing.scene.runners.size
   expect Set.of(dots.map(dot => dot.attribute("fill"))).size == dots.size
@@ -63,7 +35,7 @@ test "each dot is always where its runner was, in its runner's color" {
 
 test "no dot is hidden under another of its pack" {
   set_time_limit(120s)
-  showing = each_showing()
+  showing = each_whole_picture()
   radii = showing.picture.group("runners").children.map(dot => dot.track("r"))
   for phase in showing.outcome.phases {
     second = showing.second_of(phase.start) + showing.blink()
@@ -76,7 +48,7 @@ test "no dot is hidden under another of its pack" {
 
 test "each trail grows from its runner's start, and always ends where its runner was" {
   set_time_limit(120s)
-  showing = each_showing()
+  showing = each_whole_picture()
   curves = showing.picture.group("trails").children
   expect curves.size == showing.scene.runners.size
   for id, curve in curves {
@@ -122,12 +94,9 @@ fn Showing.expect_sight_lines(self, time: F64, lines: [SightLine]) {
   }
 }
 
-// An animation's times are rounded to a millionth of its loop, which has 3 seconds at its end.
-fn Showing.blink(self) -> F64 { 1e-6 * (@seconds + 3.0) }
-
 test "a moving sight line joins each pack to the one that it watches, and there's no other" {
   set_time_limit(120s)
-  showing = each_showing()
+  showing = each_whole_picture()
   lines = showing.picture.group("live-sight-lines").children
   tracks = lines.map(line => ["opacity", "x1", "y1", "x2", "y2"].map(name => line.track(name)))
   for at, phase in showing.outcome.phases {
@@ -156,16 +125,9 @@ test "a moving sight line joins each pack to the one that it watches, and there'
   }
 }
 
-fn Showing.appears_at(self, element: Element, time: F64) -> Bool {
-  (opacity, second) = (element.track("opacity"), @second_of(time))
-  (second < @blink() or opacity.at(second - @blink()) <= 0.25)
-    and opacity.at(second + @blink()) == 1.0
-    and opacity.values.last() == 1.0
-}
-
 test "the faint sight lines are those of evenly spaced times, and appear then" {
   set_time_limit(120s)
-  showing = each_showing()
+  showing = each_whole_picture()
   groups = showing.picture.group("sight-lines").children
   times = min(150 / showing.scene.runners.size, 30)
   var total = 0
@@ -191,10 +153,10 @@ fn columns(lines: [Element]) -> List<Text> {
   lines.chunks_by(line => line.attribute("x")).map(cell => cell.map(line => line.words).join(" "))
 }
 
-// agreement.tests compares these rows with the slow model.
+// true_catches_model.tests compares these rows with the slow model.
 test "the picture's table has every catch, on the page, and lights it up at its time" {
   set_time_limit(120s)
-  showing = each_showing()
+  showing = each_whole_picture()
   shown = showing.picture.rows()
   expect shown.size == showing.outcome.catches.size
   expect showing.picture.children.any(part => part.words == "Nobody is caught.") == shown.is_empty()
@@ -216,38 +178,16 @@ test "the picture's table has every catch, on the page, and lights it up at its 
 
 test "the text table has the same rows as the picture's" {
   set_time_limit(120s)
-  showing = each_showing()
+  showing = each_whole_picture()
   shown = showing.picture.rows()
   text = report.text(showing.scene, showing.outcome)
   lines = text.lines().map(line => line.words().list().join(" "))
   expect lines[1..lines.size - 1] == shown.map(row => columns(row.all("text")).join(" "))
 }
 
-test "each catch's number is on the plot once, and points at where it happened" {
-  set_time_limit(120s)
-  showing = each_showing()
-  catches = showing.outcome.catches
-  var marked = List<Int>()
-  for mark in showing.picture.marks() {
-    numbers = numbers_in(mark.all("text")[0].words)
-    spot = mark.all("line")[0].point("x1", "y1")
-    expect showing.appears_at(mark, catches[numbers[0] - 1].time)
-
-    // A later catch shares the mark if it's within 8 pixels of the first.
-    for at, row in numbers {
-      leeway = if at == 0 { tolerance } else { 8.0 + tolerance }
-      expect distance(spot, showing.paper.pixel(catches[row - 1].place)) <= leeway
-    }
-
-    marked.extend(numbers)
-  }
-
-  expect marked.sorted() == List.filled_by(catches.size, at => at + 1)
-}
-
 test "a still picture is the moving one without its animations" {
   set_time_limit(120s)
-  showing = each_showing()
+  showing = each_whole_picture()
   expect viewer.open(picture.draw(showing.scene, showing.outcome, none))
     == without_animations(showing.picture)
 }

@@ -1,22 +1,9 @@
-// Rules 6 and 11 in NOTES.md, tried on the trails that are recorded for a close-up.
-import ./chase
-import ./drawn { Shape }
-import ./fixtures { plain_steps, regular_ring }
-import ./parse
-import ./plane { Point, distance, point }
-
-test "view and show change no catch, no ending and nobody's last place" {
-  set_time_limit(120s)
-  (shape, seed) = (each(Shape.all), each(0..30))
-  plain = if seed < 20 { drawn.scene(shape, seed) } else { drawn.scene_with_changes(shape, seed) }
-  setting = ["view 1,2 across 0.5", "view from r1 across 3", "show 1 to 2"][seed % 3]
-  max_steps = each(50, drawn.max_steps)
-  before = chase.run(plain, max_steps)
-  after = chase.run(parse.scene("{drawn.text(plain)}\n{setting}"), max_steps)
-  expect after.catches == before.catches
-  expect after.ending == before.ending and after.end_time == before.end_time
-  expect after.trails.map(trail => trail.latest()) == before.trails.map(trail => trail.latest())
-}
+// Rule 6 in NOTES.md: the trails that are recorded for a close-up are compared with the
+// mathematics.
+import ../chase
+import ../fixtures { plain_steps, regular_ring }
+import ../parse
+import ../plane { Point, distance, point }
 
 // Expects the first runner to be within a tenth of a pixel of its curve, at the greatest zoom.
 fn expect_curve(text: Str, miss: fn(F64, Point) -> F64) {

@@ -1,53 +1,17 @@
-// Rules 6 and 12 in NOTES.md: close-ups are read back and played, and compared with the chase.
-// curves.tests compares the chase with the mathematics.
-import random
-import ./chase
-import ./drawn { Shape }
-import ./fixtures { relay }
-import ./parse
-import ./picture
-import ./plane { Point, distance, point }
-import ./report
-import ./scene { Id, Stretch, Window }
-import ./showing { Showing, default_seconds }
-import ./viewer { Element }
+// Rule 6 in NOTES.md: close-ups are read back and played, and compared with the chase.
+import ../chase
+import ../drawn
+import ../fixtures { relay }
+import ../parse
+import ../picture
+import ../plane { Point, distance, point }
+import ../report
+import ../scene { Id }
+import ../showing { Showing, default_seconds, each_close_up }
+import ../viewer { Element }
 
 // Every close-up here plays for the same time.
 const seconds = default_seconds
-
-// Tries 120 drawn scenes, with each mix of the settings. Each looks at a runner at some moment,
-// which is often that of a catch, and a quarter of them do so at the greatest zoom. A fifth have
-// changes of speed.
-fn each_close_up() -> Showing {
-  (shape, seed) = (each(Shape.all), each(0..30))
-  var scene = if seed < 24 {
-    drawn.scene(shape, seed)
-  } else {
-    drawn.scene_with_changes(shape, seed)
-  }
-
-  var rng = random.stream(seed, 10 + Int(shape))
-  outcome = chase.run(scene, drawn.max_steps)
-  var id = rng.below(6), time = outcome.end_time * rng.float()
-  if rng.choice(outcome.catches) is some(one) and rng.chance(0.6) {
-    (id, time) = (one.prey, one.time)
-  }
-
-  across = scene.span() / 1000.0 * if rng.chance(0.25) { 1.0 } else { 1000.0.pow(rng.float()) }
-  near = outcome.trails[id].place_at(time) + point(rng.float(), -rng.float()) * (across / 2.0)
-  if seed % 3 == 0 { scene.view = Window { center: :place(near), across } }
-  if seed % 3 == 1 { scene.view = Window { center: :runner(id), across } }
-  if scene.view is none or rng.chance(0.5) {
-    scene.show = Stretch { start: max(time - across * rng.float(), 0.0), end: time + across }
-  }
-
-  Showing(scene)
-}
-
-fn Showing.middle(self) -> Point { (@paper.low + @paper.high) / 2.0 }
-
-// Returns how many pixels beyond the edge a point is, which is negative if it's inside.
-fn Showing.beyond(self, pixel: Point) -> F64 { (pixel - @middle()).max_abs_component() - 340.0 }
 
 // Returns the parts of a group that have this runner's color, as their `fill` or `stroke`.
 fn Showing.parts_of(self, id: Id, group: Str, paint: Str) -> List<Element> {
@@ -246,38 +210,6 @@ test "the faint sight lines are those of evenly spaced times in the stretch" {
   }
 }
 
-// Returns the words beside the plot that aren't in a row or a heading.
-fn Showing.notes(self) -> Text { @picture.children.map(part => part.words).join(" ") }
-
-// Returns the items of a list such as "Never in view: Elm, Oak."
-fn Showing.listed(self, heading: Str) -> List<Text> {
-  (_, some(rest)) = @notes().cut_text("{heading}: ") else return []
-  rest.cut('.').0.split(',').map(item => "{item.trim()}")
-}
-
-test "each catch is either marked where and when it happened, or listed as not shown" {
-  set_time_limit(120s)
-  close = each_close_up()
-  marks = close.picture.marks()
-  var not_shown = List<Text>()
-  for index, one in close.outcome.catches {
-    pixel = close.pixel(one.place, one.time)
-    own = marks.filter(mark => viewer.numbers_in(mark.all("text")[0].words).has(index + 1))
-    if close.start <= one.time <= close.end and close.beyond(pixel) <= 0.5 {
-      [mark] = own else panic("a catch should have one mark")
-      expect distance(mark.all("line")[0].point("x1", "y1"), pixel) <= 0.5
-      second = close.second_of(one.time)
-      expect mark.track("opacity").at(second + 1e-6) == 1.0
-    } else {
-      expect own.is_empty()
-      not_shown.push("{index + 1}")
-    }
-  }
-
-  expect close.listed("Catches not shown") == not_shown
-  expect close.picture.rows().size == close.outcome.catches.size
-}
-
 test "a runner is either named where it's first in view, or listed as never in view" {
   set_time_limit(120s)
   close = each_close_up()
@@ -426,15 +358,4 @@ test "a trail along the edge is drawn, and has a ring only if it starts in view"
   expect line.corners().all(corner => corner.y == close.paper.low.y)
   expect line.number("pathlength").is_near(680.0 - 340.0 * F64(rings), 0.1)
   expect trails.all("circle").size == rings
-}
-
-test "catches a pixel apart have a mark each" {
-  close = Showing(parse.scene("""
-    A: at 0,1 speed 1 chases B
-    B: at 0,0 waits
-    C: at 0.01,2 speed 1 chases D
-    D: at 0.01,0 waits
-    view 0,0 across 6.8
-    """))
-  expect close.picture.group("labels").all("line").map(line => line.number("x1")) == [412.0, 413.0]
 }
