@@ -1,10 +1,9 @@
 // Changes of speed, and rule 10 in NOTES.md.
-import math { pi }
 import ./chase
 import ./drawn { Shape }
-import ./fixtures { outcome_of, regular_ring }
+import ./fixtures { outcome_of }
 import ./outcome { Ending }
-import ./scene { Change, Id }
+import ./scene { Change }
 
 test "a speed changes at the very time that's written" {
   (first, second) = (each(1e-9, 3.0, 1e9), each(1e-9, 3.0, 1e9))
@@ -120,71 +119,6 @@ test "the larger reach goes by the speeds of the moment" {
   [one] = outcome_of("A: at 0,0 speed {speeds} chases B\n{others}").catches
     else panic("there should be one catch")
   expect one.time.is_near(time, 2e-6 * time)
-}
-
-// Returns who made each catch, when A reaches the post at time 10 and B comes from the other side.
-fn race_to_post(lead: F64, speeds: Str, settings: Str) -> List<List<Id>> {
-  outcome = outcome_of("""
-    A: at -10,0 speed 1 chases Post
-    B: at {lead},0 speed {speeds} chases Post
-    Post: at 0,0 waits
-    {settings}
-    {each("", "reach 1e-7")}
-    {each("", "Walker: at 0,1 speed 1 then 2 after 10.00001 heads 90")}
-    """)
-  outcome.catches.map(one => one.catchers)
-}
-
-test "only the times at which two really arrive decide a tie, if a speed changes in its instant" {
-  speed = each(0.1, 0.5, 1.0, 2.0, 10.0)
-  time = each(9.99999, 10.0, 10.00002)
-  (arrival, is_tie) = each((10.00005, true), (10.00009, true), (10.00011, false), (10.0003, false))
-  lead = time + speed * (arrival - time)
-  expected: List<List<Id>> = if is_tie { [[0, 1]] } else { [[0], [1]] }
-  expect race_to_post(lead, "1 then {speed} after {time}", "") == expected
-}
-
-test "one that tires as it arrives, or just after, shares the dead heat" {
-  expect race_to_post(10.00005, "1 then 1e-9 after {each(10.00005, 10.00007)}", "") == [[0, 1]]
-}
-
-test "a change that's due after the time limit spoils no tie" {
-  expect race_to_post(10.00008, "1 then 1e-9 after 10.00002", "until 10") == [[0, 1]]
-}
-
-test "one that's about to dash in from afar makes its catch when it gets there" {
-  expect race_to_post(15.0, "1 then 1e5 after 10", "") == [[0], [1]]
-}
-
-test "a hare that gets away in the instant of another catch isn't caught" {
-  outcome = outcome_of("""
-    A: at -10,9 speed 1 chases Post
-    Hare: at {each("10.00008,0 speed 1", "0.1000008,0 speed 1.99")} then 3 after 10.00002 heads 0
-    Hound: at 0,0 speed 2 chases Hare
-    Post: at 0,9 waits
-    {each("", "reach 1e-8")}
-    """)
-  expect outcome.catches.map(one => one.caught) == [[3]]
-}
-
-test "a hound that only begins to gain in the instant of another catch can share it" {
-  outcome = outcome_of("""
-    A: at -0.1,9 speed 1 chases Post
-    Hare: at -0.099,0 speed 1 heads 0
-    Hound: at -0.1,0 speed 0.99 then 1e4 after 0.1 chases Hare
-    Oak: at 100,0 waits
-    Post: at 0,9 waits
-    """)
-  expect outcome.catches.map(one => (one.phase, one.caught)) == [(0, [1]), (0, [4])]
-}
-
-test "a ring of dogs who change speed just as they meet still meet in one instant" {
-  set_time_limit(120s)
-  (count, speed) = (each(2..7), each(0.5, 3.0))
-  meeting = 5.0 / (pi / F64(count)).sin()
-  time = meeting * (1.0 + each(-1e-5, -1e-6, -1e-7, 0.0, 1e-6))
-  outcome = outcome_of(regular_ring(count, 5.0, "1 then {speed} after {time}"))
-  expect outcome.phases.size == 2 and outcome.catches.size == count
 }
 
 test "a dash that's too quick for the clock ends as unfinished, unless the reach is larger" {

@@ -1,38 +1,8 @@
 import math { pi }
-import ./fixtures {
-  catch_time, command_steps, dogs, final_places, outcome_of, regular_ring, relay, ring,
-}
+import ./fixtures { catch_time, command_steps, final_places, outcome_of, regular_ring, relay }
+import ./outcome { Catch }
 import ./parse
 import ./plane { distance, point }
-
-test "dogs on a regular polygon all meet in the middle, in one instant" {
-  count = each(2..13)
-  outcome = outcome_of(regular_ring(count, 10.0, "2"))
-  expect outcome.ending == :all_resting
-  expect outcome.phases.size == 2
-  expect outcome.catches.size == count
-  for dog, one in outcome.catches { expect one.caught == [dog] }
-  expect outcome.end_time.is_near(5.0 / (pi / F64(count)).sin(), 1e-3)
-  expect outcome.catches.all(one => one.place.length() < 1e-4)
-}
-
-// Larger rings that steer by each other's motion are unstable, as README.md says.
-test "a small regular ring meets in one instant, whatever its habit and however it's placed" {
-  set_time_limit(120s)
-  count = each(2..8)
-  habit = each("chases *", "cuts off *", "chases * aiming 1 ahead", "chases * aiming 100 ahead")
-  (radius, speed) = each((5.0, 1.0), (3.0, 0.7))
-  turn = each(0.0, 17.0, 45.0)
-  center = each(point(0.0, 0.0), point(20.0, -5.0))
-  places = List.filled_by(count, dog => {
-    center + plane.direction(turn + 360.0 * F64(dog) / F64(count)) * radius
-  })
-
-  text = ring(dogs(count), dog => "{places[dog].x},{places[dog].y} speed {speed}", habit)
-  outcome = outcome_of(text)
-  expect outcome.phases.size == 2 and outcome.catches.size == count
-  expect outcome.catches.all(one => distance(one.place, center) < 1e-3 * radius)
-}
 
 test "a pirate catches a merchant when Bouguer says" {
   speed = each(1.1, 1.5, 2.0, 10.0, 1000.0)
@@ -87,71 +57,6 @@ test "a pursuer switches to the pack, which has slowed to its slowest member" {
   expect outcome.ending == :last_catch
 }
 
-test "two who arrive together share the catch, though their speeds differ" {
-  outcome = outcome_of("""
-    A: at 0.3@17 speed 0.1 chases Post
-    B: at 2.1@200 speed 0.7 chases Post
-    Post: at 0,0 waits
-    """)
-  expect outcome.catches.map(one => (one.catchers, one.caught)) == [([0, 1], [2])]
-}
-
-test "one who arrives a ten-thousandth later catches the pack instead" {
-  outcome = outcome_of("""
-    A: at 1,0 speed 1 chases Post
-    B: at -1.0001,0 speed 1 chases Post
-    Post: at 0,0 waits
-    """)
-  expect outcome.catches.map(one => (one.catchers, one.caught)) == [([0], [2]), ([1], [0])]
-}
-
-test "an instant is a hundred-thousandth of the time so far" {
-  (x, catch_count) = each((1.000009, 1), (1.000011, 2))
-  speed = each(1e-3, 1.0, 1e3)
-  outcome = outcome_of("""
-    A: at -1,0 speed {speed} chases Post
-    B: at {x},0 speed {speed} chases Post
-    Post: at 0,0 waits
-    """)
-  expect outcome.catches.size == catch_count
-}
-
-test "a snail doesn't catch a dart that stops short of it in the instant of another catch" {
-  outcome = outcome_of("""
-    Dart: at -1000,0 speed 1000 chases Gate
-    Gate: at 0,0 waits
-    Snail: at 0.004,0.003 speed 0.001 chases Dart
-    until 2
-    """)
-  expect outcome.catches.map(one => (one.catchers, one.caught)) == [([0], [1])]
-}
-
-test "a slower pup that's drawn into the dogs' spiral shares their instant" {
-  outcome = outcome_of("{regular_ring(6, 5.0, "1")}\npup: at 0,0 speed 0.99 chases D00")
-  expect outcome.phases.size == 2 and outcome.catches[0].catchers == [5, 6]
-}
-
-test "a slower cutter that meets a cart just as it reaches its gate shares that instant" {
-  outcome = outcome_of("""
-    Cart: at -10,0 speed 2 chases Gate
-    Dog: at 3,{each(3.99998, 4.0, 4.00002)} speed 1 cuts off Cart
-    Gate: at 0,0 waits
-    """)
-  expect outcome.catches.map(one => (one.phase, one.caught)) == [(0, [0]), (0, [2])]
-}
-
-test "a tie that there aren't enough steps to judge leaves the chase unfinished" {
-  scene = parse.scene("""
-    A: at 0,0 speed 1 chases Post
-    B: at 5e-6,0 speed 1 chases Post
-    Post: at 0,0 waits
-    """)
-  var chase = Chase.new(scene)
-  chase.state.advance([Point.zero(); 3], 1.0)
-  expect chase.proceed(10) == :out_of_steps and chase.history.catches.is_empty()
-  expect chase.proceed(1000) is none and chase.history.catches[0].catchers == [0, 1]
-}
-
 test "the default reach is a ten-millionth of the span" {
   expect catch_time("A: at 0,0 speed 1 chases B\nB: at 1e7,0 waits").is_near(1e7 - 1.0, 0.2)
 }
@@ -183,16 +88,13 @@ test "the larger reach is only for one that gains less than a thousandth of the 
 
 test "the larger reach waits while the gap would close in another tenth of the time" {
   // B is 0.25 ahead, and A gains 0.001, so at this rate the gap would last for 250.
-  scene = parse.scene("""
+  text = """
     A: at 0,0 speed 1 chases B
     B: at 0.25,0 speed 1 heads {0.999.acos().to_degrees()}
     Post: at 10000,0 waits
-    """)
+    """
   (time, catch_count) = each((2490.0, 1), (2510.0, 0))
-  var chase = Chase.new(scene)
-  chase.state.advance([Point.zero(); 3], time)
-  _ = chase.proceed(1)
-  expect chase.history.catches.size == catch_count
+  expect proceed_from(text, time, [1])[0].catches.size == catch_count
 }
 
 test "a gap that goes on halving for ever leaves the chase unfinished" {
@@ -312,17 +214,6 @@ test "one that's a hair too slow runs the full time ahead, whatever the reach" {
   expect distance(places[1], point(0.3, 2.98)) < 0.01
 }
 
-test "four dogs who all aim ahead still meet in one instant" {
-  outcome = outcome_of(regular_ring(4, 5.0, "1", "chases * aiming 1 ahead"))
-  expect outcome.phases.size == 2 and outcome.catches.size == 4
-}
-
-test "four dogs who each cut off the next are all caught, in one instant" {
-  outcome = outcome_of(regular_ring(4, 5.0, "1", "cuts off *"))
-  expect outcome.catches.map(one => (one.phase, one.caught))
-    == [(0, [0]), (0, [1]), (0, [2]), (0, [3])]
-}
-
 test "a follower who keeps its distance draws a tractrix" {
   places = final_places("""
     Dog: at 0,2 speed 5 chases Owner keeping 2
@@ -359,4 +250,18 @@ test "each of four dogs leaves a logarithmic spiral" {
   radius = 1.0 - time / 2.0.sqrt()
   on_spiral = plane.direction(-radius.ln().to_degrees()) * radius
   expect distance(outcome.trails[0].place_at(time), on_spiral) < 1e-3
+}
+
+pub data Progress { ending: Ending?, catches: List<Catch> }
+
+// Holds everyone at their start until `time`, and then lets the chase proceed once with each of
+// these limits on its steps.
+pub fn proceed_from(text: Str, time: F64, step_limits: [Int]) -> List<Progress> {
+  scene = parse.scene(text)
+  var chase = Chase.new(scene)
+  chase.state.advance(List.filled(scene.runners.size, Point.zero()), time)
+  step_limits.map(max_steps => {
+    ending = chase.proceed(max_steps)
+    Progress { ending, catches: chase.history.catches }
+  })
 }

@@ -3,6 +3,7 @@ import ./chase
 import ./outcome { Outcome }
 import ./parse
 import ./plane { Point }
+import ./scene { Id }
 
 // Plenty for a plain scene, and few enough that a chase that has begun to crawl fails its test.
 pub const plain_steps = 100_000
@@ -22,6 +23,11 @@ pub fn catch_time(text: Str) -> F64 {
   catches = outcome_of(text).catches
   expect catches.size == 1
   catches[0].time
+}
+
+// Returns each catch's round, prey and catchers.
+pub fn rounds(text: Str) -> List<(Size, Id, List<Id>)> {
+  outcome_of(text, command_steps).catches.map(one => (one.phase, one.prey, one.catchers))
 }
 
 // Returns where everyone is when the chase ends.

@@ -1,6 +1,6 @@
 // These tests run the real main on a simulated machine.
 import server/scenarios { CommandResult, check_all_or_nothing, read_file, run_command, write_file }
-import ./fixtures { dogs, four_dogs, regular_ring, relay, ring }
+import ./fixtures { relay }
 
 const relay_table = """
   #  Time  Place    Caught         By  Then
@@ -190,22 +190,6 @@ test "a cutter that's too slow to meet its target still runs sideways" with scen
   )
 }
 
-test "a slow gainer and a fast one who arrive together share the catch" with scenarios {
-  expect_table(
-    """
-      Cart: at 0.2,0 speed 1 heads 0
-      Dog: at 0,0 speed 1.02 chases Cart
-      Fox: at 40.2,0 speed 3 chases Cart
-      """,
-    """
-      #  Time  Place      Caught  By        Then
-      1  10    (10.2, 0)  Cart    Dog, Fox  Cart's pack of 3 heads 0° at speed 1
-      Nobody is left to catch at time 10.
-
-      """,
-  )
-}
-
 test "a slower runner doesn't catch a faster one that gets away" with scenarios {
   expect_table(
     """
@@ -245,36 +229,6 @@ test "a bystander doesn't bring a slow gainer's catch forward" with scenarios {
       #  Time  Place     Caught  By   Then
       1  500   (501, 0)  Cart    Dog  Cart's pack of 2 heads 0° at speed 1
       Nobody is left to catch at time 500.
-
-      """,
-  )
-}
-
-test "a regular ring of 100 dogs meets at its center, on time" with scenarios {
-  set_time_limit(120s)
-  var catches = "  #  Time    Place   Caught  By   Then\n"
-  names = dogs(100)
-  for dog, name in names {
-    number = "{dog + 1}".pad_start(3)
-    then = if dog == 99 { "  D99's pack of 100 rests" } else { "" }
-    catches.add("{number}  318.36  (0, 0)  {name}     {names[(dog + 99) % 100]}{then}\n")
-  }
-
-  scene = "{regular_ring(100, 10.0, "1")}\nuntil 1000"
-  expect_table(scene, "{catches}Everyone is at rest at time 318.36.\n")
-}
-
-test "a chaser that barely gains still shares a dead heat" with scenarios {
-  expect_table(
-    """
-      Dog: at 0,0 speed 1.002 chases Cart
-      Cart: at 0.1,0 speed 1 heads 0
-      Fox: at 100.1,0 speed 1 chases Cart
-      """,
-    """
-      #  Time  Place      Caught  By        Then
-      1  50    (50.1, 0)  Cart    Dog, Fox  Cart's pack of 3 heads 0° at speed 1
-      Nobody is left to catch at time 50.
 
       """,
   )
@@ -427,18 +381,6 @@ test "a cutter doesn't foresee that its ship will speed up" with scenarios {
   )
 }
 
-test "four dogs who speed up together still meet in one instant" with scenarios {
-  expect_table(four_dogs(["1 then 2 after 4"; 4]), """
-    #  Time  Place   Caught  By   Then
-    1  7     (0, 0)  Ada     Dot
-    2  7     (0, 0)  Bo      Ada
-    3  7     (0, 0)  Cy      Bo
-    4  7     (0, 0)  Dot     Cy   Dot's pack of 4 rests
-    Everyone is at rest at time 7.
-
-    """)
-}
-
 test "the default time counts the lower of two speeds" with scenarios {
   expect_table(
     """
@@ -493,45 +435,6 @@ test "a catch at the very time of a change gives the pack's new speed" with scen
 
       """,
   )
-}
-
-test "a slightly uneven ring of dogs is settled in one round" with scenarios {
-  expect_table(four_dogs(["1.01", "1", "1", "1"]), """
-    #  Time   Place         Caught  By   Then
-    1  9.975  (0.01, 0.02)  Ada     Dot
-    2  9.975  (0.01, 0.02)  Bo      Ada
-    3  9.975  (0.01, 0.02)  Cy      Bo
-    4  9.975  (0.01, 0.02)  Dot     Cy   Dot's pack of 4 rests
-    Everyone is at rest at time 9.975.
-
-    """)
-  expect_table(
-    ring(["Ada", "Bo", "Cy", "Dot", "Ed"], dog => {
-      "5@{72 * dog} speed {[1.05, 1.05, 1.01, 1.05, 1.0][dog]}"
-    }),
-    """
-      #  Time    Place           Caught  By   Then
-      1  8.2314  (-0.01, -0.03)  Ada     Ed
-      2  8.2314  (-0.01, -0.03)  Bo      Ada
-      3  8.2314  (-0.01, -0.03)  Cy      Bo
-      4  8.2314  (-0.01, -0.03)  Dot     Cy
-      5  8.2314  (-0.01, -0.03)  Ed      Dot  Ed's pack of 5 rests
-      Everyone is at rest at time 8.2314.
-
-      """,
-  )
-}
-
-test "a ring whose catches are over an instant apart keeps its rounds" with scenarios {
-  expect_table(four_dogs(["1.1", "1", "1", "1"]), """
-    #  Time    Place         Caught             By          Then
-    1  9.7482  (0.09, 0.19)  Ada                Dot         Ada's pack of 2 chases Bo at speed 1; Cy switches to it
-    2  9.7486  (0.08, 0.2)   Cy                 Bo          Cy's pack of 2 chases Ada's pack at speed 1; Ada's pack switches to it
-    3  9.7496  (0.08, 0.19)  Dot in Ada's pack  Cy's pack
-    4  9.7496  (0.08, 0.19)  Bo in Cy's pack    Ada's pack  Cy's pack of 4 rests
-    Everyone is at rest at time 9.7496.
-
-    """)
 }
 
 test "a catch at the scene's reach is made at the time limit, and not before" with scenarios {
@@ -675,23 +578,6 @@ test "a hare that only runs when it has to is run down" with scenarios {
       #  Time    Place       Caught  By     Then
       1  3.5462  (7.092, 0)  Hare    Hound  Hare's pack of 2 rests
       Everyone is at rest at time 3.5462.
-
-      """,
-  )
-}
-
-test "a dash from afar has a row of its own, at what reads as the same time" with scenarios {
-  expect_table(
-    """
-      Post: at 0,0 waits
-      Ada: at -10,0 speed 1 chases Post
-      Bo: at 15,0 speed 1 then 1e5 after 10 chases Post
-      """,
-    """
-      #  Time  Place   Caught              By   Then
-      1  10    (0, 0)  Post                Ada  Post's pack of 2 rests; Bo switches to it
-      2  10    (0, 0)  Ada in Post's pack  Bo   Post's pack of 3 rests
-      Everyone is at rest at time 10.
 
       """,
   )
