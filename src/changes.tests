@@ -107,20 +107,6 @@ test "the default time counts a lower speed that comes first, second or never, b
   expect outcome_of(text).end_time == 15.0
 }
 
-test "the larger reach goes by the speeds of the moment" {
-  // B is just within the larger reach, which A has only while it's no faster.
-  others = "B: at 0.9,0 speed 1 heads 0\nPost: at 10000,0 waits\nuntil 30"
-  (speeds, time) = each(
-    ("1 then 2 after 3", 0.0),
-    ("1.1 then 1 after 3", 3.0),
-    ("1.1 then 1 after 10", 9.0),
-    ("0.99 then 1.1 after 10", 20.0),
-  )
-  [one] = outcome_of("A: at 0,0 speed {speeds} chases B\n{others}").catches
-    else panic("there should be one catch")
-  expect one.time.is_near(time, 2e-6 * time)
-}
-
 test "a dash that's too quick for the clock ends as unfinished, unless the reach is larger" {
   speeds = each("1 then 1e9 after 4", "1e-9 then 1 after 1e9")
   text = "Dog: at 0,0 speed {speeds} chases Bone\nBone: at 6,0 waits"

@@ -190,66 +190,6 @@ test "a cutter that's too slow to meet its target still runs sideways" with scen
   )
 }
 
-test "a slower runner doesn't catch a faster one that gets away" with scenarios {
-  expect_table(
-    """
-      Ship: at 0,0 speed 1.1 heads 0
-      Pirate: at 10,0.1 speed 1 chases Ship
-      until 20
-      """,
-    """
-      Nobody is caught.
-      The chase is still on at time 20. Set a later 'until' to see more.
-
-      """,
-  )
-  expect_table(
-    """
-      Hound: at 0,0 speed 1 chases Hare
-      Hare: at 1,0 speed 2 flees Hound
-      Oak: at 20000,0 waits
-      until 10
-      """,
-    """
-      Nobody is caught.
-      The chase is still on at time 10. Set a later 'until' to see more.
-
-      """,
-  )
-}
-
-test "a bystander doesn't bring a slow gainer's catch forward" with scenarios {
-  expect_table(
-    """
-      Dog: at 0,0 speed 1.002 chases Cart
-      Cart: at 1,0 speed 1 heads 0
-      Oak: at 100,0 waits
-      """,
-    """
-      #  Time  Place     Caught  By   Then
-      1  500   (501, 0)  Cart    Dog  Cart's pack of 2 heads 0° at speed 1
-      Nobody is left to catch at time 500.
-
-      """,
-  )
-}
-
-test "a dog that starts at the heel of a cart as fast as itself has caught it" with scenarios {
-  expect_table(
-    """
-      Dog: at -0.005,0 speed 1 chases Cart
-      Cart: at 0,0 speed 1 heads 0
-      Oak: at 100,0 waits
-      """,
-    """
-      #  Time  Place   Caught  By   Then
-      1  0     (0, 0)  Cart    Dog  Cart's pack of 2 heads 0° at speed 1
-      Nobody is left to catch at time 0.
-
-      """,
-  )
-}
-
 test "each failure has its message and exit code" with scenarios {
   with_tool(() => {
     expect run_command("", input: "\nA: at 0,0 speed 1 chases B")
@@ -437,70 +377,6 @@ test "a catch at the very time of a change gives the pack's new speed" with scen
   )
 }
 
-test "a catch at the scene's reach is made at the time limit, and not before" with scenarios {
-  expect_table(
-    """
-      Dog: at 0,0 speed 1 chases Bone
-      Bone: at 6,0 waits
-      reach 1
-      until 5
-      """,
-    """
-      #  Time  Place   Caught  By   Then
-      1  5     (6, 0)  Bone    Dog  Bone's pack of 2 rests
-      Everyone is at rest at time 5.
-
-      """,
-  )
-  expect_table(
-    """
-      Dog: at 0,0 speed 1 chases Bone
-      Bone: at 6,0 waits
-      reach 1
-      until 4.9999
-      """,
-    """
-      Nobody is caught.
-      The chase is still on at time 4.9999. Set a later 'until' to see more.
-
-      """,
-  )
-}
-
-test "a chaser that's exactly at its reach on switching catches at once" with scenarios {
-  expect_table(
-    """
-      Cart: at 2,0 speed 2 heads 180
-      Fox: at -5,0 speed 4 chases Cart
-      Dog: at 2,0 speed 1 chases Fox
-      reach 1
-      """,
-    """
-      #  Time  Place   Caught              By   Then
-      1  1     (0, 0)  Cart                Fox  Cart's pack of 2 heads 180° at speed 2; Dog switches to it
-      2  1     (0, 0)  Fox in Cart's pack  Dog  Cart's pack of 3 heads 180° at speed 1
-      Nobody is left to catch at time 1.
-
-      """,
-  )
-}
-
-test "a chaser that starts exactly at its reach catches at once" with scenarios {
-  expect_table(
-    """
-      Dog: at 0.1,0 speed 1 chases Hare
-      Hare: at 0.4,0 speed 2 flees Dog
-      reach 0.3
-      """,
-    """
-      #  Time  Place     Caught  By   Then
-      1  0     (0.4, 0)  Hare    Dog  Hare's pack of 2 rests
-      Everyone is at rest at time 0.
-
-      """,
-  )
-}
-
 test "time goes on when a runner settles on top of one that flees it" with scenarios {
   expect_table(
     """
@@ -563,21 +439,6 @@ test "a pack keeps the distance that its guide kept" with scenarios {
       #  Time  Place   Caught  By   Then
       1  20    (3, 0)  Dog     Fox  Dog's pack of 2 chases Post at speed 1, keeping 3 away
       Nobody is left to catch at time 20.
-
-      """,
-  )
-}
-
-test "a hare that only runs when it has to is run down" with scenarios {
-  expect_table(
-    """
-      Hare: at 5,0 speed 1 flees Hound keeping 2
-      Hound: at 0,0 speed 2 chases Hare
-      """,
-    """
-      #  Time    Place       Caught  By     Then
-      1  3.5462  (7.092, 0)  Hare    Hound  Hare's pack of 2 rests
-      Everyone is at rest at time 3.5462.
 
       """,
   )

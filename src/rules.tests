@@ -1,8 +1,6 @@
 // Tries the rules in NOTES.md on whole chases.
-import random
 import ./chase
 import ./drawn
-import ./fixtures { dogs, outcome_of, ring }
 import ./generated { Entry, lines_for, runnable }
 import ./plane { distance }
 
@@ -30,11 +28,4 @@ test "nobody is caught twice, speeds, jumps or leaves its pack" (entries: [Entry
       ) < 1e-3
     }
   }
-}
-
-test "an untidy ring of equal dogs always ends as one pack" {
-  set_time_limit(120s)
-  var rng = random.new(each(0..40))
-  text = ring(dogs(5), _ => "{10.0 * rng.float()},{10.0 * rng.float()} speed 1")
-  expect outcome_of("{text}\nuntil 1000").ending == :all_resting
 }

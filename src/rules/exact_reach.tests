@@ -2,10 +2,12 @@
 // chance, and is tried again with Dog a millionth of the span short.
 import math { pi }
 import random { Rng }
-import ./chase
-import ./fixtures { command_steps }
-import ./parse
-import ./plane { Point, point }
+import server/scenarios
+import ../chase
+import ../fixtures { command_steps }
+import ../main { expect_table }
+import ../parse
+import ../plane { Point, point }
 
 const bystanders: List<Text> = [
   "",
@@ -149,4 +151,68 @@ test "a catch far away doesn't bring a slow gainer's forward" {
     """)
       is some(time)
     and time.is_near(1.0, 1e-6)
+}
+
+test "a catch at the scene's reach is made at the time limit, and not before" with scenarios {
+  expect_table(
+    """
+      Dog: at 0,0 speed 1 chases Bone
+      Bone: at 6,0 waits
+      reach 1
+      until 5
+      """,
+    """
+      #  Time  Place   Caught  By   Then
+      1  5     (6, 0)  Bone    Dog  Bone's pack of 2 rests
+      Everyone is at rest at time 5.
+
+      """,
+  )
+  expect_table(
+    """
+      Dog: at 0,0 speed 1 chases Bone
+      Bone: at 6,0 waits
+      reach 1
+      until 4.9999
+      """,
+    """
+      Nobody is caught.
+      The chase is still on at time 4.9999. Set a later 'until' to see more.
+
+      """,
+  )
+}
+
+test "a chaser that's exactly at its reach on switching catches at once" with scenarios {
+  expect_table(
+    """
+      Cart: at 2,0 speed 2 heads 180
+      Fox: at -5,0 speed 4 chases Cart
+      Dog: at 2,0 speed 1 chases Fox
+      reach 1
+      """,
+    """
+      #  Time  Place   Caught              By   Then
+      1  1     (0, 0)  Cart                Fox  Cart's pack of 2 heads 180° at speed 2; Dog switches to it
+      2  1     (0, 0)  Fox in Cart's pack  Dog  Cart's pack of 3 heads 180° at speed 1
+      Nobody is left to catch at time 1.
+
+      """,
+  )
+}
+
+test "a chaser that starts exactly at its reach catches at once" with scenarios {
+  expect_table(
+    """
+      Dog: at 0.1,0 speed 1 chases Hare
+      Hare: at 0.4,0 speed 2 flees Dog
+      reach 0.3
+      """,
+    """
+      #  Time  Place     Caught  By   Then
+      1  0     (0.4, 0)  Hare    Dog  Hare's pack of 2 rests
+      Everyone is at rest at time 0.
+
+      """,
+  )
 }

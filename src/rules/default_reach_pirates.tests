@@ -1,11 +1,11 @@
 // Rule 8 in NOTES.md, tried on a pirate who chases a ship that keeps its course. The answers
 // come from the exact curve of pursuit, and not from any reach, as the slow model's do.
 import random { Rng }
-import ./chase
-import ./fixtures { command_steps }
-import ./outcome { Outcome }
-import ./parse
-import ./scene { Scene }
+import ../chase
+import ../fixtures { command_steps }
+import ../outcome { Outcome }
+import ../parse
+import ../scene { Scene }
 
 // The ship's speed is 1. It starts `gap` from the pirate, and its course is `angle` radians off the
 // pirate's line of sight, so at 0 it's running straight away. A bystander at `oak` widens the span.
