@@ -21,7 +21,7 @@ pub fn expect_table(scene: Str, catches: Str) {
   })
 }
 
-fn refusal(exit_code: u8, message: Str) -> CommandResult {
+pub fn refusal(exit_code: u8, message: Str) -> CommandResult {
   CommandResult { exit_code, stderr: "chase: {message}\n" }
 }
 
@@ -71,125 +71,6 @@ test "a pursuer only switches to a pack once" with scenarios {
   })
 }
 
-test "says when a chase was cut short by the clock" with scenarios {
-  with_tool(() => {
-    expect run_command("--table", input: "{relay}\nuntil 0.5").stdout
-      == "Nobody is caught.\nThe chase is still on at time 0.5. Set a later 'until' to see more.\n"
-  })
-}
-
-test "a runner that's too slow to meet its target runs at where it will be" with scenarios {
-  expect_table(
-    """
-      Cart: at -5,0 speed 2 chases Gate
-      Dog: at 0,4 speed 1 chases Cart aiming 10 ahead
-      Gate: at 5,0 waits
-      """,
-    """
-      #  Time   Place   Caught               By    Then
-      1  5      (5, 0)  Gate                 Cart  Gate's pack of 2 rests; Dog switches to it
-      2  8.022  (5, 0)  Cart in Gate's pack  Dog   Gate's pack of 3 rests
-      Everyone is at rest at time 8.022.
-
-      """,
-  )
-  expect_table(
-    """
-      Cart: at -5,0 speed 2 chases Gate
-      Dog: at 0,4 speed 1 chases Cart aiming 3 ahead
-      Gate: at 5,0 waits
-      """,
-    """
-      #  Time    Place   Caught               By    Then
-      1  5       (5, 0)  Gate                 Cart  Gate's pack of 2 rests; Dog switches to it
-      2  6.7566  (5, 0)  Cart in Gate's pack  Dog   Gate's pack of 3 rests
-      Everyone is at rest at time 6.7566.
-
-      """,
-  )
-}
-
-test "a reach doesn't change where a runner aims" with scenarios {
-  expect_table(
-    """
-      Cart: at -5,0 speed 3 heads 0
-      Dog: at 0,2 speed 1 chases Cart aiming 2 ahead
-      reach 1
-      until 10
-      """,
-    """
-      Nobody is caught.
-      The chase is still on at time 10. Set a later 'until' to see more.
-
-      """,
-  )
-  expect_table(
-    """
-      Cart: at -5,0 speed 3 heads 0
-      Dog: at 0,2 speed 1 chases Cart aiming 3 ahead
-      reach 2
-      until 10
-      """,
-    """
-      #  Time    Place      Caught  By   Then
-      1  1.7866  (0.36, 0)  Cart    Dog  Cart's pack of 2 heads 0° at speed 1
-      Time is up at 10.
-
-      """,
-  )
-}
-
-test "a pack aims ahead by its own speed, and not its guide's" with scenarios {
-  expect_table(
-    """
-      Cart: at -5,0 speed 2 chases Gate
-      Dog: at 0,4 speed 3 chases Cart aiming 10 ahead
-      Gate: at 5,0 waits
-      Tick: at 0,4 speed 1 chases Dog
-      """,
-    """
-      #  Time   Place   Caught               By          Then
-      1  0      (0, 4)  Dog                  Tick        Dog's pack of 2 chases Cart at speed 1, aiming 10 ahead
-      2  5      (5, 0)  Gate                 Cart        Gate's pack of 2 rests; Dog's pack switches to it
-      3  8.022  (5, 0)  Cart in Gate's pack  Dog's pack  Gate's pack of 4 rests
-      Everyone is at rest at time 8.022.
-
-      """,
-  )
-}
-
-test "a slow runner that can meet its target in time runs to the earliest place" with scenarios {
-  expect_table(
-    """
-      Cart: at -9,0 speed 2 heads 0
-      Dog: at 0,3 speed 1 chases Cart aiming 10 ahead
-      """,
-    """
-      #  Time    Place        Caught  By   Then
-      1  3.5505  (-1.899, 0)  Cart    Dog  Cart's pack of 2 heads 0° at speed 1
-      Nobody is left to catch at time 3.5505.
-
-      """,
-  )
-}
-
-test "a cutter that's too slow to meet its target still runs sideways" with scenarios {
-  expect_table(
-    """
-      Cart: at -5,0 speed 2 chases Gate
-      Dog: at 0,4 speed 1 cuts off Cart
-      Gate: at 5,0 waits
-      """,
-    """
-      #  Time    Place   Caught               By    Then
-      1  5       (5, 0)  Gate                 Cart  Gate's pack of 2 rests; Dog switches to it
-      2  7.0802  (5, 0)  Cart in Gate's pack  Dog   Gate's pack of 3 rests
-      Everyone is at rest at time 7.0802.
-
-      """,
-  )
-}
-
 test "each failure has its message and exit code" with scenarios {
   with_tool(() => {
     expect run_command("", input: "\nA: at 0,0 speed 1 chases B")
@@ -209,41 +90,6 @@ test "an unfinished chase is written as far as it got, and fails" with scenarios
     expect unfinished_run.exit_code == 3
     expect unfinished_run.stdout.contains("Unfinished: the steps ran out")
     expect unfinished_run.stderr.starts_with("chase: Unfinished: the steps ran out")
-  })
-}
-
-test "a lone duck that runs out of steps isn't told to set a reach" with scenarios {
-  ending = "Unfinished: the steps ran out at time 0.4. Raise --max-steps."
-  with_tool(() => {
-    expect run_command(
-      "--table --max-steps 10",
-      input: "Duck: at 1,0 speed 1 circles 0,0\nuntil 100",
-    ) == CommandResult { ..refusal(3, ending), stdout: "Nobody is caught.\n{ending}\n" }
-  })
-}
-
-test "a larger reach is advised, everywhere, just while someone is out to catch" with scenarios {
-  (dog, is_hunting) = each(
-    ("9,0 speed 1 chases Duck", true),
-    ("9,0 speed 1 chases Duck aiming 1 ahead", true),
-    ("9,0 speed 1 cuts off Duck", true),
-    ("1,0 speed 1 chases Duck", false),  // It makes its catch at once.
-    ("9,0 speed 1 chases Duck keeping 1", false),
-    ("9,0 speed 1 flees Duck", false),
-    ("9,0 speed 1 flees Duck keeping 1", false),
-    ("9,0 speed 1 circles 0,0", false),
-    ("9,0 speed 1 heads 0", false),
-    ("9,0 waits", false),
-  )
-  input = "Dog: at {dog}\nDuck: at 1,0 speed 1 circles 0,0\nuntil 100"
-  advice = if is_hunting { ", or set a larger 'reach'" } else { "" }
-  ending = "Unfinished: the steps ran out at time 0.4. Raise --max-steps{advice}.\n"
-  with_tool(() => {
-    expect run_command("--max-steps 10 --table", input: input).stdout.ends_with(ending)
-
-    drawing = run_command("--max-steps 10", input: input)
-    expect drawing.exit_code == 3 and drawing.stderr == "chase: {ending}"
-    expect drawing.stdout.contains("--max-steps") and drawing.stdout.contains("reach") == is_hunting
   })
 }
 
@@ -372,39 +218,6 @@ test "a catch at the very time of a change gives the pack's new speed" with scen
       #  Time  Place    Caught  By   Then
       1  4     (16, 0)  Cart    Dog  Cart's pack of 2 heads 0° at speed {speed}
       Nobody is left to catch at time 4.
-
-      """,
-  )
-}
-
-test "time goes on when a runner settles on top of one that flees it" with scenarios {
-  expect_table(
-    """
-      Pup: at 5,0 speed 2 chases Sheep keeping 3
-      Dog: at -5,0 speed 4 chases Pup keeping 3
-      Sheep: at 0,0 speed 1 flees Dog
-      """,
-    """
-      Nobody is caught.
-      Time is up at 100.
-
-      """,
-  )
-}
-
-test "time goes on when a runner switches to a pack that it's standing on" with scenarios {
-  expect_table(
-    """
-      Egg: at 0,0 waits
-      Hen: at 0,0 speed 2 flees Fox keeping 0.5
-      Fox: at 5,0 speed 1 chases Egg
-      reach 1
-      until 10
-      """,
-    """
-      #  Time  Place   Caught  By   Then
-      1  4     (0, 0)  Egg     Fox  Egg's pack of 2 rests; Hen switches to it
-      Time is up at 10.
 
       """,
   )

@@ -1,7 +1,9 @@
 // A gap that no catch will end mustn't bring time to a stop, however small it gets.
 import random { Rng }
+import server/scenarios
 import ./chase
 import ./fixtures { command_steps }
+import ./main { expect_table }
 import ./parse
 
 // A stall would use up any number of steps, and these scenes need far fewer than the command has.
@@ -106,4 +108,37 @@ test "a dog can creep off a ewe that it was only just on top of" {
     Ewe: at -3,0 speed 0.5 flees Dog
     reach 1
     """)
+}
+
+test "time goes on when a runner settles on top of one that flees it" with scenarios {
+  expect_table(
+    """
+      Pup: at 5,0 speed 2 chases Sheep keeping 3
+      Dog: at -5,0 speed 4 chases Pup keeping 3
+      Sheep: at 0,0 speed 1 flees Dog
+      """,
+    """
+      Nobody is caught.
+      Time is up at 100.
+
+      """,
+  )
+}
+
+test "time goes on when a runner switches to a pack that it's standing on" with scenarios {
+  expect_table(
+    """
+      Egg: at 0,0 waits
+      Hen: at 0,0 speed 2 flees Fox keeping 0.5
+      Fox: at 5,0 speed 1 chases Egg
+      reach 1
+      until 10
+      """,
+    """
+      #  Time  Place   Caught  By   Then
+      1  4     (0, 0)  Egg     Fox  Egg's pack of 2 rests; Hen switches to it
+      Time is up at 10.
+
+      """,
+  )
 }
