@@ -1,16 +1,6 @@
-import ./fixtures { outcome_of, relay }
+// Lets the tests in rules/ reach into a chase.
 import ./outcome { Catch }
 import ./parse
-import ./plane { distance, point }
-
-test "a pursuer switches to the pack, which has slowed to its slowest member" {
-  outcome = outcome_of(relay)
-  [first, second] = outcome.catches else panic("there should be two catches")
-  expect (first.catchers, first.caught) == ([1], [2])
-  expect (second.catchers, second.caught) == ([0], [1])
-  expect second.time.is_near(11.0, 1e-4) and distance(second.place, point(13.0, 0.0)) < 1e-4
-  expect outcome.ending == :last_catch
-}
 
 pub data Progress { ending: Ending?, catches: List<Catch> }
 
