@@ -21,6 +21,11 @@ done
 "$PROGRAM" "$scenes/four-dogs.txt" --table > catches
 test "$(grep -c '^[1-4]  10  *(0, 0) ' catches)" = 4
 
+# README.md shows a scene and its table, and each line has to be just as it is here.
+grep -v '^#' "$scenes/three-pirates.txt" > example
+"$PROGRAM" "$scenes/three-pirates.txt" --table >> example
+test -z "$(sed 's/^./    &/' example | grep -vxFf "$scenes/../README.md")"
+
 # Names that mean something in XML, or aren't allowed in it.
 printf '<a&"b>: at 0,0 speed 1 chases \001]]>\n\001]]>: at 1,0 waits\n' > odd-names
 check_picture odd-names
