@@ -1,9 +1,10 @@
 // The two kinds of picture, and every way in which they differ.
 //
-// The *whole* picture has all of the chase on its plot, at a scale where a recorded step is short.
-// So nothing is cut off or left out, and its lines join the recorded points. A *close-up*, which is
-// a scene with `view` or `show`, may be zoomed a thousand times and has to be true to half a pixel.
-// So its lines are traced along the curves between the steps, and cut off at the edge.
+// The *whole* picture has all of the chase on its plot, at a scale where the curve between two
+// steps doesn't show. So nothing is cut off or left out, and its lines join the recorded points.
+//
+// A *close-up*, which is a scene with `view` or `show`, may be zoomed a thousand times and has to
+// be true to half a pixel. So its lines are traced along those curves, and cut off at the edge.
 part of shot
 
 // - `records_curves`: whether the trails keep how a runner curves between its steps.

@@ -36,7 +36,7 @@ const max_halvings = 6
 
 // Returns a step that ends by `limit`, or none if a gap is too small for the arithmetic.
 pub fn next_step(state: State, pursuits: [Pursuit], limit: F64) -> Step? {
-  claim if result is some(step) { not (step.until <= state.time()) }
+  claim if result is some(step) { not (step.until <= state.field.time) }
 
   var step = runge_kutta.step(state, min(state.time() + step_length(state, pursuits), limit))
   for _ in 0..max_halvings {
